@@ -1,0 +1,75 @@
+// A process's regions, and which of their pages are present.
+import ./geometry { Address, Span }
+import ./tally { Run }
+
+pub table Kind | label: Str {
+  shared       | "shared"  // what one process writes there, the others see
+  anonymous    | "private"
+  file         | "file"  // a private mapping of a file, such as a library
+}
+
+// What a region maps. Regions with the same source are the same memory in every process, unless
+// they're private.
+pub data Source { kind: Kind, name: Text, device: Text = "00:00", inode: Text = "0" }
+
+pub data Region {
+  start: Address,
+  end: Address,
+  source: Source,
+  page_bytes: Span,            // larger than the machine's if it's made of reserved huge pages
+  is_accessible: Bool = true,  // false if it can't be read, written or run
+  resident_bytes: Size = 0,
+  swapped_bytes: Size = 0,
+  proportional_bytes: Size = 0,  // PSS, which divides each page among the processes that map it
+  file_huge_bytes: Size = 0,     // in transparent huge pages of a file or of shared memory
+} where start < end
+
+pub fn Region.size(self) -> Span { @end - @start }
+
+// Adjacent pages that all have entries, whether they're in memory or swapped out.
+pub data Pages { start: Address, end: Address, is_huge: Bool = false } where start < end
+
+pub type Memory {
+  pub readonly regions: List<Region> = [],
+  pub readonly runs: List<Run> = [],
+  pub readonly block_bytes: Span,  // what one table of the lowest level maps
+}
+
+pub fn Memory.new(block_bytes: Span) -> Memory { Memory { block_bytes } }
+
+pub fn Memory.add_region(edit self, take region: Region) {
+  require @regions.last() is not some(last) or last.end <= region.start
+
+  @regions.push(region)
+}
+
+// Adds pages to the last region. Those that need the same or adjacent tables join one run, so
+// that a cache with a hundred million scattered pages takes little room.
+pub fn Memory.add_pages(edit self, pages: Pages) {
+  require @regions.last() is some(region)
+    and region.start <= pages.start
+    and pages.end <= region.end
+  require @runs.last() is not some(last) or last.end <= pages.start
+
+  region = @regions.size - 1
+  page_bytes = @page_bytes_of(@regions[region], pages)
+  block_bytes = @block_bytes
+  if edit @runs.last() is some(last)
+      and last.region == region
+      and last.page_bytes == page_bytes
+      and pages.start / block_bytes <= (last.end - 1) / block_bytes + 1 {
+    last.end = pages.end
+  } else {
+    @runs.push(Run { region, start: pages.start, end: pages.end, page_bytes })
+  }
+}
+
+// A transparent huge page of anonymous memory counts as small pages, since the kernel keeps a spare
+// table for each, in case it has to be split. It keeps none for a file's.
+fn Memory.page_bytes_of(self, region: Region, pages: Pages) -> Span {
+  if pages.is_huge and region.source.kind is not :anonymous {
+    max(region.page_bytes, @block_bytes)
+  } else {
+    region.page_bytes
+  }
+}
