@@ -1,0 +1,131 @@
+// Reads the text files of /proc.
+import ./geometry { Address, Span }
+import ./memory { Kind, Region, Source }
+
+pub data Malformed { file: Text }
+
+pub data Status {
+  name: Text,
+  process_id: Int,  // for a thread, the id of its process
+  parent_id: Int,
+  table_bytes: Size?,  // VmPTE, which is missing if it has no memory
+}
+
+pub data MachineMemory { total_bytes: Size, available_bytes: Size, table_bytes: Size }
+
+pub fn parse_status(text: [u8]) -> Status {
+  malformed = Malformed { file: "status" }
+  name = field(text, "Name") else fail malformed
+  Status {
+    name: name.utf8_lossy().trim_prefix("\t"),
+    process_id: field(text, "Tgid")?.trim().parse_digits(10) else fail malformed,
+    parent_id: field(text, "PPid")?.trim().parse_digits(10) else fail malformed,
+    table_bytes: if field(text, "VmPTE") is some(size) { parse_size(size, "status") } else { none },
+  }
+}
+
+pub fn parse_meminfo(text: [u8]) -> MachineMemory {
+  MachineMemory {
+    total_bytes: meminfo_size(text, "MemTotal"),
+    available_bytes: meminfo_size(text, "MemAvailable"),
+    table_bytes: meminfo_size(text, "PageTables"),
+  }
+}
+
+// Returns the regions in address order, and none overlaps another.
+pub fn parse_smaps(text: [u8], page_bytes: Span) -> List<Region> {
+  var regions = List<Region>(), is_skipping = false
+  for line in text.split('\n') {
+    if line.is_empty() { continue }
+    (first_word, rest) = line.cut(' ')
+    if first_word.strip_suffix(":") is some(key) {
+      if is_skipping { continue }
+      edit region = regions.last() else fail Malformed { file: "smaps" }
+      set_size(edit region, key, rest else [])
+    } else {
+      is_skipping = is_kernel_address(first_word)
+      if not is_skipping { add_region(edit regions, parse_heading(line, page_bytes)) }
+    }
+  }
+
+  regions
+}
+
+// [vsyscall] is listed with a process's regions, but is mapped by the kernel's own tables.
+fn is_kernel_address(range: [u8]) -> Bool { range.find('-') == 16 and range.starts_with("ff") }
+
+// The kernel writes smaps a piece at a time, so a region that grew or was merged meanwhile can
+// overlap some that came before. The later one is the newer.
+fn add_region(edit regions: List<Region>, take region: Region) {
+  while regions.last() is some(last) and last.start >= region.start { _ = regions.pop() }
+  if edit regions.last() is some(last) and last.end > region.start { last.end = region.start }
+  regions.push(region)
+}
+
+// Reads a line such as "7f00-8f00 rw-s 00000000 00:01 1024    /dev/zero (deleted)".
+fn parse_heading(line: [u8], page_bytes: Span) -> Region {
+  malformed = Malformed { file: "smaps" }
+  [range, access, offset, device, inode, ..] = line.split(' ').list()[..] else fail malformed
+  (start_digits, some(end_digits)) = range.cut('-') else fail malformed
+  start = Address.of(start_digits.parse_digits(16) else fail malformed) else fail malformed
+  end = Address.of(end_digits.parse_digits(16) else fail malformed) else fail malformed
+  if start >= end or start % page_bytes != 0 or end % page_bytes != 0 { fail malformed }
+
+  name_at = range.size + access.size + offset.size + device.size + inode.size + 4
+  name = line[name_at..].trim_start().utf8_lossy()
+  source = Source {
+    kind: kind_of(access, device, name),
+    name: if name.is_empty() { "[anonymous]" } else { name },
+    device: device.utf8_lossy(),
+    inode: inode.utf8_lossy(),
+  }
+
+  Region { start, end, source, page_bytes, is_accessible: not access.starts_with("---") }
+}
+
+// The kernel turns a private mapping of /dev/zero into anonymous memory, but keeps its name.
+fn kind_of(access: [u8], device: [u8], name: Str) -> Kind {
+  if access.ends_with("s") { return :shared }
+  if device == "00:00" or name == "/dev/zero" or name == "/anon_hugepage (deleted)" {
+    :anonymous
+  } else {
+    :file
+  }
+}
+
+fn set_size(edit region: Region, key: [u8], value: [u8]) {
+  match key {
+    "KernelPageSize" => {
+      region.page_bytes = Span.of(parse_size(value, "smaps")) else fail Malformed { file: "smaps" }
+    }
+    "Rss" | "Shared_Hugetlb" | "Private_Hugetlb" => add_size(edit region.resident_bytes, value)
+    "Swap" => add_size(edit region.swapped_bytes, value)
+    "Pss" => add_size(edit region.proportional_bytes, value)
+    "ShmemPmdMapped" | "FilePmdMapped" => add_size(edit region.file_huge_bytes, value)
+    else => {}
+  }
+}
+
+fn add_size(edit total: Size, value: [u8]) {
+  total = Size.of(total + parse_size(value, "smaps")) else fail Malformed { file: "smaps" }
+}
+
+fn meminfo_size(text: [u8], key: Str) -> Size {
+  parse_size(field(text, key) else fail Malformed { file: "meminfo" }, "meminfo")
+}
+
+// Returns what follows "KEY:" on the line that starts with it.
+fn field(text: [u8], key: Str) -> [u8]? {
+  for line in text.split('\n') {
+    (name, value) = line.cut(':')
+    if name == key { return value }
+  }
+
+  none
+}
+
+// Reads a size such as "  44 kB", and returns it in bytes.
+fn parse_size(text: [u8], file: Str) -> Size {
+  kib = text.trim().strip_suffix(" kB")?.parse_digits(10) else fail Malformed { file }
+  Size.of(kib.checked_mul(1024) else fail Malformed { file }) else fail Malformed { file }
+}

@@ -1,0 +1,113 @@
+const smaps = """
+    00400000-00402000 r-xp 00000000 fe:00 247278                     /opt/my db/server (deleted)
+    Size:                  8 kB
+    KernelPageSize:        4 kB
+    Rss:                   8 kB
+    Pss:                   2 kB
+    Pss_Dirty:             1 kB
+    Swap:                  4 kB
+    SwapPss:               3 kB
+    THPeligible:           0
+    VmFlags: rd ex mr mw me
+    00600000-00800000 ---p 00000000 00:00 0
+    7f0000000000-7f0040000000 rw-s 00000000 00:0f 7                  /SYSV0052e2c1 (deleted)
+    KernelPageSize:     2048 kB
+    Rss:                   0 kB
+    Shared_Hugetlb:     4096 kB
+    Private_Hugetlb:    2048 kB
+    7f0040000000-7f0040400000 rw-s 00000000 00:01 9                  /dev/zero (deleted)
+    ShmemPmdMapped:     2048 kB
+    ffffffffff600000-ffffffffff601000 --xp 00000000 00:00 0          [vsyscall]
+    Rss:                   4 kB
+    """
+
+test "reads each region of smaps, and leaves out the kernel's" {
+  expect parse_smaps(smaps, 4096) == [
+    Region {
+      start: 0x400000,
+      end: 0x402000,
+      source: Source {
+        kind: :file,
+        name: "/opt/my db/server (deleted)",
+        device: "fe:00",
+        inode: "247278",
+      },
+      page_bytes: 4096,
+      resident_bytes: 8192,
+      swapped_bytes: 4096,
+      proportional_bytes: 2048,
+    },
+    Region {
+      start: 0x600000,
+      end: 0x800000,
+      source: Source { kind: :anonymous, name: "[anonymous]" },
+      page_bytes: 4096,
+      is_accessible: false,
+    },
+    Region {
+      start: 0x7f00_0000_0000,
+      end: 0x7f00_4000_0000,
+      source: Source {
+        kind: :shared,
+        name: "/SYSV0052e2c1 (deleted)",
+        device: "00:0f",
+        inode: "7",
+      },
+      page_bytes: 2 << 20,
+      resident_bytes: 6 << 20,
+    },
+    Region {
+      start: 0x7f00_4000_0000,
+      end: 0x7f00_4040_0000,
+      source: Source { kind: :shared, name: "/dev/zero (deleted)", device: "00:01", inode: "9" },
+      page_bytes: 4096,
+      file_huge_bytes: 2 << 20,
+    },
+  ]
+}
+
+test "a private mapping of /dev/zero is anonymous" {
+  expect parse_smaps("1000-2000 rw-p 0 00:05 4 /dev/zero", 4096)[0].source.kind == :anonymous
+}
+
+test "a region that changed while smaps was read replaces what it overlaps" {
+  text = ["1000-3000", "3000-4000", "2000-6000"].map(range => "{range} rw-p 0 00:00 0 ").join("\n")
+  expect parse_smaps(text, 4096).map(region => (region.start, region.end))
+    == [(0x1000, 0x2000), (0x2000, 0x6000)]
+}
+
+test "a line that can't be understood is refused" {
+  heading = "1000-2000 rw-p 0 00:00 0\n"
+  text: Text = each(
+    "Rss: 4 kB",
+    "2000-1000 rw-p 0 00:00 0",
+    "1000-2001 rw-p 0 00:00 0",
+    "1000-2000 rw-p",
+    "{heading}Rss: 4 MB",
+    "{heading}Rss: 99999999999999999 kB",
+    "{heading}KernelPageSize: 0 kB",
+  )
+  expect parse_smaps(text, 4096) fails Malformed { file: "smaps" }
+}
+
+test "damaged smaps is refused, or gives regions in order" (position: u16, new_byte: u8?) {
+  var text = copy smaps.bytes
+  at = Int(position) % text.size
+  if new_byte is some(byte) { text[at] = byte } else { text.truncate(at) }
+  regions = parse_smaps(text, 4096) catch _ { return }
+  for i in 1..regions.size { expect regions[i - 1].end <= regions[i].start }
+}
+
+test "reads a process's status, whatever it calls itself" {
+  expect parse_status("Name:\tVmPTE: 1 kB\nTgid:\t12\nPid:\t13\nPPid:\t1\nVmPTE:\t   44 kB\n")
+    == Status { name: "VmPTE: 1 kB", process_id: 12, parent_id: 1, table_bytes: 44 * 1024 }
+  expect parse_status("Name:\tkthreadd\nTgid:\t2\nPPid:\t0\n").table_bytes is none
+  expect parse_status("Name:\tx\n") fails Malformed { file: "status" }
+}
+
+test "reads the machine's totals" {
+  expect parse_meminfo(
+    "MemTotal: 9 kB\nMemAvailable: 2 kB\nSecPageTables: 5 kB\nPageTables: 1 kB\n"
+  ) == MachineMemory { total_bytes: 9216, available_bytes: 2048, table_bytes: 1024 }
+  expect parse_meminfo("") fails Malformed { file: "meminfo" }
+}
