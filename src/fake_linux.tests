@@ -1,0 +1,99 @@
+// A made-up kernel, and the files that it would show in /proc.
+import ./geometry { Address, Paging }
+import ./kernel { Kernel, Refusal }
+import ./memory { Pages, Region }
+import ./samples { page }
+
+pub data FakeProcess {
+  id: Int,
+  parent_id: Int = 1,
+  name: Text = "db",
+  regions: List<Region> = [],
+  present: List<Pages> = [],
+  table_kib: Int? = 0,
+  refusal: Refusal? = none,
+  scan_refusal: Refusal? = none,
+  is_live: Bool = true,
+}
+
+pub shared type FakeKernel { processes: List<FakeProcess> = [], pub open_count: Int = 0 }
+
+pub fn FakeKernel.new() -> FakeKernel { FakeKernel {} }
+
+// Starts the processes, and returns the files of /proc.
+pub fn FakeKernel.start(edit self, take processes: List<FakeProcess>) -> List<(Text, Text)> {
+  var files: List<(Text, Text)> = [
+    ("/proc/meminfo", "MemTotal: 8388608 kB\nMemAvailable: 1048576 kB\nPageTables: 20480 kB\n"),
+  ]
+
+  for process in processes {
+    files.push(("/proc/{process.id}/status", process.status()))
+    files.push(("/proc/{process.id}/smaps", process.regions.map(r => smaps_entry(r)).join("")))
+    files.push(("/proc/{process.id}/task/{process.id}/status", process.status()))
+  }
+
+  @processes = processes
+  files
+}
+
+pub fn FakeProcess.status(self) -> Text {
+  tables = if @table_kib is some(kib) { "VmPTE:\t{kib} kB\n" } else { "" }
+  "Name:\t{@name}\nTgid:\t{@id}\nPPid:\t{@parent_id}\n{tables}"
+}
+
+fn smaps_entry(region: Region) -> Text {
+  access = if region.is_accessible { "rw-" } else { "---" }
+  mapping = match region.source.kind {
+    :shared => "s 0 00:01"
+    :anonymous => "p 0 00:00"
+    :file => "p 0 fe:00"
+  }
+
+  """
+      {region.start.hex(8)}-{region.end.hex(8)} {access}{mapping} {region.source.inode} {region.source.name}
+      KernelPageSize: {region.page_bytes / 1024} kB
+      Rss: {region.resident_bytes / 1024} kB
+      Pss: {region.proportional_bytes / 1024} kB
+      ShmemPmdMapped: {region.file_huge_bytes / 1024} kB
+
+      """
+}
+
+// A descriptor is its process's position in the list.
+pub FakeKernel is Kernel {
+  fn paging(self) -> Paging { samples.paging }
+
+  fn open(edit self, id: Int) -> Int fails Refusal {
+    at = @processes.find_where(process => process.id == id) else fail Refusal.gone
+    if @processes[at].refusal is some(refusal) { fail refusal }
+    @open_count += 1
+    at
+  }
+
+  fn close(edit self, _descriptor: Int) { @open_count -= 1 }
+
+  fn scan(self, descriptor: Int, start: Address, end: Address, limit: Size) -> List<u64>
+      fails Refusal {
+    if @processes[descriptor].scan_refusal is some(refusal) { fail refusal }
+    var found = List<u64>()
+    for pages in @processes[descriptor].present {
+      if pages.end <= start or end <= pages.start or found.size == 3 * limit { continue }
+      found.extend([u64(max(pages.start, start)), u64(min(pages.end, end)), u64(pages.is_huge)])
+    }
+
+    found
+  }
+
+  fn entries(self, descriptor: Int, first_page: Size, count: Size) -> List<u64> {
+    process = @processes[descriptor]
+    if not process.is_live { return [] }
+    var entries = List.filled(count, u64(0))
+    for pages in process.present {
+      for number in max(pages.start / page, first_page)..min(pages.end / page, first_page + count) {
+        entries[number - first_page] = if number % 3 == 0 { 1 << 62 } else { 1 << 63 }
+      }
+    }
+
+    entries
+  }
+}

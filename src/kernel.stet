@@ -1,0 +1,28 @@
+// The system calls that std doesn't offer. kernel.c answers the port.
+import ./geometry { Address, Paging }
+
+pub type Refusal = denied | gone | unsupported | other(Text)
+
+pub port Kernel {
+  paging() readonly -> Paging
+
+  // Opens /proc/ID/pagemap, and returns its descriptor.
+  open(id: Int) -> Int fails Refusal
+  close(descriptor: Int)
+
+  // Finds the first `limit` ranges of pages that have entries, by the ioctl PAGEMAP_SCAN. Each is
+  // three numbers: its start, its end, and 1 if it's made of huge pages.
+  scan(descriptor: Int, start: Address, end: Address, limit: Size) readonly -> List<u64>
+    fails Refusal
+
+  // Reads the entries of `count` pages. It returns none once the process has ended or run another
+  // program.
+  entries(descriptor: Int, first_page: Size, count: Size) readonly -> List<u64> fails Refusal
+}
+
+// An open pagemap stays with the memory that it was opened on, even if the id is used again.
+pub unique type Pagemap { pub readonly descriptor: Int } cleanup Kernel.close(descriptor)
+
+pub fn Pagemap.open(id: Int) -> Pagemap { Pagemap { descriptor: Kernel.open(id) } }
+
+pub fn Pagemap.is_live(self) -> Bool { Kernel.entries(@descriptor, 0, 1).size == 1 }

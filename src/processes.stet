@@ -1,0 +1,92 @@
+// Reads a running process, which may change or end at any moment.
+import io
+import ./geometry { Geometry }
+import ./kernel { Pagemap, Refusal }
+import ./memory { Memory }
+import ./presence
+import ./proc_text { Malformed, Status }
+
+pub type Unreadable = denied | gone | no_memory | failed(Text)
+
+pub fn Unreadable.message(self) -> Text {
+  match self {
+    :denied => "access is denied (run this as root, or as the process's user)"
+    :gone => "it isn't running, or it ended or ran another program while it was being read"
+    :no_memory => "it has no memory (it's a kernel thread, or has exited)"
+    :failed(why) => why
+  }
+}
+
+pub data Snapshot {
+  id: Int,
+  name: Text,
+  memory: Memory,
+  kernel_bytes: Size,  // the kernel's figure, just after the pages were read
+  has_changed: Bool,   // whether that figure was different just before
+}
+
+pub fn snapshot(id: Int, geometry: Geometry) -> Snapshot {
+  thread = thread_with_memory(id)
+  pagemap = Pagemap.open(thread) catch refusal { fail unreadable(refusal) }
+  before = status(thread)
+  regions = proc_text.parse_smaps(read(thread, "smaps"), geometry.page_bytes) catch Malformed(e) {
+    fail malformed(e)
+  }
+
+  memory = presence.read_memory(pagemap, regions, geometry) catch refusal {
+    fail unreadable(refusal)
+  }
+
+  after = status(thread)
+
+  // The files of a process that has ended read as empty, and give no error.
+  is_live = pagemap.is_live() catch refusal { fail unreadable(refusal) }
+  if not is_live { fail Unreadable.gone }
+  kernel_bytes = after.table_bytes else fail Unreadable.gone
+  Snapshot {
+    id,
+    name: after.name,
+    memory,
+    kernel_bytes,
+    has_changed: before.table_bytes != kernel_bytes,
+  }
+}
+
+pub fn status(id: Int) -> Status {
+  proc_text.parse_status(read(id, "status")) catch Malformed(e) { fail malformed(e) }
+}
+
+// A process whose first thread has exited keeps its memory, but only its other threads show it.
+fn thread_with_memory(id: Int) -> Int {
+  if status(id).table_bytes is not none { return id }
+  names = io.list_names("/proc/{id}/task") catch e { fail unreadable_file(id, e) }
+  for thread in names.filter_map(name => name.parse_digits(10)) {
+    thread_status = status(thread) catch Unreadable.gone { continue }
+    if thread_status.table_bytes is not none { return thread }
+  }
+
+  fail Unreadable.no_memory
+}
+
+fn read(id: Int, file: Str) -> List<u8> {
+  io.read("/proc/{id}/{file}") catch e { fail unreadable_file(id, e) }
+}
+
+// A process that ends partway through a read gives an error other than `missing`.
+fn unreadable_file(id: Int, error: io.Error) -> Unreadable {
+  is_there = io.exists("/proc/{id}") catch _ { true }
+  if not is_there { :gone } else if error.reason is :denied { :denied } else { :failed("{error}") }
+}
+
+fn unreadable(refusal: Refusal) -> Unreadable {
+  match refusal {
+    :denied => :denied
+    :gone => :gone
+    :unsupported => :failed("its pagemap doesn't support that call")
+    :other(why) => :failed("its pagemap can't be read: {why}")
+  }
+}
+
+fn malformed(error: Malformed) -> Unreadable {
+  :failed("its {error.file} file can't be understood")
+}
