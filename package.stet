@@ -5,4 +5,4 @@ foreign src/kernel trusted
 
 // All that this program may access, apart from the pagemaps that kernel.c reads.
 limits src/main.stet
-  may read args, /proc
+  may read /proc

@@ -8,6 +8,8 @@ pub data RegionCost {
   own_bytes: Int,
 }
 
+pub fn RegionCost.is_touched(self) -> Bool { @required.any(count => count > 0) }
+
 pub data Cost { regions: List<RegionCost>, shared_tables: Int, shared_bytes: Int }
 
 pub fn Cost.bytes(self) -> Int { @regions.sum(region => region.own_bytes) + @shared_bytes }

@@ -10,7 +10,7 @@ pub type Unreadable = denied | gone | no_memory | failed(Text)
 
 pub fn Unreadable.message(self) -> Text {
   match self {
-    :denied => "access is denied (run this as root, or as the process's user)"
+    :denied => "access is denied (it takes the right to trace the process, which root usually has)"
     :gone => "it isn't running, or it ended or ran another program while it was being read"
     :no_memory => "it has no memory (it's a kernel thread, or has exited)"
     :failed(why) => why

@@ -1,0 +1,81 @@
+// Adds up the processes. Each is counted by itself, since none can use another's tables.
+import ./cost { Balance, Cost }
+import ./geometry { Geometry }
+import ./memory { Source }
+import ./processes { Snapshot, Unreadable }
+
+// The regions that map one source, in all of the processes.
+pub data SourceRow {
+  source: Source,
+  touched_by: Int = 0,    // how many processes need a table for it
+  mapped_bytes: Int = 0,  // in the process that maps most
+  own_tables: Int = 0,
+  own_bytes: Int = 0,
+}
+
+pub data ProcessRow {
+  id: Int,
+  name: Text,
+  proportional_bytes: Int,
+  balance: Balance,
+  has_changed: Bool,
+}
+
+pub data Unread { id: Int, reason: Unreadable }
+
+pub type Report {
+  pub readonly geometry: Geometry,
+  pub readonly processes: List<ProcessRow> = [],
+  pub readonly unread: List<Unread> = [],
+  pub readonly shared_tables: Int = 0,
+  pub readonly shared_bytes: Int = 0,
+  pub readonly balance: Balance = Balance(0, 0),
+  sources: Map<Source, SourceRow> = Map(),
+}
+
+pub fn Report.new(take geometry: Geometry) -> Report { Report { geometry } }
+
+pub fn Report.add(edit self, snapshot: Snapshot) {
+  regions = snapshot.memory.regions
+  counted = cost.cost_of(snapshot.memory.runs, regions.size, @geometry)
+  for source, row in rows_by_source(regions, counted) {
+    edit total = @sources.get_or_insert(source, SourceRow { source })
+    total.touched_by += row.touched_by
+    total.mapped_bytes = max(total.mapped_bytes, row.mapped_bytes)
+    total.own_tables += row.own_tables
+    total.own_bytes += row.own_bytes
+  }
+
+  balance = Balance(counted.bytes(), snapshot.kernel_bytes)
+  @shared_tables += counted.shared_tables
+  @shared_bytes += counted.shared_bytes
+  @balance = @balance.plus(balance)
+  @processes.push(ProcessRow {
+    id: snapshot.id,
+    name: snapshot.name,
+    proportional_bytes: regions.sum(region => region.proportional_bytes),
+    balance,
+    has_changed: snapshot.has_changed,
+  })
+}
+
+pub fn Report.add_unread(edit self, id: Int, take reason: Unreadable) {
+  @unread.push(Unread { id, reason })
+}
+
+pub fn Report.sources_by_cost(self) -> List<SourceRow> {
+  @sources.values().sorted_by(row => -row.own_bytes)
+}
+
+fn rows_by_source(regions: [memory.Region], counted: Cost) -> Map<Source, SourceRow> {
+  var rows = Map<Source, SourceRow>()
+  for at, region in regions {
+    edit row = rows.get_or_insert(region.source, SourceRow { source: region.source })
+    if counted.regions[at].is_touched() { row.touched_by = 1 }
+    row.mapped_bytes += region.size()
+    row.own_tables += counted.regions[at].own_tables
+    row.own_bytes += counted.regions[at].own_bytes
+  }
+
+  rows
+}

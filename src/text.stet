@@ -1,0 +1,118 @@
+// Writes a report for a person to read. Figures that should add up are exact, and in KiB.
+import printf
+import unicode
+import ./proc_text { MachineMemory }
+import ./report { Report }
+
+// Each table lists its `top` costliest rows, and adds up the rest in one more.
+pub fn render(report: Report, machine: MachineMemory, top: Size) -> Text {
+  [overview(report, machine), by_region(report, top), by_process(report, top)].join("\n")
+}
+
+fn overview(report: Report, machine: MachineMemory) -> Text {
+  geometry = report.geometry
+  sizes = report.processes.sum(process => process.proportional_bytes)
+  unread = if report.unread.is_empty() {
+    ""
+  } else {
+    ", and {report.unread.size} that couldn't be read"
+  }
+
+  entries = geometry.entries.map(count => "{count}").join(",")
+  unicode.format_table(
+    [
+      ["Measured", "{processes(report.processes.size)}{unread}"],
+      ["Their sizes", "{rounded(sizes)} (PSS, which leaves out page tables)"],
+      ["Their page tables", rounded(report.balance.kernel_bytes)],
+      [
+        "All page tables",
+        "{rounded(machine.table_bytes)} of the machine's {rounded(machine.total_bytes)}, with {rounded(machine.available_bytes)} available",
+      ],
+      [
+        "Geometry",
+        "{rounded(geometry.page_bytes)} pages, and tables of {entries} entries of {geometry.entry_bytes} bytes",
+      ],
+    ],
+    [],
+  )
+}
+
+fn by_region(report: Report, top: Size) -> Text {
+  sources = report.sources_by_cost().filter(row => row.own_bytes > 0)
+  var rows: List<List<Text>> = [["COST KiB", "TABLES", "TOUCHED BY", "MAPPED", "KIND", "REGION"]]
+  for row in sources.first_items(top) {
+    rows.push([
+      kib(row.own_bytes),
+      row.own_tables.with_commas(),
+      "{row.touched_by} of {report.processes.size}",
+      rounded(row.mapped_bytes),
+      row.source.kind.label,
+      row.source.name,
+    ])
+  }
+
+  if sources.size > top {
+    rest = sources[top..]
+    rows.push(
+      total_row(rest.sum(row => row.own_bytes), rest.sum(row => row.own_tables), "{rest.size} more")
+    )
+  }
+
+  rows.push(total_row(report.shared_bytes, report.shared_tables, "Serving neighboring regions"))
+  rows.push(total_row(report.balance.unexplained_bytes, none, "Unexplained"))
+  rows.push(total_row(report.balance.kernel_bytes, none, "The kernel's figure (VmPTE)"))
+  unicode.format_table(rows, [:right, :right, :right, :right])
+}
+
+fn total_row(bytes: Int, tables: Int?, label: Str) -> List<Text> {
+  [kib(bytes), tables?.with_commas() else "", "", "", "", label]
+}
+
+fn by_process(report: Report, top: Size) -> Text {
+  all = report.processes.sorted_by(process => -process.balance.kernel_bytes)
+  var rows: List<List<Text>> = [["KERNEL KiB", "COUNTED", "UNEXPLAINED", "PSS", "PID", "PROCESS"]]
+  for at, process in all.first_items(top) {
+    rows.push(process_row(all[at..at + 1], "{process.id}", process.name))
+  }
+
+  if all.size > top {
+    rows.push(process_row(all[top..], "", "{all.size - top} more"))
+  }
+
+  unicode.format_table(rows, [:right, :right, :right, :right, :right])
+}
+
+fn process_row(group: [report.ProcessRow], id: Str, name: Str) -> List<Text> {
+  changed = group.count(process => process.has_changed)
+  mark = if changed == 0 {
+    ""
+  } else if group.size == 1 {
+    " (changed while it was read)"
+  } else {
+    " ({changed} changed while they were read)"
+  }
+
+  [
+    kib(group.sum(process => process.balance.kernel_bytes)),
+    kib(group.sum(process => process.balance.counted_bytes)),
+    kib(group.sum(process => process.balance.unexplained_bytes)),
+    rounded(group.sum(process => process.proportional_bytes)),
+    id,
+    "{name}{mark}",
+  ]
+}
+
+fn processes(count: Int) -> Text { count.with_noun("process", "processes") }
+
+// A table can be smaller than 1 KiB, and ten decimal places are enough for any fraction of one.
+fn kib(bytes: Int) -> Text {
+  if bytes < 0 { return "-{kib(-bytes)}" }
+  whole = (bytes / 1024).with_commas()
+  if bytes % 1024 == 0 { return whole }
+  "{whole}.{(bytes % 1024 * 9_765_625).zero_pad(10)}".without_trailing_zeros()
+}
+
+fn rounded(bytes: Int) -> Text { printf.format_size(bytes, :binary).replace(".0 ", " ") }
+
+expect [0, 2 << 20, -4096, 256, -1025].map(bytes => kib(bytes))
+  == ["0", "2,048", "-4", "0.25", "-1.0009765625"]
