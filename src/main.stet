@@ -14,6 +14,7 @@ type ProcessIds = List<ProcessId> where it.size > 0
 // Works out which regions of memory cost these processes their page tables.
 data Options {
   ids: ProcessIds,
+  regions: Bool,        // also list each process's regions, with their tables at each level
   top: Size = 10,       // how many rows to list in each table
   entries: Text?,       // the entries in a table of each level, lowest first, as in 512,512,512,512
   entry_size: Int = 8,  // the bytes in an entry
@@ -33,7 +34,7 @@ fn geometry_of(options: Options) -> Geometry {
 
 // Only one process's pages are held at a time, since the machine may be short of memory.
 fn measure(options: Options, geometry: Geometry) -> Report {
-  var report = Report(geometry)
+  var report = Report(geometry, options.regions)
   for id in Set.of(options.ids) {
     snapshot = processes.snapshot(id, geometry) catch reason {
       report.add_unread(id, reason)

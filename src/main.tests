@@ -122,3 +122,19 @@ test "the geometry can be given" with scenarios {
     }
   })
 }
+
+test "--regions shows the tables that each region needs at each level" with scenarios {
+  with_processes(database(), () => {
+    expect run_command("12 --regions").stdout.ends_with("""
+        Process 12 (db)
+        COST KiB    PTE  PMD  PUD  RESIDENT  MAPPED     ADDRESS  KIND     REGION
+               0      1    1    1       0 B   1 MiB           0  file     file
+               4      2    1    1     3 MiB   3 MiB      100000  private  anonymous
+           4,108  1,024    2    1     2 GiB   4 GiB  8000000000  shared   /dev/shm/cache
+              12                                                          Serving neighboring regions
+               8                                                          Unexplained
+           4,132                                                          The kernel's figure (VmPTE)
+
+        """)
+  })
+}

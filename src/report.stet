@@ -1,7 +1,7 @@
 // Adds up the processes. Each is counted by itself, since none can use another's tables.
-import ./cost { Balance, Cost }
+import ./cost { Balance, Cost, RegionCost }
 import ./geometry { Geometry }
-import ./memory { Source }
+import ./memory { Region, Source }
 import ./processes { Snapshot, Unreadable }
 
 // The regions that map one source, in all of the processes.
@@ -13,18 +13,24 @@ pub data SourceRow {
   own_bytes: Int = 0,
 }
 
+pub data RegionRow { region: Region, cost: RegionCost }
+
 pub data ProcessRow {
   id: Int,
   name: Text,
   proportional_bytes: Int,
   balance: Balance,
   has_changed: Bool,
+  shared_tables: Int,
+  shared_bytes: Int,
+  regions: List<RegionRow>,  // those that need a table, if the report keeps them
 }
 
 pub data Unread { id: Int, reason: Unreadable }
 
 pub type Report {
   pub readonly geometry: Geometry,
+  pub readonly keeps_regions: Bool,
   pub readonly processes: List<ProcessRow> = [],
   pub readonly unread: List<Unread> = [],
   pub readonly shared_tables: Int = 0,
@@ -33,7 +39,9 @@ pub type Report {
   sources: Map<Source, SourceRow> = Map(),
 }
 
-pub fn Report.new(take geometry: Geometry) -> Report { Report { geometry } }
+pub fn Report.new(take geometry: Geometry, keeps_regions: Bool) -> Report {
+  Report { geometry, keeps_regions }
+}
 
 pub fn Report.add(edit self, snapshot: Snapshot) {
   regions = snapshot.memory.regions
@@ -56,6 +64,9 @@ pub fn Report.add(edit self, snapshot: Snapshot) {
     proportional_bytes: regions.sum(region => region.proportional_bytes),
     balance,
     has_changed: snapshot.has_changed,
+    shared_tables: counted.shared_tables,
+    shared_bytes: counted.shared_bytes,
+    regions: if @keeps_regions { touched_regions(regions, counted) } else { [] },
   })
 }
 
@@ -67,7 +78,7 @@ pub fn Report.sources_by_cost(self) -> List<SourceRow> {
   @sources.values().sorted_by(row => -row.own_bytes)
 }
 
-fn rows_by_source(regions: [memory.Region], counted: Cost) -> Map<Source, SourceRow> {
+fn rows_by_source(regions: [Region], counted: Cost) -> Map<Source, SourceRow> {
   var rows = Map<Source, SourceRow>()
   for at, region in regions {
     edit row = rows.get_or_insert(region.source, SourceRow { source: region.source })
@@ -75,6 +86,17 @@ fn rows_by_source(regions: [memory.Region], counted: Cost) -> Map<Source, Source
     row.mapped_bytes += region.size()
     row.own_tables += counted.regions[at].own_tables
     row.own_bytes += counted.regions[at].own_bytes
+  }
+
+  rows
+}
+
+fn touched_regions(regions: [Region], counted: Cost) -> List<RegionRow> {
+  var rows = List<RegionRow>()
+  for at, region in regions {
+    if counted.regions[at].is_touched() {
+      rows.push(RegionRow { region, cost: counted.regions[at] })
+    }
   }
 
   rows

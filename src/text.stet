@@ -1,12 +1,26 @@
 // Writes a report for a person to read. Figures that should add up are exact, and in KiB.
 import printf
 import unicode
+import ./geometry { Geometry }
 import ./proc_text { MachineMemory }
-import ./report { Report }
+import ./report { ProcessRow, Report }
+
+const neighbors_label = "Serving neighboring regions"
+const unexplained_label = "Unexplained"
+const kernel_label = "The kernel's figure (VmPTE)"
 
 // Each table lists its `top` costliest rows, and adds up the rest in one more.
 pub fn render(report: Report, machine: MachineMemory, top: Size) -> Text {
-  [overview(report, machine), by_region(report, top), by_process(report, top)].join("\n")
+  var parts: List<Text> = [
+    overview(report, machine),
+    by_region(report, top),
+    by_process(report, top),
+  ]
+  if report.keeps_regions {
+    for process in report.processes { parts.push(regions_of(process, report.geometry)) }
+  }
+
+  parts.join("\n")
 }
 
 fn overview(report: Report, machine: MachineMemory) -> Text {
@@ -58,9 +72,9 @@ fn by_region(report: Report, top: Size) -> Text {
     )
   }
 
-  rows.push(total_row(report.shared_bytes, report.shared_tables, "Serving neighboring regions"))
-  rows.push(total_row(report.balance.unexplained_bytes, none, "Unexplained"))
-  rows.push(total_row(report.balance.kernel_bytes, none, "The kernel's figure (VmPTE)"))
+  rows.push(total_row(report.shared_bytes, report.shared_tables, neighbors_label))
+  rows.push(total_row(report.balance.unexplained_bytes, none, unexplained_label))
+  rows.push(total_row(report.balance.kernel_bytes, none, kernel_label))
   unicode.format_table(rows, [:right, :right, :right, :right])
 }
 
@@ -82,7 +96,7 @@ fn by_process(report: Report, top: Size) -> Text {
   unicode.format_table(rows, [:right, :right, :right, :right, :right])
 }
 
-fn process_row(group: [report.ProcessRow], id: Str, name: Str) -> List<Text> {
+fn process_row(group: [ProcessRow], id: Str, name: Str) -> List<Text> {
   changed = group.count(process => process.has_changed)
   mark = if changed == 0 {
     ""
@@ -100,6 +114,36 @@ fn process_row(group: [report.ProcessRow], id: Str, name: Str) -> List<Text> {
     id,
     "{name}{mark}",
   ]
+}
+
+// The levels' columns have all the tables that a region needs, so neighbors' may overlap. COST has
+// only those that it needs alone.
+fn regions_of(process: ProcessRow, geometry: Geometry) -> Text {
+  levels = geometry.levels.map(level => level.name)
+  var rows: List<List<Text>> = [
+    ["COST KiB"] + levels + ["RESIDENT", "MAPPED", "ADDRESS", "KIND", "REGION"],
+  ]
+  for row in process.regions {
+    region = row.region
+    var cells: List<Text> = [kib(row.cost.own_bytes)]
+    for count in row.cost.required { cells.push(count.with_commas()) }
+    cells.extend([rounded(region.resident_bytes), rounded(region.size()), region.start.hex(1)])
+    rows.push(cells + [region.source.kind.label, region.source.name])
+  }
+
+  for (bytes, label) in [
+    (process.shared_bytes, neighbors_label),
+    (process.balance.unexplained_bytes, unexplained_label),
+    (process.balance.kernel_bytes, kernel_label),
+  ] {
+    var cells: List<Text> = List.filled(levels.size + 5, "")
+    cells[0] = kib(bytes)
+    cells.push(label)
+    rows.push(cells)
+  }
+
+  table_text = unicode.format_table(rows, List.filled(levels.size + 4, unicode.Align.right))
+  "Process {process.id} ({printf.replace_control_chars(process.name)})\n{table_text}"
 }
 
 fn processes(count: Int) -> Text { count.with_noun("process", "processes") }
