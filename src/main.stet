@@ -1,6 +1,7 @@
 import cli
 import io
 import system
+import ./export
 import ./geometry { Geometry }
 import ./kernel { Kernel }
 import ./proc_text
@@ -15,6 +16,7 @@ type ProcessIds = List<ProcessId> where it.size > 0
 data Options {
   ids: ProcessIds,
   regions: Bool,        // also list each process's regions, with their tables at each level
+  json: Bool,           // print JSON, with every row, in bytes
   top: Size = 10,       // how many rows to list in each table
   entries: Text?,       // the entries in a table of each level, lowest first, as in 512,512,512,512
   entry_size: Int = 8,  // the bytes in an entry
@@ -68,9 +70,13 @@ fn main() -> u8 {
 
   if report.processes.is_empty() { return 1 }
 
-  io.with_stdout(add => add(text.render(report, machine, options.top))) catch e {
-    return complain(3, "the output is incomplete: {e}")
+  output = if options.json {
+    export.render(report, machine)
+  } else {
+    text.render(report, machine, options.top)
   }
+
+  io.with_stdout(add => add(output)) catch e { return complain(3, "the output is incomplete: {e}") }
 
   if report.unread.is_empty() { 0 } else { 1 }
 }

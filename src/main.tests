@@ -1,4 +1,5 @@
 // These tests run the real main on a made-up machine.
+import json
 import server/scenarios { CommandResult, run_command }
 import ./fake_linux { FakeKernel, FakeProcess }
 import ./kernel { Kernel }
@@ -136,5 +137,19 @@ test "--regions shows the tables that each region needs at each level" with scen
            4,132                                                          The kernel's figure (VmPTE)
 
         """)
+  })
+}
+
+test "--json has the same figures, in bytes" with scenarios {
+  with_processes(database(), () => {
+    result = run_command("10 11 12 13 --json --regions")
+    document = json.parse(result.stdout)
+    expect document.at("totals").json().words().list().join("")
+      == `{"counted_bytes":6361088,"neighbors_bytes":36864,"unexplained_bytes":8192,"kernel_bytes":6369280}`
+    cache = document.at("sources").item(0)
+    expect cache.at("own_bytes").int() == 6164 * 1024 and cache.at("touched_by").int() == 2
+    in_last_worker = document.at("processes").item(2).at("regions").item(2)
+    expect in_last_worker.at("required_tables").decode<List<Int>>() == [1024, 2, 1]
+    expect document.at("unread").item(0).at("pid").int() == 13 and result.exit_code == 1
   })
 }
