@@ -1,0 +1,154 @@
+#!/usr/bin/env python3
+"""Runs the built program on real processes, whose tables are known, and on the real kernel."""
+import json
+import os
+import platform
+import random
+import subprocess
+import sys
+import time
+
+PAGE, MIB, GIB = 4096, 1 << 20, 1 << 30
+BLOCK = 2 * MIB
+BASE = 1 << 44
+
+
+class Subject:
+    """Drives a process built from subject.c."""
+
+    def __enter__(self):
+        self.process = subprocess.Popen(
+            ["./subject"], stdin=subprocess.PIPE, stdout=subprocess.PIPE, text=True)
+        self.pid = self.process.pid
+        self.do("read", 0, 0)
+        return self
+
+    def __exit__(self, *_):
+        self.process.stdin.close()
+        self.process.wait()
+
+    def can(self, command, offset, size, step=PAGE):
+        print(command, offset, size, step, file=self.process.stdin, flush=True)
+        return self.process.stdout.readline() == "ok\n"
+
+    def do(self, *command):
+        assert self.can(*command), command
+
+    def map(self, kind, offset, size):
+        self.do(kind, offset, size)
+        self.can("small", offset, size)
+
+    def tables(self, unexplained=0):
+        """Returns the tables that each region above BASE needs, by its offset."""
+        [process] = report(self.pid)["processes"]
+        assert process["totals"]["unexplained_bytes"] == unexplained, process["totals"]
+        return tables_of(process)
+
+
+def report(*arguments):
+    command = [os.environ["PROGRAM"], "--json", "--regions", *map(str, arguments)]
+    return json.loads(subprocess.check_output(command))
+
+
+def tables_of(process):
+    rows = {int(row["start"], 16) - BASE: row["required_tables"] for row in process["regions"]}
+    return {offset: tables for offset, tables in rows.items() if 0 <= offset < BASE}
+
+
+def test_only_touched_memory_costs_tables(subject):
+    subject.map("shared", 0, 4 * GIB)
+    assert subject.tables() == {}
+    subject.do("write", 0, 2 * GIB, 2 * BLOCK)
+    assert subject.tables() == {0: [512, 2, 1]}
+
+
+def test_neighbors_share_a_table(subject):
+    subject.map("shared", 0, MIB)
+    subject.map("private", MIB, MIB)
+    subject.do("write", 0, BLOCK)
+    assert subject.tables() == {0: [1, 1, 1], MIB: [1, 1, 1]}
+
+
+def test_reading_private_memory_costs_tables_though_nothing_is_resident(subject):
+    subject.map("private", 0, GIB)
+    subject.do("read", 0, GIB, BLOCK)
+    assert subject.tables() == {0: [512, 1, 1]}
+
+
+def test_emptied_tables_are_unexplained(subject):
+    subject.map("private", 0, GIB)
+    subject.do("write", 0, 10 * BLOCK, BLOCK)
+    for block in range(3):
+        subject.do("discard", block * BLOCK, PAGE)
+    assert subject.tables(unexplained=3 * PAGE) == {0: [7, 1, 1]}
+
+
+def test_private_transparent_huge_pages_save_nothing(subject):
+    subject.do("private", 0, 16 * BLOCK)
+    subject.can("huge", 0, 16 * BLOCK)
+    subject.do("write", 0, 8 * BLOCK, BLOCK)
+    subject.do("read", 8 * BLOCK, 8 * BLOCK, BLOCK)
+    assert subject.tables() == {0: [16, 1, 1]}
+
+
+def test_shared_transparent_huge_pages_save_tables(subject):
+    subject.do("shared", 0, 8 * BLOCK)
+    subject.do("write", 0, 8 * BLOCK)
+    if subject.tables() != {0: [8, 1, 1]}:
+        return "shared memory is in huge pages already"
+    if not subject.can("collapse", 2 * BLOCK, 5 * BLOCK):
+        return "no huge pages for shared memory"
+    subject.do("write", 0, 8 * BLOCK)
+    assert subject.tables() == {0: [3, 1, 1]}
+
+
+def test_reserved_huge_pages_save_tables(subject):
+    if not subject.can("hugetlb", 0, 2 * BLOCK):
+        return "no reserved huge pages"
+    subject.do("write", 0, 2 * BLOCK, BLOCK)
+    assert subject.tables() == {0: [0, 1, 1]}
+
+
+def test_entries_without_pages_cost_tables(subject):
+    # A guard page's entry is of the same kind as a swapped page's.
+    subject.map("private", 0, GIB)
+    if not subject.can("guard", 0, 3 * BLOCK):
+        return "no guard pages"
+    assert subject.tables() == {0: [3, 1, 1]}
+
+
+def test_random_layouts_leave_nothing_unexplained(subject):
+    chance = random.Random(1)
+    at = 0
+    for _ in range(300):
+        size = PAGE * chance.choice([1, 3, 511, 512, 513, 5000, 300_000])
+        subject.map(chance.choice(["shared", "private"]), at, size)
+        for _ in range(chance.randrange(5)):
+            offset = chance.choice([0, size - PAGE, chance.randrange(size)])
+            subject.do(chance.choice(["read", "write"]), at + offset, 1)
+        at += size + chance.choice([0, 0, PAGE, BLOCK, GIB, 20 * GIB])
+    assert len(subject.tables()) > 100
+
+
+def test_a_process_whose_first_thread_has_exited(subject):
+    subject.map("private", 0, GIB)
+    subject.do("write", 0, GIB, BLOCK)
+    print("leave 0 0 0", file=subject.process.stdin)
+    subject.do("read", 0, 0)
+    while "VmPTE" in open(f"/proc/{subject.pid}/status").read():
+        time.sleep(0.01)
+    assert subject.tables() == {0: [512, 1, 1]}
+
+
+if platform.machine() != "x86_64":
+    with open(os.environ["SKIP_FILE"], "w") as reason:
+        reason.write("the expected counts are for x86-64")
+    sys.exit(0)
+
+source = os.path.join(os.path.dirname(os.path.abspath(__file__)), "subject.c")
+subprocess.check_call(["cc", "-O1", "-pthread", "-o", "subject", source])
+for name, test in list(globals().items()):
+    if name.startswith("test_"):
+        with Subject() as subject:
+            skipped = test(subject)
+        print(name, f"skipped: {skipped}" if skipped else "passed")

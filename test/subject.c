@@ -1,0 +1,64 @@
+// A process for the tool to look at. It reads commands, one on each line, and answers each with
+// "ok" or "no". Offsets and sizes are in bytes, and offsets count from `base`, which nothing else
+// is near, so that its tables are known exactly.
+#define _GNU_SOURCE
+#include <pthread.h>
+#include <stdint.h>
+#include <stdio.h>
+#include <string.h>
+#include <sys/mman.h>
+#include <unistd.h>
+
+#define MADV_COLLAPSE_NOW 25
+#define MADV_GUARD 102
+
+static char *const base = (char *)((uintptr_t)1 << 44);
+
+static int map(char *at, size_t size, int flags) {
+  flags |= MAP_ANONYMOUS | MAP_FIXED_NOREPLACE;
+  return mmap(at, size, PROT_READ | PROT_WRITE, flags, -1, 0) == at;
+}
+
+// Starts a worker, which reads a byte at each `step`, and then waits for this process to end.
+static int start_worker(volatile char *at, size_t size, size_t step) {
+  int ready[2], alive[2];
+  char byte;
+  if (pipe(ready) || pipe(alive)) return 0;
+  if (fork() == 0) {
+    close(alive[1]);
+    for (size_t i = 0; i < size; i += step) (void)at[i];
+    _exit(write(ready[1], "", 1) != 1 || read(alive[0], &byte, 1) != 0);
+  }
+  return read(ready[0], &byte, 1) == 1;
+}
+
+static int obey(const char *command, char *at, size_t size, size_t step) {
+  if (!strcmp(command, "shared")) return map(at, size, MAP_SHARED | MAP_NORESERVE);
+  if (!strcmp(command, "hugetlb")) return map(at, size, MAP_SHARED | MAP_HUGETLB);
+  if (!strcmp(command, "private")) return map(at, size, MAP_PRIVATE | MAP_NORESERVE);
+  if (!strcmp(command, "small")) return !madvise(at, size, MADV_NOHUGEPAGE);
+  if (!strcmp(command, "huge")) return !madvise(at, size, MADV_HUGEPAGE);
+  if (!strcmp(command, "collapse")) return !madvise(at, size, MADV_COLLAPSE_NOW);
+  if (!strcmp(command, "guard")) return !madvise(at, size, MADV_GUARD);
+  if (!strcmp(command, "discard")) return !madvise(at, size, MADV_DONTNEED);
+  if (!strcmp(command, "worker")) return start_worker(at, size, step);
+  for (size_t i = 0; i < size; i += step) {
+    if (!strcmp(command, "write")) at[i] = 1; else (void)((volatile char *)at)[i];
+  }
+  return 1;
+}
+
+static void *serve(void *unused) {
+  char command[16];
+  size_t offset, size, step;
+  while (scanf("%15s %zu %zu %zu", command, &offset, &size, &step) == 4) {
+    pthread_t next;
+    if (!strcmp(command, "leave") && !pthread_create(&next, NULL, serve, NULL)) return unused;
+    puts(obey(command, base + offset, size, step) ? "ok" : "no");
+    fflush(stdout);
+  }
+  _exit(0);
+}
+
+// After "leave", another thread takes over, and the first one exits.
+int main(void) { pthread_exit(serve(NULL)); }
