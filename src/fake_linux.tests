@@ -54,6 +54,7 @@ fn smaps_entry(region: Region) -> Text {
       KernelPageSize: {region.page_bytes / 1024} kB
       Rss: {region.resident_bytes / 1024} kB
       Pss: {region.proportional_bytes / 1024} kB
+      Swap: {region.swapped_bytes / 1024} kB
       ShmemPmdMapped: {region.file_huge_bytes / 1024} kB
 
       """

@@ -1,7 +1,9 @@
 import system { FakeDisk }
+import ./cost
 import ./fake_linux { FakeKernel, FakeProcess }
 import ./kernel { Kernel }
-import ./samples { gib, mib, pages, region, x86 }
+import ./memory { Pages, Region }
+import ./samples { gib, mib, page, pages, region, x86 }
 
 with Kernel = FakeKernel.new(), Fs, Disk, FileInfo, FileControl = FakeDisk.new()
 
@@ -54,4 +56,51 @@ test "a process whose first thread has exited is read through another" {
   Fs.files["/proc/6/task/7/status"] = []
   found = snapshot(6, x86())
   expect found.id == 6 and found.memory.runs.size == 1
+}
+
+test "an older kernel's entries stop when the process ends" {
+  start([FakeProcess { ..worker(), scan_refusal: :unsupported, is_live: false }])
+  expect snapshot(7, x86()) fails Unreadable.gone
+}
+
+test "an older kernel isn't asked for each page of an unused reservation" {
+  reserved = Region { ..region(:anonymous, 0, 1 << 46), is_accessible: false }
+  protected = Region {
+    ..region(:anonymous, 1 << 46, mib),
+    is_accessible: false,
+    swapped_bytes: page,
+  }
+
+  regions: List<Region> = [reserved, protected]
+  start([FakeProcess { id: 7, regions, present: [pages(1 << 46)], scan_refusal: :unsupported }])
+  expect snapshot(7, x86()).memory.runs.map(run => run.region) == [1]
+}
+
+// What's in each 2 MiB of a region.
+type Block = empty | first_page | last_page | full | huge
+
+test "an older kernel's entries give the same counts as a scan" (
+  blocks: [Block; 40],
+  is_shared: Bool,
+) {
+  var present = List<Pages>()
+  for at, block in blocks {
+    from = (at + 1) * 2 * mib
+    match block {
+      :empty => {}
+      :first_page => present.push(pages(from))
+      :last_page => present.push(pages(from + 2 * mib - page))
+      :full | :huge => present.push(pages(from, 2 * mib, is_huge: block == :huge))
+    }
+  }
+
+  only = Region {
+    ..region(if is_shared { :shared } else { :anonymous }, mib, 81 * mib),
+    file_huge_bytes: if is_shared { blocks.count(block => block == :huge) * 2 * mib } else { 0 },
+  }
+
+  newer = FakeProcess { id: 7, regions: [only], present }
+  start([newer, FakeProcess { ..newer, id: 8, scan_refusal: :unsupported }])
+  expect cost.cost_of(snapshot(7, x86()).memory.runs, 1, x86())
+    == cost.cost_of(snapshot(8, x86()).memory.runs, 1, x86())
 }

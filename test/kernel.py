@@ -42,12 +42,15 @@ class Subject:
         """Returns the tables that each region above BASE needs, by its offset."""
         [process] = report(self.pid)["processes"]
         assert process["totals"]["unexplained_bytes"] == unexplained, process["totals"]
+        [on_old_kernel] = report(self.pid, LD_PRELOAD="./old_kernel.so")["processes"]
+        assert on_old_kernel["totals"] == process["totals"]
+        assert tables_of(on_old_kernel) == tables_of(process)
         return tables_of(process)
 
 
-def report(*arguments):
+def report(*arguments, **variables):
     command = [os.environ["PROGRAM"], "--json", "--regions", *map(str, arguments)]
-    return json.loads(subprocess.check_output(command))
+    return json.loads(subprocess.check_output(command, env={**os.environ, **variables}))
 
 
 def tables_of(process):
@@ -145,10 +148,13 @@ if platform.machine() != "x86_64":
         reason.write("the expected counts are for x86-64")
     sys.exit(0)
 
-source = os.path.join(os.path.dirname(os.path.abspath(__file__)), "subject.c")
-subprocess.check_call(["cc", "-O1", "-pthread", "-o", "subject", source])
+here = os.path.dirname(os.path.abspath(__file__))
+subprocess.check_call(["cc", "-O1", "-pthread", "-o", "subject", f"{here}/subject.c"])
+subprocess.check_call(["cc", "-shared", "-fPIC", "-o", "old_kernel.so", f"{here}/old_kernel.c"])
 for name, test in list(globals().items()):
     if name.startswith("test_"):
         with Subject() as subject:
             skipped = test(subject)
         print(name, f"skipped: {skipped}" if skipped else "passed")
+
+assert os.path.exists("scan_was_refused"), "old_kernel.so had no effect"
