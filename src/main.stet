@@ -1,28 +1,35 @@
 import cli
 import io
 import system
+import unix { Process }
 import ./export
 import ./geometry { Geometry }
 import ./kernel { Kernel }
 import ./proc_text
 import ./processes
-import ./report { Report }
+import ./report { Report, Unread }
+import ./selection
 import ./text
 
+data NoneNamed { name: Text }
+
 type ProcessId = Int where it >= 1
-type ProcessIds = List<ProcessId> where it.size > 0
 
 // Works out which regions of memory cost these processes their page tables.
 data Options {
-  ids: ProcessIds,
+  ids: List<ProcessId>,
+  name: List<Text>,     // also measure every process that has this name
+  children: Bool,       // also measure their children, and theirs
   regions: Bool,        // also list each process's regions, with their tables at each level
   json: Bool,           // print JSON, with every row, in bytes
   top: Size = 10,       // how many rows to list in each table
   entries: Text?,       // the entries in a table of each level, lowest first, as in 512,512,512,512
   entry_size: Int = 8,  // the bytes in an entry
-}
+} where not ids.is_empty() or not name.is_empty(), "give a PID or a --name"
 
-Options is cli.Cli { ids as "PID", entries as "--entries N,N..." }
+Options is cli.Cli {
+  ids as "PID", name as "--name NAME", entries as "--entries N,N..."
+}
 
 fn geometry_of(options: Options) -> Geometry {
   listed = options.entries else return Geometry(Kernel.paging(), options.entry_size)
@@ -34,19 +41,33 @@ fn geometry_of(options: Options) -> Geometry {
   Geometry(Kernel.paging(), options.entry_size, entries)
 }
 
+// `given` are the processes whose ids are on the command line.
+fn choose(options: Options, given: [Int]) -> Set<Int> {
+  if options.name.is_empty() and not options.children { return Set.of(given) }
+  own_id = Process.pid()
+  others = processes.running().filter(process => process.process_id != own_id)
+  for name in options.name {
+    if not others.any(process => selection.is_named(process, name)) { fail NoneNamed { name } }
+  }
+
+  selection.select(others, given, options.name, options.children)
+}
+
 // Only one process's pages are held at a time, since the machine may be short of memory.
-fn measure(options: Options, geometry: Geometry) -> Report {
-  var report = Report(geometry, options.regions)
-  for id in Set.of(options.ids) {
-    snapshot = processes.snapshot(id, geometry) catch reason {
+fn measure(chosen: Set<Int>, edit report: Report) {
+  for id in chosen {
+    snapshot = processes.snapshot(id, report.geometry) catch reason {
       report.add_unread(id, reason)
       continue
     }
 
     report.add(snapshot)
   }
+}
 
-  report
+// Workers come and go, so it's no error if one that was found by a search has ended since.
+fn is_error(unread: Unread, given: [Int]) -> Bool {
+  given.has(unread.id) or unread.reason is not (:gone | :no_memory)
 }
 
 fn complain(exit_code: u8, message: Str) -> ignorable u8 {
@@ -63,7 +84,16 @@ fn main() -> u8 {
     }
   }
 
-  report = measure(options, geometry)
+  given = options.ids.map(id => processes.process_of(id))
+  chosen = choose(options, given) catch e {
+    return match e {
+      NoneNamed(missing) => complain(1, "no process is named {missing.name}")
+      processes.Unreadable(reason) => complain(1, "can't list the processes: {reason.message()}")
+    }
+  }
+
+  var report = Report(geometry, options.regions)
+  measure(chosen, edit report)
   for unread in report.unread {
     complain(1, "process {unread.id}: {unread.reason.message()}")
   }
@@ -78,5 +108,5 @@ fn main() -> u8 {
 
   io.with_stdout(add => add(output)) catch e { return complain(3, "the output is incomplete: {e}") }
 
-  if report.unread.is_empty() { 0 } else { 1 }
+  if report.unread.any(unread => is_error(unread, given)) { 1 } else { 0 }
 }

@@ -1,6 +1,6 @@
 // These tests run the real main on a made-up machine.
 import json
-import server/scenarios { CommandResult, run_command }
+import server/scenarios { CommandResult, run_command, write_file }
 import ./fake_linux { FakeKernel, FakeProcess }
 import ./kernel { Kernel }
 import ./memory { Pages, Region, Source }
@@ -151,5 +151,32 @@ test "--json has the same figures, in bytes" with scenarios {
     in_last_worker = document.at("processes").item(2).at("regions").item(2)
     expect in_last_worker.at("required_tables").decode<List<Int>>() == [1024, 2, 1]
     expect document.at("unread").item(0).at("pid").int() == 13 and result.exit_code == 1
+  })
+}
+
+test "workers can be found by their parent or their name" with scenarios {
+  with_processes(database() + [FakeProcess { ..worker(13, 0, 16), name: "other" }], () => {
+    expect run_command(each("10 --children", "--name db", "10 --name db"))
+      == run_command("10 11 12")
+    expect run_command("--name nobody")
+      == CommandResult { exit_code: 1, stderr: "pagetables: no process is named nobody\n" }
+    expect run_command("--children").exit_code == 2
+  })
+}
+
+test "a thread's id doesn't count its process twice" with scenarios {
+  with_processes(database(), () => {
+    write_file("/proc/14/status", database()[1].status())
+    expect run_command("14 11") == run_command("11")
+  })
+}
+
+test "a worker that ends meanwhile is named, and is an error only if it was asked for"
+    with scenarios {
+  with_processes(database() + [FakeProcess { ..worker(13, 0, 16), is_live: false }], () => {
+    result = run_command("--name db")
+    expect result.exit_code == 0 and result.stderr.starts_with("pagetables: process 13: it isn't")
+    expect has_row(result, "Measured 3 processes, and 1 that couldn't be read")
+    expect run_command("13 --name db").exit_code == 1
   })
 }

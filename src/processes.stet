@@ -52,7 +52,27 @@ pub fn snapshot(id: Int, geometry: Geometry) -> Snapshot {
   }
 }
 
-pub fn status(id: Int) -> Status {
+// Lists every process that this user can see.
+pub fn running() -> List<Status> {
+  names = io.list_names("/proc") catch e { fail Unreadable.failed("{e}") }
+  var found = List<Status>()
+  for id in names.filter_map(name => name.parse_digits(10)).sorted() {
+    found.push(status(id) catch reason {
+      if reason is :gone | :denied { continue }
+      fail reason
+    })
+  }
+
+  found
+}
+
+// A thread has an id too, but no tables of its own, so it stands for its process. An id that can't
+// be read is left as it is, for `snapshot` to say why.
+pub fn process_of(id: Int) -> Int {
+  (status(id).process_id) catch _ { id }
+}
+
+fn status(id: Int) -> Status {
   proc_text.parse_status(read(id, "status")) catch Malformed(e) { fail malformed(e) }
 }
 

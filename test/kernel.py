@@ -120,6 +120,18 @@ def test_entries_without_pages_cost_tables(subject):
     assert subject.tables() == {0: [3, 1, 1]}
 
 
+def test_each_worker_pays_for_the_cache_that_it_has_touched(subject):
+    subject.map("shared", 0, 2 * GIB)
+    subject.do("write", 0, 2 * GIB, BLOCK)
+    for size in [0, GIB, 2 * GIB]:
+        subject.do("worker", 0, size, BLOCK)
+    found = report(subject.pid, "--children")
+    tables = sorted(tables_of(process).get(0, []) for process in found["processes"])
+    assert tables == [[], [512, 1, 1], [1024, 2, 1], [1024, 2, 1]], tables
+    cache = found["sources"][0]
+    assert (cache["touched_by"], cache["own_bytes"]) == (3, (514 + 2 * 1027) * PAGE), cache
+
+
 def test_random_layouts_leave_nothing_unexplained(subject):
     chance = random.Random(1)
     at = 0
