@@ -2,6 +2,7 @@
 import json { Json }
 import ./cost { Balance }
 import ./proc_text { MachineMemory }
+import ./projection { Forecast }
 import ./report { ProcessRow, RegionRow, Report, SourceRow }
 
 data Document is Json {
@@ -13,6 +14,7 @@ data Document is Json {
   sources: List<Source>,
   processes: List<Process>,
   unread: List<Unread>,
+  projections: List<Forecast>,
 }
 
 data Totals { counted_bytes: Int, neighbors_bytes: Int, unexplained_bytes: Int, kernel_bytes: Int }
@@ -47,7 +49,7 @@ data Region {
   own_bytes: Int,
 }
 
-pub fn render(report: Report, machine: MachineMemory) -> Text {
+pub fn render(report: Report, forecasts: [Forecast], machine: MachineMemory) -> Text {
   document = Document {
     page_bytes: report.geometry.page_bytes,
     entry_bytes: report.geometry.entry_bytes,
@@ -57,6 +59,7 @@ pub fn render(report: Report, machine: MachineMemory) -> Text {
     sources: report.sources_by_cost().map(row => source(row)),
     processes: report.processes.map(row => process(row, report.keeps_regions)),
     unread: report.unread.map(unread => Unread { pid: unread.id, reason: unread.reason.message() }),
+    projections: forecasts,
   }
 
   json.pretty(json.encode(document)) + "\n"

@@ -18,12 +18,13 @@ type ProcessId = Int where it >= 1
 // Works out which regions of memory cost these processes their page tables.
 data Options {
   ids: List<ProcessId>,
-  name: List<Text>,     // also measure every process that has this name
-  children: Bool,       // also measure their children, and theirs
-  regions: Bool,        // also list each process's regions, with their tables at each level
-  json: Bool,           // print JSON, with every row, in bytes
-  top: Size = 10,       // how many rows to list in each table
-  entries: Text?,       // the entries in a table of each level, lowest first, as in 512,512,512,512
+  name: List<Text>,  // also measure every process that has this name
+  children: Bool,  // also measure their children, and theirs
+  more_workers: Size = 100,  // how many new workers to project
+  regions: Bool,  // also list each process's regions, with their tables at each level
+  json: Bool,  // print JSON, with every row, in bytes
+  top: Size = 10,  // how many rows to list in each table
+  entries: Text?,  // the entries in a table of each level, lowest first, as in 512,512,512,512
   entry_size: Int = 8,  // the bytes in an entry
 } where not ids.is_empty() or not name.is_empty(), "give a PID or a --name"
 
@@ -100,10 +101,14 @@ fn main() -> u8 {
 
   if report.processes.is_empty() { return 1 }
 
+  forecasts = report.projection.forecasts(options.more_workers) catch _ {
+    return complain(2, "--more-workers is too large to project")
+  }
+
   output = if options.json {
-    export.render(report, machine)
+    export.render(report, forecasts, machine)
   } else {
-    text.render(report, machine, options.top)
+    text.render(report, forecasts, machine, options.top)
   }
 
   io.with_stdout(add => add(output)) catch e { return complain(3, "the output is incomplete: {e}") }

@@ -72,6 +72,17 @@ test "a shared cache costs tables in each worker that has touched it" with scena
                2,072    2,072            0  3 MiB   11  db
                   16       16            0  3 MiB   10  db
 
+          What the tables would cost
+          PAGES        SHARED MEMORY     THESE  NEW WORKER  WITH 100 MORE  PAGES TO RESERVE
+          as now       as touched      6.1 MiB       4 MiB      408.8 MiB               0 B
+          as now       all touched    24.1 MiB       8 MiB      827.6 MiB               0 B
+          up to 2 MiB  as touched       56 KiB      24 KiB        2.4 MiB             4 GiB
+          up to 2 MiB  all touched      96 KiB      32 KiB        3.2 MiB             4 GiB
+          up to 1 GiB  as touched       44 KiB      16 KiB        1.6 MiB             4 GiB
+          up to 1 GiB  all touched      48 KiB      16 KiB        1.6 MiB             4 GiB
+          A new worker is taken to be like the costliest process. What's unexplained isn't projected.
+          Larger pages are reserved ones (hugetlb), for shared memory and mostly resident private memory.
+
           """,
     }
   })
@@ -178,5 +189,23 @@ test "a worker that ends meanwhile is named, and is an error only if it was aske
     expect result.exit_code == 0 and result.stderr.starts_with("pagetables: process 13: it isn't")
     expect has_row(result, "Measured 3 processes, and 1 that couldn't be read")
     expect run_command("13 --name db").exit_code == 1
+  })
+}
+
+test "each new worker adds its own tables, and no more shared pages" (more: u16) with scenarios {
+  with_processes(database(), () => {
+    document = json.parse(run_command("--name db --json --more-workers {more}").stdout)
+    projections = document.at("projections")
+    expect projections.item(0).at("with_more_bytes").int() == (6212 + 4124 * Int(more)) * 1024
+    expect projections.item(2).at("reserve_bytes").int() == 4 * gib + 3 * 4 * mib
+  })
+}
+
+test "a projection that's too large to work out is refused" with scenarios {
+  with_processes(database(), () => {
+    expect run_command("12 --more-workers {1 << 50}") == CommandResult {
+      exit_code: 2,
+      stderr: "pagetables: --more-workers is too large to project\n",
+    }
   })
 }

@@ -3,6 +3,7 @@ import ./cost { Balance, Cost, RegionCost }
 import ./geometry { Geometry }
 import ./memory { Region, Source }
 import ./processes { Snapshot, Unreadable }
+import ./projection { Projection }
 
 // The regions that map one source, in all of the processes.
 pub data SourceRow {
@@ -36,11 +37,12 @@ pub type Report {
   pub readonly shared_tables: Int = 0,
   pub readonly shared_bytes: Int = 0,
   pub readonly balance: Balance = Balance(0, 0),
+  pub readonly projection: Projection,
   sources: Map<Source, SourceRow> = Map(),
 }
 
 pub fn Report.new(take geometry: Geometry, keeps_regions: Bool) -> Report {
-  Report { geometry, keeps_regions }
+  Report { geometry, keeps_regions, projection: Projection(geometry) }
 }
 
 pub fn Report.add(edit self, snapshot: Snapshot) {
@@ -54,6 +56,7 @@ pub fn Report.add(edit self, snapshot: Snapshot) {
     total.own_bytes += row.own_bytes
   }
 
+  @projection.add(snapshot.memory, @geometry)
   balance = Balance(counted.bytes(), snapshot.kernel_bytes)
   @shared_tables += counted.shared_tables
   @shared_bytes += counted.shared_bytes

@@ -3,6 +3,7 @@ import printf
 import unicode
 import ./geometry { Geometry }
 import ./proc_text { MachineMemory }
+import ./projection { Forecast }
 import ./report { ProcessRow, Report }
 
 const neighbors_label = "Serving neighboring regions"
@@ -10,11 +11,12 @@ const unexplained_label = "Unexplained"
 const kernel_label = "The kernel's figure (VmPTE)"
 
 // Each table lists its `top` costliest rows, and adds up the rest in one more.
-pub fn render(report: Report, machine: MachineMemory, top: Size) -> Text {
+pub fn render(report: Report, forecasts: [Forecast], machine: MachineMemory, top: Size) -> Text {
   var parts: List<Text> = [
     overview(report, machine),
     by_region(report, top),
     by_process(report, top),
+    projected(report, forecasts),
   ]
   if report.keeps_regions {
     for process in report.processes { parts.push(regions_of(process, report.geometry)) }
@@ -114,6 +116,33 @@ fn process_row(group: [ProcessRow], id: Str, name: Str) -> List<Text> {
     id,
     "{name}{mark}",
   ]
+}
+
+const projection_notes = """
+    A new worker is taken to be like the costliest process. What's unexplained isn't projected.
+    Larger pages are reserved ones (hugetlb), for shared memory and mostly resident private memory.
+
+    """
+
+fn projected(report: Report, forecasts: [Forecast]) -> Text {
+  more = "WITH {forecasts[0].more_workers.with_commas()} MORE"
+  var rows: List<List<Text>> = [
+    ["PAGES", "SHARED MEMORY", "THESE", "NEW WORKER", more, "PAGES TO RESERVE"],
+  ]
+  for forecast in forecasts {
+    is_as_now = forecast.page_limit == report.geometry.page_bytes
+    rows.push([
+      if is_as_now { "as now" } else { "up to {rounded(forecast.page_limit)}" },
+      if forecast.is_all_touched { "all touched" } else { "as touched" },
+      rounded(forecast.total_bytes),
+      rounded(forecast.worker_bytes),
+      rounded(forecast.with_more_bytes),
+      rounded(forecast.reserve_bytes),
+    ])
+  }
+
+  table_text = unicode.format_table(rows, [:left, :left, :right, :right, :right, :right])
+  "What the tables would cost\n{table_text}{projection_notes}"
 }
 
 // The levels' columns have all the tables that a region needs, so neighbors' may overlap. COST has

@@ -132,6 +132,16 @@ def test_each_worker_pays_for_the_cache_that_it_has_touched(subject):
     assert (cache["touched_by"], cache["own_bytes"]) == (3, (514 + 2 * 1027) * PAGE), cache
 
 
+def test_the_projection_for_a_touched_cache_comes_true(subject):
+    subject.map("shared", 3 * PAGE, 3 * GIB)
+    subject.do("write", 3 * PAGE, GIB, 7 * BLOCK)
+    [projected] = [row["total_bytes"] for row in report(subject.pid)["projections"]
+                   if row["is_all_touched"] and row["page_limit"] == PAGE]
+    subject.do("write", 3 * PAGE, 3 * GIB, BLOCK)
+    subject.do("write", 3 * GIB, PAGE)
+    assert report(subject.pid)["totals"]["kernel_bytes"] == projected
+
+
 def test_random_layouts_leave_nothing_unexplained(subject):
     chance = random.Random(1)
     at = 0
