@@ -1,6 +1,6 @@
 // What a process's tables cost at all levels, and how that compares with the kernel's figure.
-import ./geometry { Geometry }
-import ./tally { Run }
+import ./geometry { Geometry, Level }
+import ./tally { Run, Tally }
 
 pub data RegionCost {
   required: List<Int>,  // the tables that it needs at each level, lowest first
@@ -14,21 +14,80 @@ pub data Cost { regions: List<RegionCost>, shared_tables: Int, shared_bytes: Int
 
 pub fn Cost.bytes(self) -> Int { @regions.sum(region => region.own_bytes) + @shared_bytes }
 
+// The size of all the tables that any run needs, each taken once.
+pub spec fn bytes_needed(runs: [Run], levels: [Level]) -> Int {
+  levels.sum(level => tally.tables_needed(runs, level.span) * level.table_bytes)
+}
+
+// The size of the tables that a region needs and no other does.
+pub spec fn bytes_owned(runs: [Run], levels: [Level], region: Int) -> Int {
+  levels.sum(level => tally.tables_owned(runs, level.span, region) * level.table_bytes)
+}
+
 pub fn cost_of(runs: [Run], region_count: Size, geometry: Geometry) -> Cost {
+  claim result.regions.size == region_count
+  claim every at, region in result.regions {
+    region.own_bytes == bytes_owned(runs, geometry.levels, at)
+      and region.required.size == geometry.levels.size
+      and every depth, level in geometry.levels {
+        region.required[depth] == tally.tables_required(runs, level.span, at)
+      }
+  }
+
+  claim result.bytes() == bytes_needed(runs, geometry.levels)
+
   nothing = RegionCost { required: [], own_tables: 0, own_bytes: 0 }
   var cost = Cost { regions: List.filled(region_count, nothing), shared_tables: 0, shared_bytes: 0 }
-  for level in geometry.levels {
-    tables = tally.count_tables(runs, region_count, level.span)
-    cost.shared_tables += tables.shared
-    cost.shared_bytes += tables.shared * level.table_bytes
-    for at, edit region in cost.regions {
-      region.required.push(tables.required[at])
-      region.own_tables += tables.own[at]
-      region.own_bytes += tables.own[at] * level.table_bytes
+  for depth, level in geometry.levels {
+    invariant cost.regions.size == region_count
+    invariant every at, region in cost.regions {
+      region.own_bytes == bytes_owned(runs, geometry.levels[..depth], at)
+        and region.required.size == depth
+        and every lower in 0..depth {
+          region.required[lower] == tally.tables_required(runs, geometry.levels[lower].span, at)
+        }
     }
+
+    invariant cost.regions.sum(region => region.own_bytes) + cost.shared_bytes
+      == bytes_needed(runs, geometry.levels[..depth])
+
+    cost.add_level(tally.count_tables(runs, region_count, level.span), level.table_bytes)
   }
 
   cost
+}
+
+fn Cost.add_level(edit self, tables: Tally, table_bytes: Size) {
+  require tables.own.size == @regions.size, tables.required.size == @regions.size
+  claim @regions.size == old @regions.size
+  claim every at, region in @regions {
+    region.own_bytes == (old @regions)[at].own_bytes + tables.own[at] * table_bytes
+      and region.required == (old @regions)[at].required + [tables.required[at]]
+  }
+
+  claim @regions.sum(region => region.own_bytes)
+    == (old @regions).sum(region => region.own_bytes) + tables.own.sum() * table_bytes
+  claim @shared_bytes == old @shared_bytes + tables.shared * table_bytes
+
+  @shared_tables += tables.shared
+  @shared_bytes += tables.shared * table_bytes
+  spec before = @regions
+  for at in 0..@regions.size {
+    invariant @regions.size == before.size
+    invariant every later in at..before.size { @regions[later] == before[later] }
+    invariant every done in 0..at {
+      @regions[done].own_bytes == before[done].own_bytes + tables.own[done] * table_bytes
+        and @regions[done].required == before[done].required + [tables.required[done]]
+    }
+
+    invariant @regions.sum(region => region.own_bytes)
+      == before.sum(region => region.own_bytes) + tables.own[..at].sum() * table_bytes
+
+    edit region = @regions[at]
+    region.required.push(tables.required[at])
+    region.own_tables += tables.own[at]
+    region.own_bytes += tables.own[at] * table_bytes
+  }
 }
 
 // The count beside the kernel's figure. The difference is negative if more was counted.
