@@ -40,22 +40,22 @@ pub type Report {
   pub readonly projection: Projection,
   sources: Map<Source, SourceRow> = Map(),
 }
+  // The rows add up to what was counted, so none of them holds any of what's unexplained.
+  claim @sources.values().sum(row => row.own_bytes) + @shared_bytes == @balance.counted_bytes
 
 pub fn Report.new(take geometry: Geometry, keeps_regions: Bool) -> Report {
   Report { geometry, keeps_regions, projection: Projection(geometry) }
 }
 
 pub fn Report.add(edit self, snapshot: Snapshot) {
+  // A process adds all of its own tables, whatever the others have, and whatever the kernel says.
+  claim @balance.counted_bytes
+    == old @balance.counted_bytes + cost.bytes_needed(snapshot.memory.runs, @geometry.levels)
+  claim @balance.kernel_bytes == old @balance.kernel_bytes + snapshot.kernel_bytes
+
   regions = snapshot.memory.regions
   counted = cost.cost_of(snapshot.memory.runs, regions.size, @geometry)
-  for source, row in rows_by_source(regions, counted) {
-    edit total = @sources.get_or_insert(source, SourceRow { source })
-    total.touched_by += row.touched_by
-    total.mapped_bytes = max(total.mapped_bytes, row.mapped_bytes)
-    total.own_tables += row.own_tables
-    total.own_bytes += row.own_bytes
-  }
-
+  add_rows(edit @sources, rows_by_source(regions, counted).values())
   @projection.add(snapshot.memory, @geometry)
   balance = Balance(counted.bytes(), snapshot.kernel_bytes)
   @shared_tables += counted.shared_tables
@@ -81,9 +81,31 @@ pub fn Report.sources_by_cost(self) -> List<SourceRow> {
   @sources.values().sorted_by(row => -row.own_bytes)
 }
 
+fn add_rows(edit totals: Map<Source, SourceRow>, rows: [SourceRow]) {
+  claim totals.values().sum(row => row.own_bytes)
+    == (old totals).values().sum(row => row.own_bytes) + rows.sum(row => row.own_bytes)
+
+  for at, added in rows {
+    invariant totals.values().sum(row => row.own_bytes)
+      == (old totals).values().sum(row => row.own_bytes) + rows[..at].sum(row => row.own_bytes)
+
+    edit total = totals.get_or_insert(added.source, SourceRow { source: added.source })
+    total.touched_by += added.touched_by
+    total.mapped_bytes = max(total.mapped_bytes, added.mapped_bytes)
+    total.own_tables += added.own_tables
+    total.own_bytes += added.own_bytes
+  }
+}
+
 fn rows_by_source(regions: [Region], counted: Cost) -> Map<Source, SourceRow> {
+  require regions.size == counted.regions.size
+  claim result.values().sum(row => row.own_bytes) == counted.regions.sum(region => region.own_bytes)
+
   var rows = Map<Source, SourceRow>()
   for at, region in regions {
+    invariant rows.values().sum(row => row.own_bytes)
+      == counted.regions[..at].sum(each => each.own_bytes)
+
     edit row = rows.get_or_insert(region.source, SourceRow { source: region.source })
     if counted.regions[at].is_touched() { row.touched_by = 1 }
     row.mapped_bytes += region.size()
