@@ -155,6 +155,39 @@ def test_random_layouts_leave_nothing_unexplained(subject):
     assert len(subject.tables()) > 100
 
 
+def test_a_terabyte_and_many_regions(subject):
+    subject.map("private", 0, 1024 * GIB)
+    subject.do("read", 0, 1024 * GIB, 32 * BLOCK)
+    for i in range(1, 20_001):
+        subject.map("private", 1024 * GIB + i * MIB, PAGE)
+        subject.do("write", 1024 * GIB + i * MIB, 1)
+    tables = subject.tables()
+    assert tables[0] == [16_384, 1024, 2] and len(tables) == 20_001
+
+
+CHURN = """
+import mmap, os, random, time
+regions, end = [None] * 500, time.time() + 60
+print(flush=True)
+while time.time() < end:
+    region = regions[random.randrange(500)] = mmap.mmap(-1, random.randint(1, 2000) << 12, mmap.MAP_PRIVATE)
+    region[random.randrange(len(region))] = 1
+    if random.random() < 0.01:
+        os.waitpid(os.fork() or os._exit(0), 0)
+"""
+
+
+def test_a_process_that_keeps_changing(_):
+    with subprocess.Popen([sys.executable, "-c", CHURN], stdout=subprocess.PIPE) as busy:
+        try:
+            busy.stdout.readline()
+            for library in ["", "./old_kernel.so"] * 25:
+                found = report(busy.pid, "--children", LD_PRELOAD=library)
+                assert found["processes"][0]["pid"] == busy.pid
+        finally:
+            busy.kill()
+
+
 def test_a_process_whose_first_thread_has_exited(subject):
     subject.map("private", 0, GIB)
     subject.do("write", 0, GIB, BLOCK)
