@@ -27,7 +27,12 @@ pub data Snapshot {
 
 pub fn snapshot(id: Int, geometry: Geometry) -> Snapshot {
   thread = thread_with_memory(id)
-  pagemap = Pagemap.open(thread) catch refusal { fail unreadable(refusal) }
+  pagemap = Pagemap.open(thread) catch refusal {
+    // Once a process has exited, its pagemap belongs to root, so its own user is denied too.
+    if status(thread).table_bytes is none { fail Unreadable.gone }
+    fail unreadable(refusal)
+  }
+
   before = status(thread)
   regions = proc_text.parse_smaps(read(thread, "smaps"), geometry.page_bytes) catch Malformed(e) {
     fail malformed(e)

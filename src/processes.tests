@@ -38,6 +38,12 @@ test "a process that can't be read has no snapshot" {
   expect Kernel.open_count == 0
 }
 
+test "a process that exits just before it's opened is gone, and not denied" {
+  start([FakeProcess { ..worker(), table_kib: none, refusal: :denied }])
+  Fs.read.answer_next(:ok(copy worker().status().bytes))
+  expect snapshot(7, x86()) fails Unreadable.gone
+}
+
 test "a failed scan isn't taken for an empty region" {
   start([FakeProcess { ..worker(), scan_refusal: :other("Bad address") }])
   expect snapshot(7, x86()) fails Unreadable.failed("its pagemap can't be read: Bad address")
