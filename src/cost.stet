@@ -39,7 +39,6 @@ pub fn cost_of(runs: [Run], region_count: Size, geometry: Geometry) -> Cost {
   nothing = RegionCost { required: [], own_tables: 0, own_bytes: 0 }
   var cost = Cost { regions: List.filled(region_count, nothing), shared_tables: 0, shared_bytes: 0 }
   for depth, level in geometry.levels {
-    invariant cost.regions.size == region_count
     invariant every at, region in cost.regions {
       region.own_bytes == bytes_owned(runs, geometry.levels[..depth], at)
         and region.required.size == depth
@@ -71,18 +70,7 @@ fn Cost.add_level(edit self, tables: Tally, table_bytes: Size) {
 
   @shared_tables += tables.shared
   @shared_bytes += tables.shared * table_bytes
-  spec before = @regions
   for at in 0..@regions.size {
-    invariant @regions.size == before.size
-    invariant every later in at..before.size { @regions[later] == before[later] }
-    invariant every done in 0..at {
-      @regions[done].own_bytes == before[done].own_bytes + tables.own[done] * table_bytes
-        and @regions[done].required == before[done].required + [tables.required[done]]
-    }
-
-    invariant @regions.sum(region => region.own_bytes)
-      == before.sum(region => region.own_bytes) + tables.own[..at].sum() * table_bytes
-
     edit region = @regions[at]
     region.required.push(tables.required[at])
     region.own_tables += tables.own[at]

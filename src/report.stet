@@ -85,10 +85,7 @@ fn add_rows(edit totals: Map<Source, SourceRow>, rows: [SourceRow]) {
   claim totals.values().sum(row => row.own_bytes)
     == (old totals).values().sum(row => row.own_bytes) + rows.sum(row => row.own_bytes)
 
-  for at, added in rows {
-    invariant totals.values().sum(row => row.own_bytes)
-      == (old totals).values().sum(row => row.own_bytes) + rows[..at].sum(row => row.own_bytes)
-
+  for added in rows {
     edit total = totals.get_or_insert(added.source, SourceRow { source: added.source })
     total.touched_by += added.touched_by
     total.mapped_bytes = max(total.mapped_bytes, added.mapped_bytes)

@@ -33,15 +33,15 @@ pub fn count_tables(runs: [Run], region_count: Size, span: Span) -> Tally {
 
   // The highest table so far, the last region that needed it, and whether another did too.
   var latest = -1, latest_region = 0, is_latest_shared = false
-  proof nothing_is_needed(runs[..0], span)
   for at, run in runs {
-    invariant required.size == region_count and own.size == region_count
     invariant every region in 0..region_count {
       required[region] == tables_required(runs[..at], span, region)
         and own[region] == tables_owned(runs[..at], span, region)
     }
 
     invariant own.sum() + shared == tables_needed(runs[..at], span)
+
+    // No table above `latest` is needed yet, so it's the only one that this run can meet again.
     invariant is_latest(runs[..at], span, latest, latest_region, is_latest_shared)
     invariant latest == -1
       or (at > 0
@@ -49,7 +49,6 @@ pub fn count_tables(runs: [Run], region_count: Size, span: Span) -> Tally {
         and 0 <= latest_region <= runs[at - 1].region)
 
     prove runs[..at + 1] == runs[..at] + [run]
-    prove latest <= run.start / span <= (run.end - 1) / span
     proof add_run(runs[..at], run, span, latest, latest_region, is_latest_shared)
 
     // A page that's as large as a table's whole span is mapped from the level above.
@@ -138,14 +137,6 @@ spec fn is_latest(runs: [Run], span: Span, latest: Int, region: Int, is_shared: 
     and is_shared == another_needs(runs, span, region, latest)
 }
 
-proof fn nothing_is_needed(runs: [Run], span: Span) {
-  require runs.size == 0
-  claim tables_needed(runs, span) == 0
-  claim every region: Int {
-    tables_required(runs, span, region) == 0 and tables_owned(runs, span, region) == 0
-  }
-}
-
 // How one more run changes each count.
 proof fn add_run(
   done: [Run],
@@ -188,7 +179,6 @@ proof fn add_run(
     is_latest(all, span, latest, latest_region, is_shared)
   }
 
-  prove 0 <= first <= last < max_address
   count_changes(
     max_address,
     n => is_needed(done, span, n),
@@ -222,7 +212,6 @@ proof fn required_step(
 
   claim tables_required(all, span, region) == tables_required(done, span, region) + added
 
-  prove 0 <= first <= last < max_address
   count_changes(
     max_address,
     n => region_needs(done, span, region, n),
@@ -261,7 +250,6 @@ proof fn owned_step(
     and not is_shared
   claim tables_owned(all, span, region) == tables_owned(done, span, region) + added - Int(loses)
 
-  prove 0 <= first <= last < max_address
   count_changes(
     max_address,
     n => owns(done, span, region, n),
