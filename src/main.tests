@@ -98,6 +98,20 @@ test "the kernel's figure changes only what's unexplained" (table_kib: u16) with
   })
 }
 
+test "the new worker and the mapped size are the largest, in whatever order they come"
+    with scenarios {
+  var running = database()
+  running[0].regions[2].end -= gib
+  running[2].regions[2].end -= 2 * gib
+  with_processes(running, () => {
+    result = run_command(each("10 11 12", "12 10 11", "11 12 10"))
+    expect has_row(result, "6,164 1,541 2 of 3 4 GiB shared /dev/shm/cache")
+    expect has_row(result, "as now as touched 6.1 MiB 4 MiB 408.8 MiB 0 B")
+    expect has_row(result, "as now all touched 18.1 MiB 8 MiB 821.6 MiB 0 B")
+    expect has_row(result, "up to 2 MiB as touched 56 KiB 24 KiB 2.4 MiB 4 GiB")
+  })
+}
+
 test "rows past --top are added up, and not dropped" with scenarios {
   with_processes(database(), () => {
     result = run_command("10 11 12 --top 1")

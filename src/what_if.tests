@@ -26,6 +26,16 @@ test "files, the heap and the stack don't move" {
   expect moved(named(:anonymous, each("[heap]", "[stack]"), gib, gib)) is none
 }
 
+test "a region that can't be accessed doesn't move" {
+  usable = each(
+    named(:shared, "/dev/shm/cache", gib),
+    named(:anonymous, "[anonymous]", gib, gib),
+    region(:shared, 0, gib, page_bytes: 2 * mib),
+  )
+  expect moved(usable) == gib
+  expect moved(Region { ..usable, is_accessible: false }) is none
+}
+
 test "reserved huge pages only move to larger ones" {
   cache = region(:shared, 0, gib, page_bytes: 2 * mib)
   expect moved(cache) == gib
