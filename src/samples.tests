@@ -1,6 +1,9 @@
 // Made-up machines and regions, for the tests of several modules.
 import ./geometry { Address, Geometry, Paging, Span }
 import ./memory { Kind, Memory, Pages, Region, Source }
+import ./proc_text { MachineMemory }
+import ./processes { Snapshot }
+import ./report { Report }
 
 pub const page = 4096
 pub const mib = 1 << 20
@@ -31,3 +34,25 @@ pub fn memory_of(regions: [Region], present: [Pages]) -> Memory {
 
   memory
 }
+
+// A process with one page in each of two neighboring regions, and one more in a far-off cache.
+pub fn small_snapshot(id: Int, kernel_bytes: Size, has_changed: Bool = false) -> Snapshot {
+  cache = Region {
+    ..region(:shared, 1024 * gib, 4 * mib),
+    source: Source { kind: :shared, name: "/dev/shm/cache", inode: "5" },
+    resident_bytes: page,
+    proportional_bytes: 1024,
+  }
+
+  regions = [region(:file, 0, mib), region(:anonymous, mib, mib), cache]
+  memory = memory_of(regions, [pages(0), pages(mib), pages(1024 * gib)])
+  Snapshot { id, name: "db", memory, kernel_bytes, has_changed }
+}
+
+pub fn report_of(snapshots: [Snapshot], keeps_regions: Bool = false) -> Report {
+  var report = Report(x86(), keeps_regions)
+  for snapshot in snapshots { report.add(snapshot) }
+  report
+}
+
+pub const machine = MachineMemory { total_bytes: 8 * gib, available_bytes: gib, table_bytes: mib }
