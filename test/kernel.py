@@ -1,9 +1,13 @@
 #!/usr/bin/env python3
 """Runs the built program on real processes, whose tables are known, and on the real kernel."""
+import array
+import glob
 import json
 import os
 import platform
 import random
+import re
+import shutil
 import subprocess
 import sys
 import time
@@ -196,6 +200,109 @@ def test_a_process_whose_first_thread_has_exited(subject):
     while "VmPTE" in open(f"/proc/{subject.pid}/status").read():
         time.sleep(0.01)
     assert subject.tables() == {0: [512, 1, 1]}
+
+
+def read_proc(pid, name):
+    with open(f"/proc/{pid}/{name}") as file:
+        return file.read()
+
+
+def wait_for_state(pid, state):
+    deadline = time.time() + 30
+    while f"State:\t{state}" not in read_proc(pid, "status"):
+        assert time.time() < deadline, f"process {pid} never reached state {state}"
+        time.sleep(0.01)
+    time.sleep(0.1)  # The state is set just before the process leaves the processor.
+
+
+def state_of(pid):
+    """What a process's memory is like, and whether it has run. It leaves out what other processes
+    can change, such as how many of them map a library."""
+    status = read_proc(pid, "status")
+    state = {"status": re.findall(r"^(?:State|VmPTE|VmSize|\w+_ctxt_switches):.*", status, re.M)}
+    with open(f"/proc/{pid}/pagemap", "rb", 0) as pagemap, open(f"/proc/{pid}/mem", "rb", 0) as memory:
+        for entry in re.split(r"^(?=[0-9a-f]+-)", read_proc(pid, "smaps"), flags=re.M)[1:]:
+            start, end = (int(digits, 16) for digits in entry.split()[0].split("-"))
+            if not BASE <= start < 2 * BASE:
+                state[hex(start)] = entry.splitlines()[0]
+                continue
+            entries = array.array("Q", os.pread(pagemap.fileno(), (end - start) // PAGE * 8, start // PAGE * 8))
+            assert len(entries) == (end - start) // PAGE
+            # The top bits say if a page is present, swapped, a guard, write-protected or written.
+            flags = {start + at * PAGE: bits >> 55 for at, bits in enumerate(entries) if bits >> 55}
+            contents = [os.pread(memory.fileno(), PAGE, at) for at, bits in flags.items() if bits >> 8]
+            state[hex(start)] = entry, flags, hash(tuple(contents))
+    return state
+
+
+def test_measuring_changes_nothing(subject):
+    for at, kind in enumerate(["shared", "private", "private"]):
+        subject.map(kind, at * GIB, 32 * BLOCK)
+        subject.do("write", at * GIB, 8 * BLOCK, 100 * PAGE)
+        subject.do("read", at * GIB + 16 * BLOCK, 8 * BLOCK, BLOCK)
+        subject.do("discard", at * GIB + 16 * BLOCK, PAGE)
+    subject.can("guard", GIB + 30 * BLOCK, PAGE)
+    is_tracked = subject.can("track", 2 * GIB, 32 * BLOCK)
+    subject.do("private", 3 * GIB, 4 * BLOCK)
+    subject.can("huge", 3 * GIB, 4 * BLOCK)
+    subject.do("write", 3 * GIB, 2 * BLOCK, BLOCK)
+    subject.can("small", 3 * GIB, 4 * BLOCK)  # so that the kernel doesn't make more of them later
+    wait_for_state(subject.pid, "S")
+
+    state_of(subject.pid)  # Reading the contents marks the pages as referenced.
+    before = state_of(subject.pid)
+    for library in ["", "./old_kernel.so"]:
+        assert len(tables_of(report(subject.pid, LD_PRELOAD=library)["processes"][0])) == 4
+        after = state_of(subject.pid)
+        assert after == before, [key for key in {**before, **after} if before.get(key) != after.get(key)]
+    if not is_tracked:
+        return "the part about write protection, since this kernel can't track writes"
+
+
+# These system calls only read, or only affect the tool itself.
+HARMLESS = """
+    access arch_prctl brk clock_gettime clock_nanosleep close epoll_create1 epoll_ctl epoll_pwait
+    epoll_pwait2 epoll_wait eventfd2 exit exit_group fstat fstatfs futex getcwd getdents64 getpid
+    getrandom gettid lseek madvise mmap mprotect mremap munmap nanosleep newfstatat poll ppoll prctl
+    pread64 preadv2 read readlink readlinkat rseq rt_sigaction rt_sigprocmask sched_getaffinity
+    sched_yield set_robust_list set_tid_address sigaltstack statx
+""".split()
+
+
+def only_looks(call, pid):
+    """Judges one line of strace's output, in which each descriptor is followed by its path."""
+    name, arguments = call.split("(", 1)
+    if name in ["openat", "openat2"]:
+        # Even reading a process's mem, cmdline or environ can bring its pages in.
+        path = os.path.normpath(arguments.split('"')[1])
+        return ("O_RDONLY" in arguments and not re.search("O_CREAT|O_TRUNC", arguments)
+                and not re.match(rf"/proc/{pid}/(?!(status|smaps|pagemap)$)", path))
+    patterns = {
+        "write": r"[12]<|\d+<anon_inode:\[eventfd\]>",
+        "ioctl": r"\d+</proc/\d+/pagemap>, (PAGEMAP_SCAN|_IOC\(_IOC_READ\|_IOC_WRITE, 0x66, 0x10,)|.*, TCGETS",
+        "fcntl": r".*, F_(GET|SETFD|DUPFD)",
+        "prlimit64": r"0,",
+        "clone": r".*CLONE_THREAD",
+        "clone3": r".*CLONE_THREAD",
+        "execve": re.escape(f'"{os.environ["PROGRAM"]}"'),
+    }
+    return name in HARMLESS or name in patterns and re.match(patterns[name], arguments)
+
+
+def test_every_system_call_only_looks(subject):
+    # The limits in package.stet don't cover kernel.c, so this watches the whole program.
+    if os.geteuid() != 0 or not shutil.which("strace"):
+        return "tracing the tool takes root and strace"
+    subject.map("shared", 0, GIB)
+    subject.do("write", 0, GIB, 8 * BLOCK)
+    for name, options in [("scan", []), ("entries", ["-E", "LD_PRELOAD=./old_kernel.so"])]:
+        subprocess.check_output(["strace", "-ff", "-y", "-qq", "-e", "signal=none", "-o", name, *options,
+                                 os.environ["PROGRAM"], str(subject.pid), "--children", "--regions"])
+        calls = [line for trace in glob.glob(f"{name}.*") for line in open(trace)]
+        assert any(f"/proc/{subject.pid}/pagemap" in call for call in calls)
+        for call in calls:
+            # old_kernel.so makes that file, and the tool's exit can cut another thread's call short.
+            assert call.startswith(('creat("scan_was_refused"', "???")) or only_looks(call, subject.pid), call
 
 
 if platform.machine() != "x86_64":

@@ -2,15 +2,20 @@
 // "ok" or "no". Offsets and sizes are in bytes, and offsets count from `base`, which nothing else
 // is near, so that its tables are known exactly.
 #define _GNU_SOURCE
+#include <linux/userfaultfd.h>
 #include <pthread.h>
 #include <stdint.h>
 #include <stdio.h>
 #include <string.h>
+#include <sys/ioctl.h>
 #include <sys/mman.h>
+#include <sys/syscall.h>
 #include <unistd.h>
 
 #define MADV_COLLAPSE_NOW 25
 #define MADV_GUARD 102
+#define FAULTS_OF_USER_ONLY 1
+#define TRACK_WRITES (1 << 15)
 
 static char *const base = (char *)((uintptr_t)1 << 44);
 
@@ -32,6 +37,14 @@ static int start_worker(volatile char *at, size_t size, size_t step) {
   return read(ready[0], &byte, 1) == 1;
 }
 
+// Has the kernel track writes to a range. Only such a range can be write-protected by a scan.
+static int track_writes(char *at, size_t size) {
+  int faults = syscall(SYS_userfaultfd, FAULTS_OF_USER_ONLY);
+  struct uffdio_api api = {.api = UFFD_API, .features = TRACK_WRITES};
+  struct uffdio_register range = {.range = {(uintptr_t)at, size}, .mode = UFFDIO_REGISTER_MODE_WP};
+  return faults >= 0 && !ioctl(faults, UFFDIO_API, &api) && !ioctl(faults, UFFDIO_REGISTER, &range);
+}
+
 static int obey(const char *command, char *at, size_t size, size_t step) {
   if (!strcmp(command, "shared")) return map(at, size, MAP_SHARED | MAP_NORESERVE);
   if (!strcmp(command, "hugetlb")) return map(at, size, MAP_SHARED | MAP_HUGETLB);
@@ -41,6 +54,7 @@ static int obey(const char *command, char *at, size_t size, size_t step) {
   if (!strcmp(command, "collapse")) return !madvise(at, size, MADV_COLLAPSE_NOW);
   if (!strcmp(command, "guard")) return !madvise(at, size, MADV_GUARD);
   if (!strcmp(command, "discard")) return !madvise(at, size, MADV_DONTNEED);
+  if (!strcmp(command, "track")) return track_writes(at, size);
   if (!strcmp(command, "worker")) return start_worker(at, size, step);
   for (size_t i = 0; i < size; i += step) {
     if (!strcmp(command, "write")) at[i] = 1; else (void)((volatile char *)at)[i];
