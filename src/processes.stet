@@ -27,13 +27,16 @@ pub data Snapshot {
 
 pub fn snapshot(id: Int, geometry: Geometry) -> Snapshot {
   thread = thread_with_memory(id)
+
+  // This has to come before the open. If a child of vfork runs another program just after that, its
+  // pagemap stays live on the parent's memory, and only the change in this figure shows it.
+  before = status(thread)
   pagemap = Pagemap.open(thread) catch refusal {
     // Once a process has exited, its pagemap belongs to root, so its own user is denied too.
     if status(thread).table_bytes is none { fail Unreadable.gone }
     fail unreadable(refusal)
   }
 
-  before = status(thread)
   regions = proc_text.parse_smaps(read(thread, "smaps"), geometry.page_bytes) catch Malformed(e) {
     fail malformed(e)
   }

@@ -40,7 +40,7 @@ test "a process that can't be read has no snapshot" {
 
 test "a process that exits just before it's opened is gone, and not denied" {
   start([FakeProcess { ..worker(), table_kib: none, refusal: :denied }])
-  Fs.read.answer_next(:ok(copy worker().status().bytes))
+  for _ in 0..each(1, 2) { Fs.read.answer_next(:ok(copy worker().status().bytes)) }
   expect snapshot(7, x86()) fails Unreadable.gone
 }
 

@@ -8,6 +8,7 @@ import platform
 import random
 import re
 import shutil
+import signal
 import subprocess
 import sys
 import time
@@ -215,6 +216,68 @@ def wait_for_state(pid, state):
     time.sleep(0.1)  # The state is set just before the process leaves the processor.
 
 
+def run_interrupted(pid, step, change):
+    """Runs the tool, and calls `change` while pause.c has it stopped after `step`."""
+    variables = {**os.environ, "LD_PRELOAD": "./pause.so", "PAUSE_AFTER": step}
+    with subprocess.Popen([os.environ["PROGRAM"], "--json", str(pid)], env=variables, text=True,
+                          stdout=subprocess.PIPE, stderr=subprocess.PIPE) as tool:
+        try:
+            wait_for_state(tool.pid, "T")
+            change()
+        finally:
+            tool.send_signal(signal.SIGCONT)
+        output, errors = tool.communicate()
+    return tool.returncode, output, errors
+
+
+def is_marked(pid, step, change):
+    code, output, errors = run_interrupted(pid, step, change)
+    assert (code, errors) == (0, ""), (code, errors)
+    return json.loads(output)["processes"][0]["has_changed"]
+
+
+def test_a_process_that_grows_while_it_is_read_is_marked(subject):
+    subject.map("private", 0, GIB)
+    for block, step in enumerate(["open", "scan"]):
+        assert is_marked(subject.pid, step, lambda: subject.do("write", block * BLOCK, PAGE))
+        assert not is_marked(subject.pid, step, lambda: None)
+
+
+def test_a_process_that_ends_or_runs_another_program_has_no_figures(_):
+    def end():
+        subject.process.kill()
+        wait_for_state(subject.pid, "Z")
+
+    def run_another():
+        print("exec 0 0 0", file=subject.process.stdin, flush=True)
+        wait_for_state(subject.pid, "S")
+        subject.do("read", 0, 0)
+
+    for step in ["open", "scan"]:
+        for change in [end, run_another]:
+            with Subject() as subject:
+                code, output, errors = run_interrupted(subject.pid, step, change)
+            assert (code, output) == (1, "") and "it isn't running, or it ended" in errors, (code, errors)
+
+
+def test_a_child_that_leaves_its_parents_memory_is_marked(subject):
+    # Its open pagemap stays live, since the parent still has that memory.
+    subject.map("private", 0, GIB)
+    subject.do("write", 0, GIB, BLOCK)
+    subject.do("lend", 0, GIB)
+    [child] = [row["pid"] for row in report(subject.pid, "--children")["processes"][1:]]
+
+    def run_another():
+        os.kill(child, signal.SIGCONT)
+        wait_for_state(child, "S")
+
+    try:
+        wait_for_state(child, "T")
+        assert is_marked(child, "open", run_another)
+    finally:
+        os.kill(child, signal.SIGKILL)
+
+
 def state_of(pid):
     """What a process's memory is like, and whether it has run. It leaves out what other processes
     can change, such as how many of them map a library."""
@@ -312,7 +375,8 @@ if platform.machine() != "x86_64":
 
 here = os.path.dirname(os.path.abspath(__file__))
 subprocess.check_call(["cc", "-O1", "-pthread", "-o", "subject", f"{here}/subject.c"])
-subprocess.check_call(["cc", "-shared", "-fPIC", "-o", "old_kernel.so", f"{here}/old_kernel.c"])
+for library in ["old_kernel", "pause"]:
+    subprocess.check_call(["cc", "-shared", "-fPIC", "-o", f"{library}.so", f"{here}/{library}.c"])
 for name, test in list(globals().items()):
     if name.startswith("test_"):
         with Subject() as subject:

@@ -4,6 +4,8 @@
 #define _GNU_SOURCE
 #include <linux/userfaultfd.h>
 #include <pthread.h>
+#include <sched.h>
+#include <signal.h>
 #include <stdint.h>
 #include <stdio.h>
 #include <string.h>
@@ -45,6 +47,12 @@ static int track_writes(char *at, size_t size) {
   return faults >= 0 && !ioctl(faults, UFFDIO_API, &api) && !ioctl(faults, UFFDIO_REGISTER, &range);
 }
 
+// A child that shares this process's memory, as after vfork. Once continued, it runs another program.
+static int borrow_memory(void *unused) {
+  kill(getpid(), SIGSTOP);
+  return execlp("sleep", "sleep", "60", NULL);
+}
+
 static int obey(const char *command, char *at, size_t size, size_t step) {
   if (!strcmp(command, "shared")) return map(at, size, MAP_SHARED | MAP_NORESERVE);
   if (!strcmp(command, "hugetlb")) return map(at, size, MAP_SHARED | MAP_HUGETLB);
@@ -55,6 +63,8 @@ static int obey(const char *command, char *at, size_t size, size_t step) {
   if (!strcmp(command, "guard")) return !madvise(at, size, MADV_GUARD);
   if (!strcmp(command, "discard")) return !madvise(at, size, MADV_DONTNEED);
   if (!strcmp(command, "track")) return track_writes(at, size);
+  if (!strcmp(command, "lend")) return clone(borrow_memory, at + size, CLONE_VM | SIGCHLD, NULL) > 0;
+  if (!strcmp(command, "exec")) return execl("./subject", "subject", NULL) == 0;
   if (!strcmp(command, "worker")) return start_worker(at, size, step);
   for (size_t i = 0; i < size; i += step) {
     if (!strcmp(command, "write")) at[i] = 1; else (void)((volatile char *)at)[i];
