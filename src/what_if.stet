@@ -1,6 +1,6 @@
 // The pages that a process would have if it touched more memory, or had larger pages.
 import ./geometry { Geometry, Span }
-import ./memory { Memory, Region }
+import ./memory { Memory, Region, Source }
 import ./tally { Run }
 
 // What a worker's pages come to in the end, once it has read all of its shared memory.
@@ -44,18 +44,30 @@ pub fn larger_pages(regions: [Region], geometry: Geometry, limit: Span) -> List<
   })
 }
 
-// Shared memory has these names. Any other shared region may be a file on a disk, which can't be
-// put in reserved huge pages.
 const shared_memory_names: List<Text> = [
-  "/dev/zero", "/dev/shm/", "/SYSV", "/memfd:", "[anon_shmem:",
+  "/dev/zero (deleted)",
+  "/dev/shm/",
+  "/memfd:",
+  "[anon_shmem:",
 ]
+
+// Any other shared region may be a file on a disk, which can't be put in reserved huge pages. The
+// device rules out most disks, but not btrfs or NFS, whose major number is 0 too.
+fn is_shared_memory(source: Source) -> Bool {
+  if not source.device.starts_with("00:") { return false }
+  if source.name.strip_prefix("/SYSV") is some(key) {
+    return key.strip_suffix(" (deleted)")?.parse_digits(16) is not none
+  }
+
+  shared_memory_names.any(prefix => source.name.starts_with(prefix))
+}
 
 fn can_move(region: Region, geometry: Geometry) -> Bool {
   name = region.source.name
   if not region.is_accessible { return false }
   if region.page_bytes > geometry.page_bytes { return true }
   match region.source.kind {
-    :shared => shared_memory_names.any(prefix => name.starts_with(prefix))
+    :shared => is_shared_memory(region.source)
     :file => false
 
     // A sparse region, such as a thread's stack, would waste far more than its tables cost.

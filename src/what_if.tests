@@ -1,5 +1,5 @@
 import ./cost
-import ./memory { Kind, Pages, Source }
+import ./memory { Kind, Pages }
 import ./samples { gib, memory_of, mib, page, pages, region, x86 }
 
 fn named(kind: Kind, name: Str, size: Span, resident_bytes: Size = 0) -> Region {
@@ -9,7 +9,13 @@ fn named(kind: Kind, name: Str, size: Span, resident_bytes: Size = 0) -> Region 
 fn moved(only: Region, limit: Span = gib) -> Span? { larger_pages([only], x86(), limit)[0] }
 
 test "shared memory moves to the largest page that fits in it" {
-  name = each("/dev/zero (deleted)", "/dev/shm/cache", "/SYSV0052e2c1 (deleted)", "/memfd:cache")
+  name = each(
+    "/dev/zero (deleted)",
+    "/dev/shm/cache",
+    "/SYSV0052e2c1 (deleted)",
+    "/memfd:cache",
+    "[anon_shmem:cache]",
+  )
   expect moved(named(:shared, name, gib)) == gib
   expect moved(named(:shared, name, gib), limit: 2 * mib) == 2 * mib
   expect moved(named(:shared, name, gib - page)) == 2 * mib
@@ -24,6 +30,18 @@ test "private memory moves only if it's at least half resident" {
 test "files, the heap and the stack don't move" {
   expect moved(named(each(:shared, :file), "/data/table.db", gib, gib)) is none
   expect moved(named(:anonymous, each("[heap]", "[stack]"), gib, gib)) is none
+}
+
+test "a file on a disk doesn't move because its name starts like shared memory's" {
+  (name, device) = each(
+    ("/SYSVOL/table.db", "fe:00"),
+    ("/memfd:old/table.db", "fe:00"),
+    ("/SYSVOL/table.db (deleted)", "00:2a"),
+    ("/SYSV00000001", "00:2a"),
+    ("/dev/zeroes", "00:2a"),
+  )
+  on_disk = Source { kind: :shared, name, device, inode: "7" }
+  expect moved(Region { ..region(:shared, 0, gib), source: on_disk }) is none
 }
 
 test "a region that can't be accessed doesn't move" {
