@@ -4,6 +4,7 @@ import server/scenarios { CommandResult, run_command, write_file }
 import ./fake_linux { FakeKernel, FakeProcess }
 import ./kernel { Kernel }
 import ./memory { Pages, Region, Source }
+import ./plain_count
 import ./samples { gib, mib, page, pages, region }
 
 with Kernel = FakeKernel.new()
@@ -221,5 +222,26 @@ test "a projection that's too large to work out is refused" with scenarios {
       exit_code: 2,
       stderr: "pagetables: --more-workers is too large to project\n",
     }
+  })
+}
+
+type ProcessPlans = List<plain_count.ProcessPlan> where it.size <= 3
+
+test "the report agrees with a plain list of every table" (plans: ProcessPlans, more: u8)
+    with scenarios {
+  all = [FakeProcess { id: 9 }] + List.filled_by(plans.size, at => plans[at].process(10 + at))
+  readable = all.filter(process => process.refusal is none)
+  with_processes(all, () => {
+    result = run_command("--name db --json --more-workers {more}")
+    expect result.exit_code == if readable.size == all.size { 0 } else { 1 }
+    document = json.parse(result.stdout)
+    expect document.at("unread").items().map(unread => unread.at("pid").int())
+      == all.filter(process => process.refusal is not none).map(process => process.id)
+    expect document.at("totals").decode<plain_count.Totals>() == plain_count.totals(readable)
+    expect document.at("sources").decode<List<plain_count.Row>>()
+        .sorted_by(row => (row.inode[..], row.name[..]))
+      == plain_count.rows(readable).sorted_by(row => (row.inode[..], row.name[..]))
+    expect document.at("projections").decode<List<plain_count.Projected>>()
+      == plain_count.projections(readable, more)
   })
 }

@@ -1,0 +1,204 @@
+// A slow, plain version of the whole report, written from NOTES.md. It lists every table, and it
+// shares no code with the tool.
+import json { Json }
+import ./fake_linux { FakeProcess }
+import ./kernel
+import ./memory { Pages, Region, Source }
+import ./samples { gib, mib, page }
+
+table Backing | source: Source                                   | page_bytes: Int {
+  cache       | Source { kind: :shared, name: "/dev/shm/cache", inode: "1" } | page
+  same_name   | Source { kind: :shared, name: "/dev/shm/cache", inode: "2" } | page
+  reserved    | Source { kind: :shared, name: "/huge/cache", inode: "3" } | 2 * mib
+  data_file   | Source { kind: :shared, name: "/data/table", inode: "4" } | page
+  library     | Source { kind: :file, name: "/lib/libc.so", inode: "5" } | page
+  heap        | Source { kind: :anonymous, name: "[heap]" }      | page
+  unnamed     | Source { kind: :anonymous, name: "[anonymous]" } | page
+}
+
+table Length | bytes: Int {
+  one_page   | page
+  almost     | 2 * mib - page
+  one_table  | 2 * mib
+  a_few      | 9 * mib
+  one_gib    | gib
+}
+
+table Gap   | bytes: Int {
+  nothing   | 0
+  one_page  | page
+  one_table | 2 * mib
+  very_far  | 511 * gib
+}
+
+data RegionPlan {
+  gap: Gap,
+  length: Length,
+  backing: Backing,
+  is_accessible: Bool,
+  is_resident: Bool,
+  is_touched: [Bool; 4],
+}
+
+type RegionPlans = List<RegionPlan> where it.size <= 5
+pub data ProcessPlan { regions: RegionPlans, table_kib: u16, is_denied: Bool }
+
+pub fn ProcessPlan.process(self, id: Int) -> FakeProcess {
+  var regions = List<Region>(), present = List<Pages>(), end = 0
+  for plan in @regions {
+    page_bytes = plan.backing.page_bytes
+    start = (end + plan.gap.bytes).round_up(page_bytes)
+    size = plan.length.bytes.round_up(page_bytes)
+    end = start + size
+    regions.push(Region {
+      start,
+      end,
+      source: plan.backing.source,
+      page_bytes,
+      is_accessible: plan.is_accessible,
+      resident_bytes: if plan.is_resident { size } else { 0 },
+    })
+
+    for at, is_touched in plan.is_touched {
+      address = start + (size / page_bytes - 1) * at / 3 * page_bytes
+      if is_touched and (present.last()?.end else 0) <= address {
+        present.push(Pages { start: address, end: address + page_bytes })
+      }
+    }
+  }
+
+  refusal: kernel.Refusal? = if @is_denied { :denied } else { none }
+  FakeProcess { id, regions, present, table_kib: @table_kib, refusal }
+}
+
+fn page_with(region: Region, limit: Int) -> Int {
+  can_move = match region.source.name {
+    "/dev/shm/cache" | "/huge/cache" => true
+    "[anonymous]" => region.resident_bytes > 0
+    else => false
+  }
+
+  for size in [gib, 2 * mib] {
+    if can_move and region.is_accessible and size <= min(limit, region.end - region.start) {
+      return size
+    }
+  }
+
+  region.page_bytes
+}
+
+// Each table that the process would have, with the regions that need it.
+fn tables(
+  process: FakeProcess,
+  limit: Int = page,
+  is_all_touched: Bool = false,
+) -> Map<(Int, Int), Set<Int>> {
+  var users = Map<(Int, Int), Set<Int>>()
+  for at, region in process.regions {
+    var addresses = process.present.map(pages => Int(pages.start))
+    addresses.retain(address => region.start <= address < region.end)
+    if is_all_touched and region.source.kind == :shared and region.is_accessible {
+      for address in region.start..region.end by 2 * mib { addresses.push(address) }
+      addresses.push(region.end - 1)
+    }
+
+    page_bytes = page_with(region, limit)
+    for span in [2 * mib, gib, 512 * gib] {
+      if span <= page_bytes { continue }
+      for address in addresses {
+        _ = users.get_or_insert((span, address / span), Set()).add(at)
+      }
+    }
+  }
+
+  users
+}
+
+pub data Row is Json {
+  name: Text,
+  inode: Text,
+  touched_by: Int = 0,
+  mapped_bytes: Int = 0,
+  own_bytes: Int = 0,
+}
+
+pub fn rows(processes: [FakeProcess]) -> List<Row> {
+  var found = List<Row>()
+  for backing in Backing.all {
+    var row = Row { name: backing.source.name, inode: backing.source.inode }
+    for process in processes {
+      var mine = Set<Int>(), mapped = 0
+      for at, region in process.regions {
+        if region.source == backing.source and mine.add(at) { mapped += region.end - region.start }
+      }
+
+      all = tables(process)
+      row.mapped_bytes = max(row.mapped_bytes, mapped)
+      row.touched_by += Int(all.any((_, users) => users.has_any(mine)))
+      row.own_bytes += 4096 * all.count((_, users) => users.size == 1 and users.has_any(mine))
+    }
+
+    if row.mapped_bytes > 0 { found.push(row) }
+  }
+
+  found
+}
+
+pub data Totals is Json {
+  counted_bytes: Int,
+  neighbors_bytes: Int,
+  unexplained_bytes: Int,
+  kernel_bytes: Int,
+}
+
+pub fn totals(processes: [FakeProcess]) -> Totals {
+  counted_bytes = 4096 * processes.sum(process => tables(process).size)
+  kernel_bytes = 1024 * processes.sum(process => process.table_kib else 0)
+  Totals {
+    counted_bytes,
+    neighbors_bytes: 4096
+      * processes.sum(process => tables(process).count((_, users) => users.size > 1)),
+    unexplained_bytes: kernel_bytes - counted_bytes,
+    kernel_bytes,
+  }
+}
+
+pub data Projected is Json {
+  page_limit: Int,
+  is_all_touched: Bool,
+  total_bytes: Int,
+  worker_bytes: Int,
+  with_more_bytes: Int,
+  reserve_bytes: Int,
+}
+
+pub fn projections(processes: [FakeProcess], more_workers: Int) -> List<Projected> {
+  var found = List<Projected>()
+  for page_limit in [page, 2 * mib, gib] {
+    for is_all_touched in [false, true] {
+      costs = processes.map(process => 4096 * tables(process, page_limit, is_all_touched).size)
+      worker_bytes = costs.max() else 0
+      found.push(Projected {
+        page_limit,
+        is_all_touched,
+        total_bytes: costs.sum(),
+        worker_bytes,
+        with_more_bytes: costs.sum() + more_workers * worker_bytes,
+        reserve_bytes: Backing.all.sum(backing => reserve(processes, backing.source, page_limit)),
+      })
+    }
+  }
+
+  found
+}
+
+// Shared pages are reserved once, and private ones for each process.
+fn reserve(processes: [FakeProcess], source: Source, limit: Int) -> Int {
+  needs = processes.map(process => process.regions.sum(region => {
+    size = page_with(region, limit)
+    moves = region.source == source and size != region.page_bytes
+    if moves { (region.end - region.start).round_up(size) } else { 0 }
+  }))
+
+  if source.kind == :shared { needs.max() else 0 } else { needs.sum() }
+}
