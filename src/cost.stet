@@ -1,4 +1,5 @@
 // What a process's tables cost at all levels, and how that compares with the kernel's figure.
+import ./blocks
 import ./geometry { Geometry, Level }
 import ./tally { Run, Tally }
 
@@ -54,6 +55,27 @@ pub fn cost_of(runs: [Run], region_count: Size, geometry: Geometry) -> Cost {
   }
 
   cost
+}
+
+// The joined runs cost just what the pages that were found do, in all and region by region.
+pub proof fn joining_keeps_the_cost(runs: [Run], found: [Run], geometry: Geometry) {
+  require blocks.are_same(runs, found, geometry.levels[0].span)
+  claim bytes_needed(runs, geometry.levels) == bytes_needed(found, geometry.levels)
+  claim every region: Int {
+    bytes_owned(runs, geometry.levels, region) == bytes_owned(found, geometry.levels, region)
+  }
+
+  prove every level in geometry.levels {
+    tally.tables_needed(runs, level.span) == tally.tables_needed(found, level.span)
+      and every region: Int {
+        tally.tables_required(runs, level.span, region)
+            == tally.tables_required(found, level.span, region)
+          and tally.tables_owned(runs, level.span, region)
+            == tally.tables_owned(found, level.span, region)
+      }
+  } by {
+    blocks.same_blocks_need_same_tables(runs, found, geometry.levels[0].span, level.span)
+  }
 }
 
 fn Cost.add_level(edit self, tables: Tally, table_bytes: Size) {

@@ -20,6 +20,11 @@ pub type Geometry {
   pub readonly entries: List<Int>,   // in a table of each level, lowest first
   pub readonly levels: List<Level>,  // only those that are counted, lowest first
 }
+  // Each table maps more than a page, and a whole number of the lowest level's blocks.
+  claim @levels.size >= 1
+  claim every level in @levels {
+    level.span > @page_bytes and level.span % @levels[0].span == 0
+  }
 
 pub table Problem | message: Str {
   level_count     | "--entries needs 2 to 5 levels"

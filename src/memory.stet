@@ -1,4 +1,5 @@
 // A process's regions, and which of their pages are present.
+import ./blocks
 import ./geometry { Address, Span }
 import ./tally { Run }
 
@@ -33,12 +34,22 @@ pub type Memory {
   pub readonly regions: List<Region> = [],
   pub readonly runs: List<Run> = [],
   pub readonly block_bytes: Span,  // what one table of the lowest level maps
-}
 
-pub fn Memory.new(block_bytes: Span) -> Memory { Memory { block_bytes } }
+  // Every range of pages that was added, just as it came. Only claims read it, so it takes no room.
+  pub readonly found: ProofOnly<List<Run>> = proof_only([]),
+}
+  // Joining ranges into runs neither adds a block to a region nor loses one.
+  claim blocks.are_same(@runs, @found, @block_bytes)
+
+pub fn Memory.new(block_bytes: Span) -> Memory {
+  claim result.block_bytes == block_bytes and result.regions.is_empty() and result.found.is_empty()
+
+  Memory { block_bytes }
+}
 
 pub fn Memory.add_region(edit self, take region: Region) {
   require @regions.last() is not some(last) or last.end <= region.start
+  claim @regions == old @regions + [region] and @found == old @found
 
   @regions.push(region)
 }
@@ -50,10 +61,13 @@ pub fn Memory.add_pages(edit self, pages: Pages) {
     and region.start <= pages.start
     and pages.end <= region.end
   require @runs.last() is not some(last) or last.end <= pages.start
+  claim @regions == old @regions and @block_bytes == old @block_bytes
+  claim @found == old @found + [as_run(pages, @regions, @block_bytes)]
 
   region = @regions.size - 1
   page_bytes = @page_bytes_of(@regions[region], pages)
   block_bytes = @block_bytes
+  @found = proof_only(@found + [Run { region, start: pages.start, end: pages.end, page_bytes }])
   if edit @runs.last() is some(last)
       and last.region == region
       and last.page_bytes == page_bytes
@@ -62,6 +76,18 @@ pub fn Memory.add_pages(edit self, pages: Pages) {
   } else {
     @runs.push(Run { region, start: pages.start, end: pages.end, page_bytes })
   }
+}
+
+// Pages belong to the last region, and are of its size, apart from a file's or shared memory's
+// transparent huge pages, which fill a block.
+spec fn as_run(pages: Pages, regions: [Region], block_bytes: Span) -> Run {
+  require regions.size >= 1, regions.size <= 1 << 48
+
+  region = regions[regions.size - 1]
+  fills_block =
+    pages.is_huge and region.source.kind is :shared | :file and region.page_bytes < block_bytes
+  page_bytes = if fills_block { block_bytes } else { region.page_bytes }
+  Run { region: regions.size - 1, start: pages.start, end: pages.end, page_bytes }
 }
 
 // A transparent huge page of anonymous memory counts as small pages, since the kernel keeps a spare

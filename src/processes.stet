@@ -26,6 +26,10 @@ pub data Snapshot {
 }
 
 pub fn snapshot(id: Int, geometry: Geometry) -> Snapshot {
+  claim if succeeds {
+    result.id == id and result.memory.block_bytes == geometry.block_bytes()
+  }
+
   thread = thread_with_memory(id)
 
   // This has to come before the open. If a child of vfork runs another program just after that, its

@@ -48,11 +48,14 @@ pub fn Report.new(take geometry: Geometry, keeps_regions: Bool) -> Report {
 }
 
 pub fn Report.add(edit self, snapshot: Snapshot) {
+  proved require snapshot.memory.block_bytes == @geometry.block_bytes()
+
   // A process adds all of its own tables, whatever the others have, and whatever the kernel says.
   claim @balance.counted_bytes
-    == old @balance.counted_bytes + cost.bytes_needed(snapshot.memory.runs, @geometry.levels)
+    == old @balance.counted_bytes + cost.bytes_needed(snapshot.memory.found, @geometry.levels)
   claim @balance.kernel_bytes == old @balance.kernel_bytes + snapshot.kernel_bytes
 
+  proof cost.joining_keeps_the_cost(snapshot.memory.runs, snapshot.memory.found, @geometry)
   regions = snapshot.memory.regions
   counted = cost.cost_of(snapshot.memory.runs, regions.size, @geometry)
   add_rows(edit @sources, rows_by_source(regions, counted).values())

@@ -98,11 +98,11 @@ pub proof fn needs_the_tables_of_its_addresses(run: Run, span: Span, number: Int
   }
 }
 
-spec fn is_needed(runs: [Run], span: Span, number: Int) -> Bool {
+pub spec fn is_needed(runs: [Run], span: Span, number: Int) -> Bool {
   any run in runs { needs(run, span, number) }
 }
 
-spec fn region_needs(runs: [Run], span: Span, region: Int, number: Int) -> Bool {
+pub spec fn region_needs(runs: [Run], span: Span, region: Int, number: Int) -> Bool {
   any run in runs { run.region == region and needs(run, span, number) }
 }
 
@@ -124,6 +124,40 @@ pub spec fn tables_required(runs: [Run], span: Span, region: Int) -> Int {
 
 pub spec fn tables_owned(runs: [Run], span: Span, region: Int) -> Int {
   range_list(0, max_address).count(number => owns(runs, span, region, number))
+}
+
+// The counts depend only on which regions need which tables.
+pub proof fn same_needs_give_same_counts(a: [Run], b: [Run], span: Span) {
+  require every region: Int {
+    every number: Int {
+      region_needs(a, span, region, number) == region_needs(b, span, region, number)
+    }
+  }
+
+  claim tables_needed(a, span) == tables_needed(b, span)
+  claim every region: Int {
+    tables_required(a, span, region) == tables_required(b, span, region)
+      and tables_owned(a, span, region) == tables_owned(b, span, region)
+  }
+
+  prove every number: Int {
+    every run in a {
+      if needs(run, span, number) { region_needs(b, span, run.region, number) }
+    }
+  }
+
+  prove every number: Int {
+    every run in b {
+      if needs(run, span, number) { region_needs(a, span, run.region, number) }
+    }
+  }
+
+  prove every number: Int { is_needed(a, span, number) == is_needed(b, span, number) }
+  prove every region: Int {
+    every number: Int {
+      another_needs(a, span, region, number) == another_needs(b, span, region, number)
+    }
+  }
 }
 
 // Why the loop gets them right.
