@@ -25,6 +25,19 @@ pub spec fn bytes_owned(runs: [Run], levels: [Level], region: Int) -> Int {
   levels.sum(level => tally.tables_owned(runs, level.span, region) * level.table_bytes)
 }
 
+// How many tables those are.
+pub spec fn count_needed(runs: [Run], levels: [Level]) -> Int {
+  levels.sum(level => tally.tables_needed(runs, level.span))
+}
+
+pub spec fn count_owned(runs: [Run], levels: [Level], region: Int) -> Int {
+  levels.sum(level => tally.tables_owned(runs, level.span, region))
+}
+
+pub spec fn needs_a_table(runs: [Run], levels: [Level], region: Int) -> Bool {
+  any level in levels { tally.tables_required(runs, level.span, region) > 0 }
+}
+
 pub fn cost_of(runs: [Run], region_count: Size, geometry: Geometry) -> Cost {
   claim result.regions.size == region_count
   claim every at, region in result.regions {
@@ -36,6 +49,13 @@ pub fn cost_of(runs: [Run], region_count: Size, geometry: Geometry) -> Cost {
   }
 
   claim result.bytes() == bytes_needed(runs, geometry.levels)
+  claim every at, region in result.regions {
+    region.own_tables == count_owned(runs, geometry.levels, at)
+      and region.is_touched() == needs_a_table(runs, geometry.levels, at)
+  }
+
+  claim result.regions.sum(region => region.own_tables) + result.shared_tables
+    == count_needed(runs, geometry.levels)
 
   nothing = RegionCost { required: [], own_tables: 0, own_bytes: 0 }
   var cost = Cost { regions: List.filled(region_count, nothing), shared_tables: 0, shared_bytes: 0 }
@@ -50,6 +70,12 @@ pub fn cost_of(runs: [Run], region_count: Size, geometry: Geometry) -> Cost {
 
     invariant cost.regions.sum(region => region.own_bytes) + cost.shared_bytes
       == bytes_needed(runs, geometry.levels[..depth])
+    invariant every at, region in cost.regions {
+      region.own_tables == count_owned(runs, geometry.levels[..depth], at)
+    }
+
+    invariant cost.regions.sum(region => region.own_tables) + cost.shared_tables
+      == count_needed(runs, geometry.levels[..depth])
 
     cost.add_level(tally.count_tables(runs, region_count, level.span), level.table_bytes)
   }
@@ -61,8 +87,14 @@ pub fn cost_of(runs: [Run], region_count: Size, geometry: Geometry) -> Cost {
 pub proof fn joining_keeps_the_cost(runs: [Run], found: [Run], geometry: Geometry) {
   require blocks.are_same(runs, found, geometry.levels[0].span)
   claim bytes_needed(runs, geometry.levels) == bytes_needed(found, geometry.levels)
+  claim count_needed(runs, geometry.levels) == count_needed(found, geometry.levels)
   claim every region: Int {
     bytes_owned(runs, geometry.levels, region) == bytes_owned(found, geometry.levels, region)
+      and count_owned(runs, geometry.levels, region) == count_owned(found, geometry.levels, region)
+      and every level in geometry.levels {
+        tally.tables_required(runs, level.span, region)
+          == tally.tables_required(found, level.span, region)
+      }
   }
 
   prove every level in geometry.levels {
@@ -83,12 +115,16 @@ fn Cost.add_level(edit self, tables: Tally, table_bytes: Size) {
   claim @regions.size == old @regions.size
   claim every at, region in @regions {
     region.own_bytes == (old @regions)[at].own_bytes + tables.own[at] * table_bytes
+      and region.own_tables == (old @regions)[at].own_tables + tables.own[at]
       and region.required == (old @regions)[at].required + [tables.required[at]]
   }
 
   claim @regions.sum(region => region.own_bytes)
     == (old @regions).sum(region => region.own_bytes) + tables.own.sum() * table_bytes
+  claim @regions.sum(region => region.own_tables)
+    == (old @regions).sum(region => region.own_tables) + tables.own.sum()
   claim @shared_bytes == old @shared_bytes + tables.shared * table_bytes
+  claim @shared_tables == old @shared_tables + tables.shared
 
   @shared_tables += tables.shared
   @shared_bytes += tables.shared * table_bytes

@@ -42,6 +42,7 @@ pub type Report {
 }
   // The rows add up to what was counted, so none of them holds any of what's unexplained.
   claim @sources.values().sum(row => row.own_bytes) + @shared_bytes == @balance.counted_bytes
+  claim every source, row in @sources { row.source == source and row.mapped_bytes >= 0 }
 
 pub fn Report.new(take geometry: Geometry, keeps_regions: Bool) -> Report {
   Report { geometry, keeps_regions, projection: Projection(geometry) }
@@ -55,10 +56,35 @@ pub fn Report.add(edit self, snapshot: Snapshot) {
     == old @balance.counted_bytes + cost.bytes_needed(snapshot.memory.found, @geometry.levels)
   claim @balance.kernel_bytes == old @balance.kernel_bytes + snapshot.kernel_bytes
 
+  // Each row gains what its own regions need, and nothing from any other's.
+  spec memory = snapshot.memory
+  spec levels = (old @geometry).levels
+  claim every source: Source {
+    was = row_for(old @sources, source)
+    now = row_for(@sources, source)
+    now.own_bytes
+        == was.own_bytes
+          + total_for(source, memory.regions, at => cost.bytes_owned(memory.found, levels, at))
+      and now.own_tables
+        == was.own_tables
+          + total_for(source, memory.regions, at => cost.count_owned(memory.found, levels, at))
+      and now.touched_by
+        == was.touched_by + Int(any at, region in memory.regions {
+          region.source == source and cost.needs_a_table(memory.found, levels, at)
+        })
+      and now.mapped_bytes == max(was.mapped_bytes, bytes_mapped(source, memory.regions))
+  }
+
+  // The column of tables, with the neighbors' line, has each of them once.
+  claim @sources.values().sum(row => row.own_tables) + @shared_tables
+    == (old @sources).values().sum(row => row.own_tables)
+      + old @shared_tables
+      + cost.count_needed(memory.found, levels)
+
   proof cost.joining_keeps_the_cost(snapshot.memory.runs, snapshot.memory.found, @geometry)
   regions = snapshot.memory.regions
   counted = cost.cost_of(snapshot.memory.runs, regions.size, @geometry)
-  add_rows(edit @sources, rows_by_source(regions, counted).values())
+  add_rows(edit @sources, rows_by_source(regions, counted))
   @projection.add(snapshot.memory, @geometry)
   balance = Balance(counted.bytes(), snapshot.kernel_bytes)
   @shared_tables += counted.shared_tables
@@ -81,15 +107,44 @@ pub fn Report.add_unread(edit self, id: Int, take reason: Unreadable) {
 }
 
 pub fn Report.sources_by_cost(self) -> List<SourceRow> {
+  claim is_permutation(result, @sources.values())
+  claim every at in 1..result.size { result[at - 1].own_bytes >= result[at].own_bytes }
+
   @sources.values().sorted_by(row => -row.own_bytes)
 }
 
-fn add_rows(edit totals: Map<Source, SourceRow>, rows: [SourceRow]) {
-  claim totals.values().sum(row => row.own_bytes)
-    == (old totals).values().sum(row => row.own_bytes) + rows.sum(row => row.own_bytes)
+spec fn row_for(rows: Map<Source, SourceRow>, source: Source) -> SourceRow {
+  rows.get(source) else SourceRow { source }
+}
 
-  for added in rows {
-    edit total = totals.get_or_insert(added.source, SourceRow { source: added.source })
+// Adds up an amount for each region that maps `source`, given by its position.
+spec fn total_for(source: Source, regions: [Region], amount: fn(Int) -> Int) -> Int {
+  range_list(0, regions.size).sum(at => if regions[at].source == source { amount(at) } else { 0 })
+}
+
+spec fn bytes_mapped(source: Source, regions: [Region]) -> Int {
+  regions.sum(region => if region.source == source { region.end - region.start } else { 0 })
+}
+
+fn add_rows(edit totals: Map<Source, SourceRow>, rows: Map<Source, SourceRow>) {
+  proved require every source, row in totals { row.source == source and row.mapped_bytes >= 0 }
+  claim every source, row in totals { row.source == source and row.mapped_bytes >= 0 }
+  claim totals.values().sum(row => row.own_bytes)
+    == (old totals).values().sum(row => row.own_bytes) + rows.values().sum(row => row.own_bytes)
+  claim totals.values().sum(row => row.own_tables)
+    == (old totals).values().sum(row => row.own_tables) + rows.values().sum(row => row.own_tables)
+  claim every source: Source {
+    was = row_for(old totals, source)
+    added = row_for(rows, source)
+    now = row_for(totals, source)
+    now.own_bytes == was.own_bytes + added.own_bytes
+      and now.own_tables == was.own_tables + added.own_tables
+      and now.touched_by == was.touched_by + added.touched_by
+      and now.mapped_bytes == max(was.mapped_bytes, added.mapped_bytes)
+  }
+
+  for source, added in rows {
+    edit total = totals.get_or_insert(source, SourceRow { source })
     total.touched_by += added.touched_by
     total.mapped_bytes = max(total.mapped_bytes, added.mapped_bytes)
     total.own_tables += added.own_tables
@@ -97,14 +152,33 @@ fn add_rows(edit totals: Map<Source, SourceRow>, rows: [SourceRow]) {
   }
 }
 
+spec fn is_row_of(row: SourceRow, source: Source, regions: [Region], costs: [RegionCost]) -> Bool {
+  regions.size <= costs.size
+    and row.own_bytes == total_for(source, regions, at => costs.get(at)?.own_bytes else 0)
+    and row.own_tables == total_for(source, regions, at => costs.get(at)?.own_tables else 0)
+    and row.touched_by
+      == Int(any at, region in regions { region.source == source and costs[at].is_touched() })
+    and row.mapped_bytes == bytes_mapped(source, regions)
+}
+
 fn rows_by_source(regions: [Region], counted: Cost) -> Map<Source, SourceRow> {
   require regions.size == counted.regions.size
   claim result.values().sum(row => row.own_bytes) == counted.regions.sum(region => region.own_bytes)
+  claim result.values().sum(row => row.own_tables)
+    == counted.regions.sum(region => region.own_tables)
+  claim every source: Source {
+    is_row_of(row_for(result, source), source, regions, counted.regions)
+  }
 
   var rows = Map<Source, SourceRow>()
   for at, region in regions {
     invariant rows.values().sum(row => row.own_bytes)
       == counted.regions[..at].sum(each => each.own_bytes)
+    invariant rows.values().sum(row => row.own_tables)
+      == counted.regions[..at].sum(each => each.own_tables)
+    invariant every source: Source {
+      is_row_of(row_for(rows, source), source, regions[..at], counted.regions)
+    }
 
     edit row = rows.get_or_insert(region.source, SourceRow { source: region.source })
     if counted.regions[at].is_touched() { row.touched_by = 1 }
