@@ -56,6 +56,18 @@ fn choose(options: Options, given: [Int]) -> Set<Int> {
 
 // Only one process's pages are held at a time, since the machine may be short of memory.
 fn measure(chosen: Set<Int>, edit report: Report) {
+  // No process is dropped or listed twice, and only one that was read to the end gets figures.
+  claim every id in chosen {
+    report.processes.any(process => process.id == id)
+      or report.unread.any(unread => unread.id == id)
+  }
+
+  claim report.processes.size + report.unread.size
+    == old report.processes.size + old report.unread.size + chosen.size
+  claim before Report.add(_, added) {
+    last processes.snapshot returned taken and identical(taken, added)
+  }
+
   for id in chosen {
     snapshot = processes.snapshot(id, report.geometry) catch reason {
       report.add_unread(id, reason)

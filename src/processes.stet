@@ -1,7 +1,7 @@
 // Reads a running process, which may change or end at any moment.
 import io
 import ./geometry { Geometry }
-import ./kernel { Pagemap, Refusal }
+import ./kernel { Kernel, Pagemap, Refusal }
 import ./memory { Memory }
 import ./presence
 import ./proc_text { Malformed, Status }
@@ -28,6 +28,17 @@ pub data Snapshot {
 pub fn snapshot(id: Int, geometry: Geometry) -> Snapshot {
   claim if succeeds {
     result.id == id and result.memory.block_bytes == geometry.block_bytes()
+  }
+
+  // A read that failed, or that outlasted the process, is never taken for an empty region.
+  claim if succeeds {
+    last presence.read_memory returned memory and identical(memory, result.memory)
+  }
+
+  claim if succeeds { last Pagemap.is_live returned true }
+  claim before presence.read_memory(_, _, _) { Pagemap.is_live never called }
+  claim if succeeds {
+    Kernel.entries never failed and not Kernel.scan failed (:denied | :gone | :other(_))
   }
 
   thread = thread_with_memory(id)

@@ -1,9 +1,10 @@
 // Adds up the processes. Each is counted by itself, since none can use another's tables.
 import ./cost { Balance, Cost, RegionCost }
-import ./geometry { Geometry }
+import ./geometry { Geometry, Level }
 import ./memory { Region, Source }
 import ./processes { Snapshot, Unreadable }
 import ./projection { Projection }
+import ./tally { Run }
 
 // The regions that map one source, in all of the processes.
 pub data SourceRow {
@@ -44,7 +45,15 @@ pub type Report {
   claim @sources.values().sum(row => row.own_bytes) + @shared_bytes == @balance.counted_bytes
   claim every source, row in @sources { row.source == source and row.mapped_bytes >= 0 }
 
+  // The totals are those of the processes that were measured.
+  claim @balance.counted_bytes == @processes.sum(process => process.balance.counted_bytes)
+  claim @balance.kernel_bytes == @processes.sum(process => process.balance.kernel_bytes)
+
 pub fn Report.new(take geometry: Geometry, keeps_regions: Bool) -> Report {
+  claim result.processes.is_empty() and result.unread.is_empty() and result.sources.is_empty()
+  claim result.balance.counted_bytes == 0 and result.balance.kernel_bytes == 0
+  claim result.shared_tables == 0
+
   Report { geometry, keeps_regions, projection: Projection(geometry) }
 }
 
@@ -81,6 +90,14 @@ pub fn Report.add(edit self, snapshot: Snapshot) {
       + old @shared_tables
       + cost.count_needed(memory.found, levels)
 
+  // The process gets one row, with its own figures and its mark.
+  claim @processes.size == old @processes.size + 1
+    and @processes[..@processes.size - 1] == old @processes
+    and is_row_of_process(@processes[@processes.size - 1], snapshot, levels, @keeps_regions)
+  claim @unread == old @unread
+    and @geometry == old @geometry
+    and @keeps_regions == old @keeps_regions
+
   proof cost.joining_keeps_the_cost(snapshot.memory.runs, snapshot.memory.found, @geometry)
   regions = snapshot.memory.regions
   counted = cost.cost_of(snapshot.memory.runs, regions.size, @geometry)
@@ -103,6 +120,10 @@ pub fn Report.add(edit self, snapshot: Snapshot) {
 }
 
 pub fn Report.add_unread(edit self, id: Int, take reason: Unreadable) {
+  // It's listed, and has no part in any figure.
+  claim identical(self, Report { ..old self, unread: @unread })
+  claim @unread == old @unread + [Unread { id, reason }]
+
   @unread.push(Unread { id, reason })
 }
 
@@ -111,6 +132,37 @@ pub fn Report.sources_by_cost(self) -> List<SourceRow> {
   claim every at in 1..result.size { result[at - 1].own_bytes >= result[at].own_bytes }
 
   @sources.values().sorted_by(row => -row.own_bytes)
+}
+
+spec fn is_row_of_process(
+  row: ProcessRow,
+  snapshot: Snapshot,
+  levels: [Level],
+  keeps_regions: Bool,
+) -> Bool {
+  memory = snapshot.memory
+  row.id == snapshot.id
+    and row.has_changed == snapshot.has_changed
+    and row.balance.counted_bytes == cost.bytes_needed(memory.found, levels)
+    and row.balance.kernel_bytes == snapshot.kernel_bytes
+    and (every listed in row.regions {
+      any at, region in memory.regions {
+        listed.region == region and is_cost_of(listed.cost, memory.found, levels, at)
+      }
+    })
+    and every at, region in memory.regions {
+      if keeps_regions and cost.needs_a_table(memory.found, levels, at) {
+        any listed in row.regions { listed.region == region }
+      }
+    }
+}
+
+spec fn is_cost_of(counted: RegionCost, found: [Run], levels: [Level], region: Int) -> Bool {
+  counted.own_bytes == cost.bytes_owned(found, levels, region)
+    and counted.required.size == levels.size
+    and every depth, level in levels {
+      counted.required[depth] == tally.tables_required(found, level.span, region)
+    }
 }
 
 spec fn row_for(rows: Map<Source, SourceRow>, source: Source) -> SourceRow {
@@ -191,6 +243,17 @@ fn rows_by_source(regions: [Region], counted: Cost) -> Map<Source, SourceRow> {
 }
 
 fn touched_regions(regions: [Region], counted: Cost) -> List<RegionRow> {
+  require regions.size == counted.regions.size
+  claim every row in result {
+    any at, region in regions { row.region == region and row.cost == counted.regions[at] }
+  }
+
+  claim every at, region in regions {
+    if counted.regions[at].is_touched() {
+      any row in result { row.region == region }
+    }
+  }
+
   var rows = List<RegionRow>()
   for at, region in regions {
     if counted.regions[at].is_touched() {
