@@ -1,4 +1,6 @@
 // The pages that a process would have if it touched more memory, or had larger pages.
+import ./blocks
+import ./cost
 import ./geometry { Geometry, Span }
 import ./memory { Memory, Region, Source }
 import ./tally { Run }
@@ -29,19 +31,63 @@ pub fn with_shared_memory_touched(memory: Memory) -> List<Run> {
 
 // Gives each region's runs the page size that `larger_pages` chose for it.
 pub fn with_pages(runs: [Run], sizes: [Span?]) -> List<Run> {
+  claim result == resized(runs, sizes)
+
   runs.map(run => Run {
     ..run,
     page_bytes: max(run.page_bytes, sizes[run.region] else run.page_bytes),
   })
 }
 
+pub spec fn resized(runs: [Run], sizes: [Span?]) -> [Run] {
+  runs.map(run => resized_run(run, sizes))
+}
+
+spec fn resized_run(run: Run, sizes: [Span?]) -> Run {
+  if run.region < sizes.size and sizes[run.region] is some(size) and size > run.page_bytes {
+    Run { ..run, page_bytes: size }
+  } else {
+    run
+  }
+}
+
 // For each region, the largest reserved huge page up to `limit` that it could move to, if any.
 pub fn larger_pages(regions: [Region], geometry: Geometry, limit: Span) -> List<Span?> {
+  claim result.size == regions.size
+  claim every at, region in regions {
+    if result[at] is some(size) { could_use(region, size, geometry) and size <= limit }
+  }
+
+  // It passes over no page that a region could use.
+  claim every at, region in regions {
+    every level in geometry.levels {
+      if could_use(region, level.span, geometry) and level.span <= limit {
+        result[at] is some(size) and size >= level.span
+      }
+    }
+  }
+
   sizes = geometry.larger_pages().filter(size => size <= limit)
   regions.map(region => {
     if not can_move(region, geometry) { return none }
     sizes.filter(size => region.page_bytes < size <= region.size()).max()
   })
+}
+
+// Which memory gets larger pages, as NOTES.md says. Telling shared memory by its name is only
+// tested.
+pub spec fn could_use(region: Region, size: Span, geometry: Geometry) -> Bool {
+  source = region.source
+  is_reserved = region.page_bytes > geometry.page_bytes
+  is_cache = source.kind == :shared and is_shared_memory(source)
+  is_dense = source.kind == :anonymous
+    and source.name != "[heap]"
+    and source.name != "[stack]"
+    and 2 * region.resident_bytes >= region.end - region.start
+  region.is_accessible
+    and (is_reserved or is_cache or is_dense)
+    and region.page_bytes < size <= region.end - region.start
+    and any depth, level in geometry.levels { depth < 2 and level.span == size }
 }
 
 const shared_memory_names: List<Text> = [
@@ -74,4 +120,43 @@ fn can_move(region: Region, geometry: Geometry) -> Bool {
     :anonymous =>
       name != "[heap]" and name != "[stack]" and region.resident_bytes * 2 >= region.size()
   }
+}
+
+// No saving is promised for a region that stays as it is: each table that it needs is still needed.
+pub proof fn an_unmoved_region_saves_nothing(
+  runs: [Run],
+  sizes: [Span?],
+  region: Size,
+  span: Span,
+) {
+  require region < sizes.size, sizes[region] is none
+  claim every number: Int {
+    tally.region_needs(resized(runs, sizes), span, region, number)
+      == tally.region_needs(runs, span, region, number)
+  }
+}
+
+pub proof fn larger_pages_never_cost_more(runs: [Run], sizes: [Span?], geometry: Geometry) {
+  claim cost.bytes_needed(resized(runs, sizes), geometry.levels)
+    <= cost.bytes_needed(runs, geometry.levels)
+
+  prove every level in geometry.levels {
+    tally.tables_needed(resized(runs, sizes), level.span) * level.table_bytes
+      <= tally.tables_needed(runs, level.span) * level.table_bytes
+  } by {
+    prove every number: Int {
+      if tally.is_needed(resized(runs, sizes), level.span, number) {
+        tally.is_needed(runs, level.span, number)
+      }
+    }
+
+    prove tally.tables_needed(resized(runs, sizes), level.span)
+      <= tally.tables_needed(runs, level.span)
+  }
+}
+
+// Joining pages into runs doesn't change what larger pages would cost.
+pub proof fn resizing_keeps_blocks_same(a: [Run], b: [Run], sizes: [Span?], block_bytes: Span) {
+  require blocks.are_same(a, b, block_bytes)
+  claim blocks.are_same(resized(a, sizes), resized(b, sizes), block_bytes)
 }
