@@ -41,6 +41,20 @@ pub type Memory {
   // Joining ranges into runs neither adds a block to a region nor loses one.
   claim blocks.are_same(@runs, @found, @block_bytes)
 
+  // The runs are in order, and each is inside its region.
+  claim every run in @runs {
+    run.region < @regions.size and is_inside(run, @regions[run.region])
+  }
+  claim every later in 0..@runs.size {
+    every earlier in 0..later {
+      @runs[earlier].end <= @runs[later].start and @runs[earlier].region <= @runs[later].region
+    }
+  }
+
+pub spec fn is_inside(run: Run, region: Region) -> Bool {
+  region.start <= run.start and run.end <= region.end
+}
+
 pub fn Memory.new(block_bytes: Span) -> Memory {
   claim result.block_bytes == block_bytes and result.regions.is_empty() and result.found.is_empty()
 

@@ -2,16 +2,46 @@
 import ./blocks
 import ./cost
 import ./geometry { Geometry, Span }
-import ./memory { Memory, Region, Source }
+import ./memory { Memory, Region, Source, is_inside }
 import ./tally { Run }
 
 // What a worker's pages come to in the end, once it has read all of its shared memory.
 pub fn with_shared_memory_touched(memory: Memory) -> List<Run> {
+  // It keeps the pages that there are, fills all usable shared memory, and adds nothing elsewhere.
+  claim every run in memory.runs { result.has(run) }
+  claim every at, region in memory.regions {
+    if is_usable_shared(region) { covers(result, at, region.start, region.end) }
+  }
+
+  claim every run in result { memory.runs.has(run) or is_filling(run, memory.regions) }
+
   var runs = List<Run>(), next = 0
   for at, region in memory.regions {
+    invariant 0 <= next <= memory.runs.size
+    invariant every i in next..memory.runs.size { memory.runs[i].region >= at }
+    invariant every i in 0..next { runs.has(memory.runs[i]) }
+    invariant every run in runs { memory.runs.has(run) or is_filling(run, memory.regions) }
+    invariant every done in 0..at {
+      if is_usable_shared(memory.regions[done]) {
+        covers(runs, done, memory.regions[done].start, memory.regions[done].end)
+      }
+    }
+
     fills_gaps = region.source.kind == :shared and region.is_accessible
     var from = region.start
     while memory.runs.get(next) is some(run) and run.region == at {
+      invariant 0 <= next <= memory.runs.size and region.start <= from <= region.end
+      invariant every i in next..memory.runs.size { memory.runs[i].region >= at }
+      invariant every i in 0..next { runs.has(memory.runs[i]) }
+      invariant every each in runs { memory.runs.has(each) or is_filling(each, memory.regions) }
+      invariant every done in 0..at {
+        if is_usable_shared(memory.regions[done]) {
+          covers(runs, done, memory.regions[done].start, memory.regions[done].end)
+        }
+      }
+
+      invariant if fills_gaps { covers(runs, at, region.start, from) }
+
       if fills_gaps and from < run.start {
         runs.push(Run { region: at, start: from, end: run.start, page_bytes: region.page_bytes })
       }
@@ -27,6 +57,23 @@ pub fn with_shared_memory_touched(memory: Memory) -> List<Run> {
   }
 
   runs
+}
+
+spec fn is_usable_shared(region: Region) -> Bool {
+  region.source.kind == :shared and region.is_accessible
+}
+
+spec fn covers(runs: [Run], region: Int, start: Int, end: Int) -> Bool {
+  every address in start..end {
+    any run in runs { run.region == region and run.start <= address < run.end }
+  }
+}
+
+spec fn is_filling(run: Run, regions: [Region]) -> Bool {
+  regions.get(run.region) is some(region)
+    and is_usable_shared(region)
+    and is_inside(run, region)
+    and run.page_bytes == region.page_bytes
 }
 
 // Gives each region's runs the page size that `larger_pages` chose for it.
