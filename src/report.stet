@@ -49,6 +49,9 @@ pub type Report {
   claim @balance.counted_bytes == @processes.sum(process => process.balance.counted_bytes)
   claim @balance.kernel_bytes == @processes.sum(process => process.balance.kernel_bytes)
 
+  // Projections start from what was counted in each process, and not from the kernel's figure.
+  claim @projection.starts_from(@geometry, @processes.map(process => process.balance.counted_bytes))
+
 pub fn Report.new(take geometry: Geometry, keeps_regions: Bool) -> Report {
   claim result.processes.is_empty() and result.unread.is_empty() and result.sources.is_empty()
   claim result.balance.counted_bytes == 0 and result.balance.kernel_bytes == 0
