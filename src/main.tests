@@ -207,6 +207,31 @@ test "a worker that ends meanwhile is named, and is an error only if it was aske
   })
 }
 
+test "a found process with no memory is no error, but one that can't be understood is"
+    with scenarios {
+  with_processes(database() + [FakeProcess { id: 13, table_kib: none }], () => {
+    result = run_command("--name db")
+    expect result.exit_code == 0 and result.stderr.starts_with("pagetables: process 13: it has no")
+    expect run_command("13 --name db").exit_code == 1
+
+    write_file("/proc/12/smaps", "nonsense")
+    damaged = run_command("--name db")
+    expect damaged.exit_code == 1
+    expect damaged.stderr.lines()[0] == "pagetables: process 12: its smaps file can't be understood"
+    expect has_row(damaged, "Measured 2 processes, and 2 that couldn't be read")
+  })
+}
+
+test "a search doesn't pass over a process whose status can't be understood" with scenarios {
+  with_processes(database(), () => {
+    write_file("/proc/12/status", "nonsense")
+    expect run_command("--name db") == CommandResult {
+      exit_code: 1,
+      stderr: "pagetables: can't list the processes: its status file can't be understood\n",
+    }
+  })
+}
+
 test "each new worker adds its own tables, and no more shared pages" (more: u16) with scenarios {
   with_processes(database(), () => {
     document = json.parse(run_command("--name db --json --more-workers {more}").stdout)

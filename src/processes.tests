@@ -51,10 +51,30 @@ test "a failed scan isn't taken for an empty region" {
 
 test "a process whose tables changed while it was read is marked" {
   start([worker()])
-  earlier = FakeProcess { ..worker(), table_kib: 8 }.status()
+  earlier = FakeProcess { ..worker(), table_kib: each(8, 16) }.status()
   for _ in 0..2 { Fs.read.answer_next(:ok(copy earlier.bytes)) }
   found = snapshot(7, x86())
   expect found.has_changed and found.kernel_bytes == 12 * 1024
+}
+
+test "a process whose memory is gone by the last look at its status has no snapshot" {
+  start([FakeProcess { ..worker(), table_kib: none }])
+  for _ in 0..2 { Fs.read.answer_next(:ok(copy worker().status().bytes)) }
+  expect snapshot(7, x86()) fails Unreadable.gone
+}
+
+test "a process that's still there isn't called gone when a file can't be read" {
+  start([worker()])
+  Fs.read.answer_next(:failed(:denied))
+  expect snapshot(7, x86()) fails Unreadable.denied
+  _ = Fs.files.swap_remove("/proc/7/smaps")
+  expect snapshot(7, x86()) fails Unreadable.failed(_)
+}
+
+test "a search passes over a process that ends as it's listed" {
+  start([worker()])
+  Fs.list.answer_next(:ok(["6", "7"]))
+  expect running().map(process => process.process_id) == [7]
 }
 
 test "a process whose first thread has exited is read through another" {
@@ -71,10 +91,12 @@ test "an older kernel's entries stop when the process ends" {
 
 test "an older kernel isn't asked for each page of an unused reservation" {
   reserved = Region { ..region(:anonymous, 0, 1 << 46), is_accessible: false }
+  (resident_bytes, swapped_bytes) = each((0, page), (page, 0))
   protected = Region {
     ..region(:anonymous, 1 << 46, mib),
     is_accessible: false,
-    swapped_bytes: page,
+    resident_bytes,
+    swapped_bytes,
   }
 
   regions: List<Region> = [reserved, protected]
