@@ -117,6 +117,8 @@ test "rows past --top are added up, and not dropped" with scenarios {
   with_processes(database(), () => {
     result = run_command("10 11 12 --top 1")
     expect has_row(result, "12 3 1 more") and has_row(result, "2,088 2,088 0 6 MiB 2 more")
+    expect has_row(run_command("10 11 12 --top 0"), "6,176 1,544 2 more")
+    expect not has_row(run_command("10 11 12 --top 2"), "0 0 0 more")
   })
 }
 
@@ -136,6 +138,7 @@ test "a process that can't be read is named, and the rest are still reported" wi
 test "a process's name can't control the terminal" with scenarios {
   with_processes([FakeProcess { ..worker(10, 0, 16), name: "a\u{1b}[2J" }], () => {
     expect has_row(run_command("10"), "16 16 0 3 MiB 10 a\u{fffd}[2J")
+    expect has_row(run_command("10 --regions"), "Process 10 (a\u{fffd}[2J)")
   })
 }
 
@@ -143,6 +146,10 @@ test "the geometry can be given" with scenarios {
   with_processes(database(), () => {
     result = run_command("11 --entries 256,2048,2048,2048")
     expect has_row(result, "2,064 1,025 1 of 1 4 GiB shared /dev/shm/cache")
+    expect has_row(
+      run_command(each("11 --entry-size 16", "11 --entry-size 16 --entries 256,256,256,256,256")),
+      "4,116 1,029 1 of 1 4 GiB shared /dev/shm/cache",
+    )
     expect run_command("11 --entries 512,x") == CommandResult {
       exit_code: 2,
       stderr: "pagetables: each of --entries has to be a power of two, from 2 up\n",

@@ -70,6 +70,22 @@ test "a private mapping of /dev/zero is anonymous" {
   expect parse_smaps("1000-2000 rw-p 0 00:05 4 /dev/zero", 4096)[0].source.kind == :anonymous
 }
 
+test "a private mapping of reserved huge pages is anonymous" {
+  heading = "200000-400000 rw-p 0 00:0f 4 /anon_hugepage (deleted)"
+  expect parse_smaps(heading, 4096)[0].source.kind == :anonymous
+}
+
+test "a region is accessible if it can be read, written or run" {
+  access = each("r--p", "-w-s", "--xp", "---p", "---s")
+  expect parse_smaps("1000-2000 {access} 0 00:00 0", 4096)[0].is_accessible
+    == (access is not ("---p" | "---s"))
+}
+
+test "a file's huge pages are counted with shared memory's" {
+  text = "0-800000 r-xp 0 fe:00 4 /bin/db\nShmemPmdMapped: 2048 kB\nFilePmdMapped: 4096 kB\n"
+  expect parse_smaps(text, 4096)[0].file_huge_bytes == 6 << 20
+}
+
 test "a region that changed while smaps was read replaces what it overlaps" {
   text = ["1000-3000", "3000-4000", "2000-6000"].map(range => "{range} rw-p 0 00:00 0 ").join("\n")
   expect parse_smaps(text, 4096).map(region => (region.start, region.end))

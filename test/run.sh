@@ -24,6 +24,13 @@ expect_text out "The kernel's figure"
 expect_exit 1 "$PROGRAM" 99999999
 expect_text err "process 99999999: it isn't running"
 
+# A search never finds the tool itself.
+expect_exit 0 "$PROGRAM" $$ --children --json
+[ "$(grep -c '"pid"' out)" = 1 ] || { echo "expected only this shell, but got: $(cat out)"; exit 1; }
+
+expect_exit 3 sh -c '"$PROGRAM" $$ > /dev/full'
+expect_text err 'the output is incomplete'
+
 expect_exit 2 "$PROGRAM"
 expect_exit 2 "$PROGRAM" $$ --entries 2,2
 expect_text err 'too small'
