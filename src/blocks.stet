@@ -72,9 +72,7 @@ proof fn needs_carry_over(
       is some(run) {
     spec address = max(run.start, number * span)
     spec block = address / block_bytes
-    prove run.start <= address < run.end and address / span == number
     prove touches(run, block_bytes, block)
-    prove has_pages(others, block_bytes, region, run.page_bytes, block)
     prove every other in others {
       if touches(other, block_bytes, block) {
         other.start / span <= number <= (other.end - 1) / span
@@ -90,9 +88,4 @@ proof fn needs_carry_over(
 proof fn keeps_order(a: Int, b: Int, block_bytes: Span, span: Span) {
   require a >= 0, b >= 0, span % block_bytes == 0, a / block_bytes <= b / block_bytes
   claim a / span <= b / span
-
-  spec first_block = a / span * (span / block_bytes)
-  prove first_block * block_bytes == a / span * span
-  prove first_block <= a / block_bytes
-  prove first_block * block_bytes <= b
 }

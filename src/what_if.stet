@@ -17,7 +17,6 @@ pub fn with_shared_memory_touched(memory: Memory) -> List<Run> {
 
   var runs = List<Run>(), next = 0
   for at, region in memory.regions {
-    invariant 0 <= next <= memory.runs.size
     invariant every i in next..memory.runs.size { memory.runs[i].region >= at }
     invariant every i in 0..next { runs.has(memory.runs[i]) }
     invariant every run in runs { memory.runs.has(run) or is_filling(run, memory.regions) }
@@ -31,15 +30,6 @@ pub fn with_shared_memory_touched(memory: Memory) -> List<Run> {
     var from = region.start
     while memory.runs.get(next) is some(run) and run.region == at {
       invariant 0 <= next <= memory.runs.size and region.start <= from <= region.end
-      invariant every i in next..memory.runs.size { memory.runs[i].region >= at }
-      invariant every i in 0..next { runs.has(memory.runs[i]) }
-      invariant every each in runs { memory.runs.has(each) or is_filling(each, memory.regions) }
-      invariant every done in 0..at {
-        if is_usable_shared(memory.regions[done]) {
-          covers(runs, done, memory.regions[done].start, memory.regions[done].end)
-        }
-      }
-
       invariant if fills_gaps { covers(runs, at, region.start, from) }
 
       if fills_gaps and from < run.start {
@@ -190,15 +180,6 @@ pub proof fn larger_pages_never_cost_more(runs: [Run], sizes: [Span?], geometry:
   prove every level in geometry.levels {
     tally.tables_needed(resized(runs, sizes), level.span) * level.table_bytes
       <= tally.tables_needed(runs, level.span) * level.table_bytes
-  } by {
-    prove every number: Int {
-      if tally.is_needed(resized(runs, sizes), level.span, number) {
-        tally.is_needed(runs, level.span, number)
-      }
-    }
-
-    prove tally.tables_needed(resized(runs, sizes), level.span)
-      <= tally.tables_needed(runs, level.span)
   }
 }
 
