@@ -12,6 +12,7 @@ type Costs {
   by_process: ProofOnly<List<Int>> = proof_only([]),
 }
   claim @total_bytes == @by_process.sum() and is_costliest(@worker_bytes, @by_process)
+  claim 0 <= @worker_bytes <= @total_bytes
 
 spec fn is_costliest(bytes: Int, costs: [Int]) -> Bool {
   (bytes == 0 or costs.has(bytes)) and every other in costs { other <= bytes }
@@ -134,6 +135,13 @@ pub fn Projection.forecasts(self, more_workers: Size) -> List<Forecast> {
     }
   }
 
+  claim if fails {
+    any scenario in @scenarios {
+      is_too_large(scenario.as_touched, more_workers)
+        or is_too_large(scenario.all_touched, more_workers)
+    }
+  }
+
   var forecasts = List<Forecast>()
   for scenario in @scenarios {
     for is_all_touched in [false, true] {
@@ -170,17 +178,22 @@ spec fn is_forecast_of(
     and forecast.with_more_bytes == forecast.total_bytes + more_workers * forecast.worker_bytes
 }
 
+spec fn is_too_large(costs: Costs, more_workers: Int) -> Bool {
+  costs.total_bytes + more_workers * costs.worker_bytes > Int.max_value()
+}
+
 spec fn bytes_needed_with(runs: [Run], sizes: [Span?], geometry: Geometry) -> Int {
   cost.bytes_needed(what_if.resized(runs, sizes), geometry.levels)
 }
 
 fn bytes_with(runs: [Run], sizes: [Span?], geometry: Geometry) -> Int {
-  claim result == bytes_needed_with(runs, sizes, geometry)
+  claim result == bytes_needed_with(runs, sizes, geometry) and result >= 0
 
   cost.cost_of(what_if.with_pages(runs, sizes), sizes.size, geometry).bytes()
 }
 
 fn Costs.add(edit self, bytes: Int) {
+  proved require bytes >= 0
   claim @by_process == old @by_process + [bytes]
 
   @by_process = proof_only(@by_process + [bytes])
