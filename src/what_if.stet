@@ -19,6 +19,8 @@ pub fn with_shared_memory_touched(memory: Memory) -> List<Run> {
   for at, region in memory.regions {
     invariant every i in next..memory.runs.size { memory.runs[i].region >= at }
     invariant every i in 0..next { runs.has(memory.runs[i]) }
+
+    // So far, only shared memory has gained pages, and each usable region of it is full.
     invariant every run in runs { memory.runs.has(run) or is_filling(run, memory.regions) }
     invariant every done in 0..at {
       if is_usable_shared(memory.regions[done]) {
