@@ -66,6 +66,11 @@ test "reads each region of smaps, and leaves out the kernel's" {
   ]
 }
 
+test "reads the smaps of Linux 5.3 to 5.8, which put tabs after THPeligible" {
+  with_tabs = smaps.replace("THPeligible:           0", "THPeligible:\t\t0")
+  expect with_tabs != smaps and parse_smaps(with_tabs, 4096) == parse_smaps(smaps, 4096)
+}
+
 test "a private mapping of /dev/zero is anonymous" {
   expect parse_smaps("1000-2000 rw-p 0 00:05 4 /dev/zero", 4096)[0].source.kind == :anonymous
 }
