@@ -71,6 +71,24 @@ test "reads the smaps of Linux 5.3 to 5.8, which put tabs after THPeligible" {
   expect with_tabs != smaps and parse_smaps(with_tabs, 4096) == parse_smaps(smaps, 4096)
 }
 
+type Blank = space | tab
+
+test "the blanks after a key change nothing, whether or not the key is known" (
+  blanks: List<Blank>,
+) {
+  padding = blanks.map(blank => if blank == :tab { "\t" } else { " " }).join("")
+  var padded = ""
+  for line in smaps.lines() {
+    if line[0] is 'A'..='Z' and line.cut(':') is (key, some(value)) {
+      padded.add("{key}:{padding}{value.trim()}\n")
+    } else {
+      padded.add("{line}\n")
+    }
+  }
+
+  expect parse_smaps(padded, 4096) == parse_smaps(smaps, 4096)
+}
+
 test "a private mapping of /dev/zero is anonymous" {
   expect parse_smaps("1000-2000 rw-p 0 00:05 4 /dev/zero", 4096)[0].source.kind == :anonymous
 }
