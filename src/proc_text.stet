@@ -37,13 +37,14 @@ pub fn parse_smaps(text: [u8], page_bytes: Span) -> List<Region> {
   var regions = List<Region>(), is_skipping = false
   for line in text.split('\n') {
     if line.is_empty() { continue }
-    (first_word, rest) = line.cut(' ')
-    if first_word.strip_suffix(":") is some(key) {
+
+    // A heading has a colon too, in its device, but only after some spaces.
+    if line.cut(':') is (key, some(value)) and not key.has(' ') {
       if is_skipping { continue }
       edit region = regions.last() else fail Malformed { file: "smaps" }
-      set_size(edit region, key, rest else [])
+      set_size(edit region, key, value)
     } else {
-      is_skipping = is_kernel_address(first_word)
+      is_skipping = is_kernel_address(line)
       if not is_skipping { add_region(edit regions, parse_heading(line, page_bytes)) }
     }
   }
@@ -52,7 +53,9 @@ pub fn parse_smaps(text: [u8], page_bytes: Span) -> List<Region> {
 }
 
 // [vsyscall] is listed with a process's regions, but is mapped by the kernel's own tables.
-fn is_kernel_address(range: [u8]) -> Bool { range.find('-') == 16 and range.starts_with("ff") }
+fn is_kernel_address(heading: [u8]) -> Bool {
+  heading.find('-') == 16 and heading.starts_with("ff")
+}
 
 // The kernel writes smaps a piece at a time, so a region that grew or was merged meanwhile can
 // overlap some that came before. The later one is the newer.
