@@ -197,6 +197,18 @@ test "workers can be found by their parent or their name" with scenarios {
   })
 }
 
+test "a worker that's reaped as it's looked up doesn't bring in the whole machine" with scenarios {
+  init = FakeProcess { ..worker(1, 0, 16), name: "init", parent_id: 0 }
+  with_processes([init] + database(), () => {
+    // Linux shows this if the process is reaped after the read of its status has begun.
+    write_file("/proc/13/status", "Name:\tdb\nTgid:\t0\nPPid:\t0\n")
+    expect run_command("--name db --children") == run_command("10 11 12")
+    asked_for = run_command("13 --children")
+    expect asked_for.exit_code == 1 and asked_for.stdout == ""
+    expect asked_for.stderr.starts_with("pagetables: process 13: it isn't running")
+  })
+}
+
 test "a thread's id doesn't count its process twice" with scenarios {
   with_processes(database(), () => {
     write_file("/proc/14/status", database()[1].status())
