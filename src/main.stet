@@ -5,15 +5,13 @@ import unix { Process }
 import ./export
 import ./geometry { Geometry }
 import ./kernel { Kernel }
-import ./proc_text
+import ./proc_text { ProcessId }
 import ./processes
 import ./report { Report, Unread }
 import ./selection
 import ./text
 
 data NoneNamed { name: Text }
-
-type ProcessId = Int where it >= 1
 
 // Works out which regions of memory cost these processes their page tables.
 data Options {

@@ -4,11 +4,13 @@ import ./memory { Kind, Region, Source }
 
 pub data Malformed { file: Text }
 
+pub type ProcessId = Int where it >= 1
+
 pub data Status {
   name: Text,
-  process_id: Int,  // for a thread, the id of its process
-  parent_id: Int,
-  table_bytes: Size?,  // VmPTE, which is missing if it has no memory
+  process_id: ProcessId,  // for a thread, the id of its process
+  parent_id: Int,         // 0 if it has none
+  table_bytes: Size?,     // VmPTE, which is missing if it has no memory
 }
 
 pub data MachineMemory { total_bytes: Size, available_bytes: Size, table_bytes: Size }
