@@ -4,6 +4,9 @@ import ./memory { Kind, Region, Source }
 
 pub data Malformed { file: Text }
 
+// The process ended, and was reaped, while its status was being read.
+pub data Reaped {}
+
 pub type ProcessId = Int where it >= 1
 
 pub data Status {
@@ -18,9 +21,11 @@ pub data MachineMemory { total_bytes: Size, available_bytes: Size, table_bytes: 
 pub fn parse_status(text: [u8]) -> Status {
   malformed = Malformed { file: "status" }
   name = field(text, "Name") else fail malformed
+  process_id = field(text, "Tgid")?.trim().parse_digits(10) else fail malformed
+  if process_id == 0 { fail Reaped {} }
   Status {
     name: name.utf8_lossy().trim_prefix("\t"),
-    process_id: field(text, "Tgid")?.trim().parse_digits(10) else fail malformed,
+    process_id,
     parent_id: field(text, "PPid")?.trim().parse_digits(10) else fail malformed,
     table_bytes: if field(text, "VmPTE") is some(size) { parse_size(size, "status") } else { none },
   }

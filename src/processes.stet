@@ -4,7 +4,7 @@ import ./geometry { Geometry }
 import ./kernel { Kernel, Pagemap, Refusal }
 import ./memory { Memory }
 import ./presence
-import ./proc_text { Malformed, Status }
+import ./proc_text { Malformed, Reaped, Status }
 
 pub type Unreadable = denied | gone | no_memory | failed(Text)
 
@@ -96,7 +96,13 @@ pub fn process_of(id: Int) -> Int {
 }
 
 fn status(id: Int) -> Status {
-  proc_text.parse_status(read(id, "status")) catch Malformed(e) { fail malformed(e) }
+  text = read(id, "status")
+  proc_text.parse_status(text) catch e {
+    fail match e {
+      Malformed(error) => malformed(error)
+      Reaped(_) => Unreadable.gone
+    }
+  }
 }
 
 // A process whose first thread has exited keeps its memory, but only its other threads show it.
