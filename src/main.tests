@@ -260,6 +260,32 @@ test "each new worker adds its own tables, and no more shared pages" (more: u16)
   })
 }
 
+// A worker's smaps, if it maps each (offset, size) of a cache.
+fn mapping(parts: [(Int, Int)]) -> Text {
+  var smaps = ""
+  for at, (offset, size) in parts {
+    start = (at + 1) * 512 * gib
+    smaps.add("{start.hex(8)}-{(start + size).hex(8)} rw-s {offset.hex(8)} 00:01 5 /memfd:cache\n")
+  }
+
+  smaps
+}
+
+test "a cache's pages are reserved once, however the workers map it" with scenarios {
+  (first, second) = each(
+    (mapping([(0, 2 * gib)]), mapping([(2 * gib, 2 * gib)])),
+    (mapping([(0, 4 * gib), (0, 4 * gib)]), ""),
+    (mapping([(0, gib + page), (gib + page, 3 * gib - page)]), ""),
+  )
+  with_processes([FakeProcess { id: 10 }, FakeProcess { id: 11 }], () => {
+    write_file("/proc/10/smaps", first)
+    write_file("/proc/11/smaps", second)
+    projections = json.parse(run_command("10 11 --json").stdout).at("projections")
+    expect projections.items().map(row => row.at("reserve_bytes").int())
+      == [0, 0, 4 * gib, 4 * gib, 4 * gib, 4 * gib]
+  })
+}
+
 test "a projection that's too large to work out is refused" with scenarios {
   with_processes(database(), () => {
     expect run_command("12 --more-workers {1 << 50}") == CommandResult {
