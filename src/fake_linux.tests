@@ -43,10 +43,11 @@ pub fn FakeProcess.status(self) -> Text {
 
 fn smaps_entry(region: Region) -> Text {
   access = if region.is_accessible { "rw-" } else { "---" }
+  offset = region.offset.hex(8)
   mapping = match region.source.kind {
-    :shared => "s 0 00:01"
-    :anonymous => "p 0 00:00"
-    :file => "p 0 fe:00"
+    :shared => "s {offset} 00:01"
+    :anonymous => "p {offset} 00:00"
+    :file => "p {offset} fe:00"
   }
 
   """

@@ -17,6 +17,7 @@ pub data Region {
   start: Address,
   end: Address,
   source: Source,
+  offset: u64 = 0,             // where it starts in its source
   page_bytes: Span,            // larger than the machine's if it's made of reserved huge pages
   is_accessible: Bool = true,  // false if it can't be read, written or run
   resident_bytes: Size = 0,

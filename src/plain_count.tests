@@ -33,6 +33,7 @@ table Gap   | bytes: Int {
 
 data RegionPlan {
   gap: Gap,
+  offset: Gap,
   length: Length,
   backing: Backing,
   is_accessible: Bool,
@@ -54,6 +55,7 @@ pub fn ProcessPlan.process(self, id: Int) -> FakeProcess {
       start,
       end,
       source: plan.backing.source,
+      offset: u64(plan.offset.bytes.round_up(page_bytes)),
       page_bytes,
       is_accessible: plan.is_accessible,
       resident_bytes: if plan.is_resident { size } else { 0 },
@@ -192,13 +194,26 @@ pub fn projections(processes: [FakeProcess], more_workers: Int) -> List<Projecte
   found
 }
 
-// Shared pages are reserved once, and private ones for each process.
+// Lists each 2 MiB that would be in a larger page. Shared memory is the same whoever maps it, and
+// each private region is memory of its own.
 fn reserve(processes: [FakeProcess], source: Source, limit: Int) -> Int {
-  needs = processes.map(process => process.regions.sum(region => {
-    size = page_with(region, limit)
-    moves = region.source == source and size != region.page_bytes
-    if moves { (region.end - region.start).round_up(size) } else { 0 }
-  }))
+  var pieces = Set<(Int, Int, Int)>()
+  for process in processes {
+    for region in process.regions {
+      size = page_with(region, limit)
+      if region.source != source or size == region.page_bytes { continue }
+      (owner, place, first) = if source.kind == :shared {
+        (0, 0, Int(region.offset))
+      } else {
+        (process.id, Int(region.start), 0)
+      }
 
-  if source.kind == :shared { needs.max() else 0 } else { needs.sum() }
+      last = first + region.end - region.start - 1
+      for number in first / size..=last / size {
+        for at in 0..size by 2 * mib { _ = pieces.add((owner, place, number * size + at)) }
+      }
+    }
+  }
+
+  pieces.size * 2 * mib
 }
