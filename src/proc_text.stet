@@ -90,7 +90,14 @@ fn parse_heading(line: [u8], page_bytes: Span) -> Region {
     inode: inode.utf8_lossy(),
   }
 
-  Region { start, end, source, page_bytes, is_accessible: not access.starts_with("---") }
+  Region {
+    start,
+    end,
+    source,
+    offset: offset.parse_digits_u64(16) else fail malformed,
+    page_bytes,
+    is_accessible: not access.starts_with("---"),
+  }
 }
 
 // The kernel turns a private mapping of /dev/zero into anonymous memory, but keeps its name.

@@ -89,6 +89,10 @@ test "the blanks after a key change nothing, whether or not the key is known" (
   expect parse_smaps(padded, 4096) == parse_smaps(smaps, 4096)
 }
 
+test "an offset can use all 64 bits, as some devices' do" (offset: u64) {
+  expect parse_smaps("1000-2000 rw-s {offset.hex(8)} 00:05 4 /dev/kfd", 4096)[0].offset == offset
+}
+
 test "a private mapping of /dev/zero is anonymous" {
   expect parse_smaps("1000-2000 rw-p 0 00:05 4 /dev/zero", 4096)[0].source.kind == :anonymous
 }
@@ -122,6 +126,7 @@ test "a line that can't be understood is refused" {
     "2000-1000 rw-p 0 00:00 0",
     "1000-2001 rw-p 0 00:00 0",
     "1000-2000 rw-p",
+    "1000-2000 rw-p x 00:00 0",
     "{heading}Rss: 4 MB",
     "{heading}Rss: 99999999999999999 kB",
     "{heading}KernelPageSize: 0 kB",

@@ -1,7 +1,8 @@
 // Projects what the tables would cost with more workers, or with larger pages.
 import ./cost
 import ./geometry { Geometry, Span }
-import ./memory { Memory, Region, Source }
+import ./memory { Memory }
+import ./reserve { Reserve }
 import ./tally { Run }
 import ./what_if
 
@@ -23,8 +24,7 @@ type Scenario {
   page_limit: Span,
   as_touched: Costs = Costs {},
   all_touched: Costs = Costs {},
-  private_reserve_bytes: Int = 0,
-  shared_reserves: Map<Source, Int> = Map(),  // the pages are needed once, unlike their tables
+  reserve: Reserve = Reserve(),
 }
 
 pub type Projection { scenarios: List<Scenario> }
@@ -123,7 +123,7 @@ fn Scenario.add(edit self, memory: Memory, touched: [Run], geometry: Geometry) {
   )
   @as_touched.add(bytes_with(memory.runs, sizes, geometry))
   @all_touched.add(bytes_with(touched, sizes, geometry))
-  @reserve(memory.regions, sizes)
+  @reserve.add(memory.regions, sizes)
 }
 
 pub fn Projection.forecasts(self, more_workers: Size) -> List<Forecast> {
@@ -154,7 +154,7 @@ pub fn Projection.forecasts(self, more_workers: Size) -> List<Forecast> {
         worker_bytes: costs.worker_bytes,
         more_workers,
         with_more_bytes: costs.total_bytes.checked_add(added_bytes) else fail TooManyWorkers {},
-        reserve_bytes: scenario.private_reserve_bytes + scenario.shared_reserves.values().sum(),
+        reserve_bytes: scenario.reserve.bytes(),
       })
     }
   }
@@ -199,21 +199,4 @@ fn Costs.add(edit self, bytes: Int) {
   @by_process = proof_only(@by_process + [bytes])
   @total_bytes += bytes
   @worker_bytes = max(@worker_bytes, bytes)
-}
-
-fn Scenario.reserve(edit self, regions: [Region], sizes: [Span?]) {
-  var shared = Map<Source, Int>()
-  for at, region in regions {
-    bytes = region.size().round_up(sizes[at] else continue)
-    if region.source.kind == :shared {
-      shared.get_or_insert(region.source, 0) += bytes
-    } else {
-      @private_reserve_bytes += bytes
-    }
-  }
-
-  for source, bytes in shared {
-    edit most = @shared_reserves.get_or_insert(source, 0)
-    most = max(most, bytes)
-  }
 }
