@@ -104,6 +104,14 @@ test "an older kernel isn't asked for each page of an unused reservation" {
   expect snapshot(7, x86()).memory.runs.map(run => run.region) == [1]
 }
 
+test "reserved pages that are smaller than a table's span still need those tables" {
+  // On arm64 with 64 KiB pages, a table maps 512 MiB, and a reserved page of 2 MiB is 32 entries.
+  arm64 = Geometry(geometry.Paging { page_bytes: 65536, address_bits: 48 })
+  cache = region(:shared, 0, 8 * gib, page_bytes: 2 * mib)
+  start([FakeProcess { id: 7, regions: [cache], present: [pages(0, 8 * gib, is_huge: true)] }])
+  expect cost.cost_of(snapshot(7, arm64).memory.runs, 1, arm64).regions[0].required == [16, 1]
+}
+
 // What's in each 2 MiB of a region.
 type Block = empty | first_page | last_page | full | huge
 
