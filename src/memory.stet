@@ -34,6 +34,7 @@ pub data Pages { start: Address, end: Address, is_huge: Bool = false } where sta
 pub type Memory {
   pub readonly regions: List<Region> = [],
   pub readonly runs: List<Run> = [],
+  pub readonly page_bytes: Span,   // the machine's ordinary page
   pub readonly block_bytes: Span,  // what one table of the lowest level maps
 
   // Every range of pages that was added, just as it came. Only claims read it, so it takes no room.
@@ -41,6 +42,12 @@ pub type Memory {
 }
   // Joining ranges into runs neither adds a block to a region nor loses one.
   claim blocks.are_same(@runs, @found, @block_bytes)
+
+  // Reserved huge pages are counted at their own size, so they're never let off a table.
+  claim every run in @found {
+    @regions.get(run.region) is some(region)
+      and (region.page_bytes <= @page_bytes or run.page_bytes == region.page_bytes)
+  }
 
   // The runs are in order, and each is inside its region.
   claim every run in @runs {
@@ -56,10 +63,11 @@ pub spec fn is_inside(run: Run, region: Region) -> Bool {
   region.start <= run.start and run.end <= region.end
 }
 
-pub fn Memory.new(block_bytes: Span) -> Memory {
-  claim result.block_bytes == block_bytes and result.regions.is_empty() and result.found.is_empty()
+pub fn Memory.new(page_bytes: Span, block_bytes: Span) -> Memory {
+  claim result.page_bytes == page_bytes and result.block_bytes == block_bytes
+  claim result.regions.is_empty() and result.found.is_empty()
 
-  Memory { block_bytes }
+  Memory { page_bytes, block_bytes }
 }
 
 pub fn Memory.add_region(edit self, take region: Region) {

@@ -10,9 +10,11 @@ const entries_per_read = 16_384
 const present_or_swapped: u64 = 3 << 62
 
 pub fn read_memory(pagemap: Pagemap, take regions: List<Region>, geometry: Geometry) -> Memory {
-  claim if succeeds { result.block_bytes == geometry.block_bytes() }
+  claim if succeeds {
+    result.page_bytes == geometry.page_bytes and result.block_bytes == geometry.block_bytes()
+  }
 
-  var memory = Memory(geometry.block_bytes())
+  var memory = Memory(geometry.page_bytes, geometry.block_bytes())
   for region in regions {
     memory.add_region(region)
     scan(pagemap, region, edit memory) catch Refusal.unsupported {

@@ -24,7 +24,7 @@ pub fn pages(start: Address, size: Span = page, is_huge: Bool = false) -> Pages 
 
 // Gives each of `present` to the region that it's in.
 pub fn memory_of(regions: [Region], present: [Pages]) -> Memory {
-  var memory = Memory(2 * mib)
+  var memory = Memory(page, 2 * mib)
   for next in regions {
     memory.add_region(next)
     for some_pages in present {
