@@ -85,7 +85,7 @@ pub fn Memory.add_pages(edit self, pages: Pages) {
     and pages.end <= region.end
   require @runs.last() is not some(last) or last.end <= pages.start
   claim @regions == old @regions and @block_bytes == old @block_bytes
-  claim @found == old @found + [as_run(pages, @regions, @block_bytes)]
+  claim @found == old @found + [as_run(pages, @regions, @page_bytes, @block_bytes)]
 
   region = @regions.size - 1
   page_bytes = @page_bytes_of(@regions[region], pages)
@@ -103,12 +103,12 @@ pub fn Memory.add_pages(edit self, pages: Pages) {
 
 // Pages belong to the last region, and are of its size, apart from a file's or shared memory's
 // transparent huge pages, which fill a block.
-spec fn as_run(pages: Pages, regions: [Region], block_bytes: Span) -> Run {
+spec fn as_run(pages: Pages, regions: [Region], ordinary_bytes: Span, block_bytes: Span) -> Run {
   require regions.size >= 1, regions.size <= 1 << 48
 
   region = regions[regions.size - 1]
   fills_block =
-    pages.is_huge and region.source.kind is :shared | :file and region.page_bytes < block_bytes
+    pages.is_huge and region.source.kind is :shared | :file and region.page_bytes <= ordinary_bytes
   page_bytes = if fills_block { block_bytes } else { region.page_bytes }
   Run { region: regions.size - 1, start: pages.start, end: pages.end, page_bytes }
 }
@@ -116,8 +116,10 @@ spec fn as_run(pages: Pages, regions: [Region], block_bytes: Span) -> Run {
 // A transparent huge page of anonymous memory counts as small pages, since the kernel keeps a spare
 // table for each, in case it has to be split. It keeps none for a file's.
 fn Memory.page_bytes_of(self, region: Region, pages: Pages) -> Span {
-  if pages.is_huge and region.source.kind is not :anonymous {
-    max(region.page_bytes, @block_bytes)
+  // The kernel calls reserved pages huge too, though some are smaller than a block.
+  is_transparent = pages.is_huge and region.page_bytes <= @page_bytes
+  if is_transparent and region.source.kind is not :anonymous {
+    @block_bytes
   } else {
     region.page_bytes
   }

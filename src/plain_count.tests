@@ -64,7 +64,11 @@ pub fn ProcessPlan.process(self, id: Int) -> FakeProcess {
     for at, is_touched in plan.is_touched {
       address = start + (size / page_bytes - 1) * at / 3 * page_bytes
       if is_touched and (present.last()?.end else 0) <= address {
-        present.push(Pages { start: address, end: address + page_bytes })
+        present.push(Pages {
+          start: address,
+          end: address + page_bytes,
+          is_huge: page_bytes > page,
+        })
       }
     }
   }
