@@ -38,7 +38,8 @@ pub fn FakeKernel.start(edit self, take processes: List<FakeProcess>) -> List<(T
 
 pub fn FakeProcess.status(self) -> Text {
   tables = if @table_kib is some(kib) { "VmPTE:\t{kib} kB\n" } else { "" }
-  "Name:\t{@name}\nTgid:\t{@id}\nPPid:\t{@parent_id}\n{tables}"
+  escaped = @name.replace("\\", "\\\\").replace("\n", "\\n")
+  "Name:\t{escaped}\nTgid:\t{@id}\nPPid:\t{@parent_id}\n{tables}"
 }
 
 fn smaps_entry(region: Region) -> Text {

@@ -197,6 +197,13 @@ test "workers can be found by their parent or their name" with scenarios {
   })
 }
 
+test "a worker is found by a name that Linux escapes" with scenarios {
+  with_processes([FakeProcess { ..worker(10, 0, 16), name: `db\main` }], () => {
+    result = run_command(`--name 'db\main'`)
+    expect result.stderr == "" and has_row(result, `16 16 0 3 MiB 10 db\main`)
+  })
+}
+
 test "a worker that's reaped as it's looked up doesn't bring in the whole machine" with scenarios {
   init = FakeProcess { ..worker(1, 0, 16), name: "init", parent_id: 0 }
   with_processes([init] + database(), () => {
