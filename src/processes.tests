@@ -77,6 +77,13 @@ test "a search passes over a process that ends as it's listed" {
   expect running().map(process => process.process_id) == [7]
 }
 
+test "a process has the name that it gave itself" (picks: List<u8>) {
+  awkward: List<Text> = ["\\", "\n", "n", "\t", " ", ":", "é"]
+  name = picks.map(pick => awkward[Int(pick) % awkward.size]).join("")
+  start([FakeProcess { ..worker(), name }])
+  expect running()[0].name == name and snapshot(7, x86()).name == name
+}
+
 test "a process whose first thread has exited is read through another" {
   start([FakeProcess { id: 6, table_kib: none }, worker()])
   Fs.files["/proc/6/task/7/status"] = []
