@@ -136,7 +136,7 @@ test "a process that can't be read is named, and the rest are still reported" wi
 }
 
 test "a process's name can't control the terminal" with scenarios {
-  with_processes([FakeProcess { ..worker(10, 0, 16), name: "a\u{1b}[2J" }], () => {
+  with_processes([FakeProcess { ..worker(10, 0, 16), name: each("a\u{1b}[2J", "a\n[2J") }], () => {
     expect has_row(run_command("10"), "16 16 0 3 MiB 10 a\u{fffd}[2J")
     expect has_row(run_command("10 --regions"), "Process 10 (a\u{fffd}[2J)")
   })

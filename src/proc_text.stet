@@ -24,11 +24,16 @@ pub fn parse_status(text: [u8]) -> Status {
   process_id = field(text, "Tgid")?.trim().parse_digits(10) else fail malformed
   if process_id == 0 { fail Reaped {} }
   Status {
-    name: name.utf8_lossy().trim_prefix("\t"),
+    name: unescape(name.utf8_lossy().trim_prefix("\t")),
     process_id,
     parent_id: field(text, "PPid")?.trim().parse_digits(10) else fail malformed,
     table_bytes: if field(text, "VmPTE") is some(size) { parse_size(size, "status") } else { none },
   }
+}
+
+// The kernel escapes only backslashes and newlines in a process's name.
+fn unescape(name: Str) -> Text {
+  name.split_text(`\\`).map(part => part.replace(`\n`, "\n")).join(`\`)
 }
 
 pub fn parse_meminfo(text: [u8]) -> MachineMemory {
