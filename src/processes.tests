@@ -91,6 +91,12 @@ test "a process whose first thread has exited is read through another" {
   expect found.id == 6 and found.memory.runs.size == 1
 }
 
+test "a process that's read through another thread keeps its own name" {
+  start([FakeProcess { id: 6, table_kib: none }, FakeProcess { ..worker(), name: "flusher" }])
+  Fs.files["/proc/6/task/7/status"] = []
+  expect snapshot(6, x86()).name == "db"
+}
+
 test "an older kernel's entries stop when the process ends" {
   start([FakeProcess { ..worker(), scan_refusal: :unsupported, is_live: false }])
   expect snapshot(7, x86()) fails Unreadable.gone
