@@ -30,6 +30,11 @@ pub fn snapshot(id: Int, geometry: Geometry) -> Snapshot {
     result.id == id and result.memory.block_bytes == geometry.block_bytes()
   }
 
+  // Each thread can have a name, and the process's is that of its first.
+  claim if succeeds {
+    any status(asked) returned own { asked == id and own.name == result.name }
+  }
+
   // A read that failed, or that outlasted the process, is never taken for an empty region.
   claim if succeeds {
     last presence.read_memory returned memory and identical(memory, result.memory)
