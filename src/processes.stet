@@ -73,7 +73,7 @@ pub fn snapshot(id: Int, geometry: Geometry) -> Snapshot {
   kernel_bytes = after.table_bytes else fail Unreadable.gone
   Snapshot {
     id,
-    name: after.name,
+    name: if thread == id { after.name } else { status(id).name },
     memory,
     kernel_bytes,
     has_changed: before.table_bytes != kernel_bytes,
