@@ -1,3 +1,5 @@
+import system
+
 fn process(process_id: Int, parent_id: Int, name: Str = "db") -> Status {
   Status { name, process_id, parent_id, table_bytes: 0 }
 }
@@ -24,6 +26,11 @@ test "children include grandchildren, and not parents or siblings" {
 
 test "a name has to match whole, as far as the kernel keeps it" {
   expect select(running(), [], ["d", "a-very-long-name"], false).keys() == [20]
+}
+
+test "a name needn't be UTF-8" {
+  bytes: List<u8> = ['d', 0xe9, 'p', 0xf4, 't']
+  expect is_named(process(2, 1, bytes.utf8_lossy()), system.decode_file_name(bytes))
 }
 
 test "reused ids that make a cycle of parents don't loop" {
