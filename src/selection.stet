@@ -1,4 +1,5 @@
 // Chooses the processes to measure.
+import system
 import ./proc_text { Status }
 
 // The kernel keeps only this much of a process's name.
@@ -26,5 +27,5 @@ pub fn select(running: [Status], ids: [Int], names: [Text], has_children: Bool) 
 }
 
 pub fn is_named(process: Status, name: Str) -> Bool {
-  process.name == name.bytes.first_items(max_name_bytes).utf8_lossy()
+  process.name == system.raw_name_bytes(name).first_items(max_name_bytes).utf8_lossy()
 }
