@@ -125,6 +125,13 @@ test "reserved pages that are smaller than a table's span still need those table
   expect cost.cost_of(snapshot(7, arm64).memory.runs, 1, arm64).regions[0].required == [16, 1]
 }
 
+test "/dev/zero by another path is charged for its transparent huge pages' spare tables" {
+  start([FakeProcess { id: 7, present: [pages(0, 64 * mib, is_huge: true)] }])
+  smaps = "0-4000000 rw-p 0 fe:00 9 /srv/jail/dev/zero\nAnonHugePages: 65536 kB\n"
+  Fs.files["/proc/7/smaps"] = copy smaps.bytes
+  expect cost.cost_of(snapshot(7, x86()).memory.runs, 1, x86()).regions[0].required == [32, 1, 1]
+}
+
 // What's in each 2 MiB of a region.
 type Block = empty | first_page | last_page | full | huge
 
