@@ -97,6 +97,17 @@ test "a private mapping of /dev/zero is anonymous" {
   expect parse_smaps("1000-2000 rw-p 0 00:05 4 /dev/zero", 4096)[0].source.kind == :anonymous
 }
 
+test "a private region with anonymous huge pages is anonymous, whatever it maps" (
+  inode: u32,
+  huge_pages: u8,
+  is_shared: Bool,
+) {
+  heading = "0-40000000 rw-{if is_shared { "s" } else { "p" }} 0 fe:00 {inode} /srv/{inode}"
+  text = "{heading}\nAnonHugePages: {2048 * Int(huge_pages)} kB\n"
+  expected: Kind = if is_shared { :shared } else if huge_pages > 0 { :anonymous } else { :file }
+  expect parse_smaps(text, 4096)[0].source.kind == expected
+}
+
 test "a private mapping of reserved huge pages is anonymous" {
   heading = "200000-400000 rw-p 0 00:0f 4 /anon_hugepage (deleted)"
   expect parse_smaps(heading, 4096)[0].source.kind == :anonymous
