@@ -54,7 +54,7 @@ pub fn parse_smaps(text: [u8], page_bytes: Span) -> List<Region> {
     if line.cut(':') is (key, some(value)) and not key.has(' ') {
       if is_skipping { continue }
       edit region = regions.last() else fail Malformed { file: "smaps" }
-      set_size(edit region, key, value)
+      set_field(edit region, key, value)
     } else {
       is_skipping = is_kernel_address(line)
       if not is_skipping { add_region(edit regions, parse_heading(line, page_bytes)) }
@@ -115,7 +115,7 @@ fn kind_of(access: [u8], device: [u8], name: Str) -> Kind {
   }
 }
 
-fn set_size(edit region: Region, key: [u8], value: [u8]) {
+fn set_field(edit region: Region, key: [u8], value: [u8]) {
   match key {
     "KernelPageSize" => {
       region.page_bytes = Span.of(parse_size(value, "smaps")) else fail Malformed { file: "smaps" }
@@ -124,6 +124,10 @@ fn set_size(edit region: Region, key: [u8], value: [u8]) {
     "Swap" => add_size(edit region.swapped_bytes, value)
     "Pss" => add_size(edit region.proportional_bytes, value)
     "ShmemPmdMapped" | "FilePmdMapped" => add_size(edit region.file_huge_bytes, value)
+
+    // Only anonymous memory has these, so its file must be /dev/zero by another path.
+    "AnonHugePages" if region.source.kind == :file and parse_size(value, "smaps") > 0 =>
+      region.source.kind = :anonymous
     else => {}
   }
 }
