@@ -147,6 +147,14 @@ def test_the_projection_for_a_touched_cache_comes_true(subject):
     assert report(subject.pid)["totals"]["kernel_bytes"] == projected
 
 
+def test_a_cache_in_several_regions_is_reserved_once(subject):
+    subject.do("shared", 0, 4 * GIB)
+    if not subject.can("small", GIB + PAGE, GIB + PAGE):
+        return "no transparent huge pages, whose advice splits the region"
+    reserves = [row["reserve_bytes"] for row in report(subject.pid)["projections"]]
+    assert reserves == [0, 0] + [4 * GIB] * 4, reserves
+
+
 def test_random_layouts_leave_nothing_unexplained(subject):
     chance = random.Random(1)
     at = 0
