@@ -4,7 +4,12 @@
 - **Who pays for a table that serves two regions?** SPEC.md says only that it's counted once. Any split would be arbitrary, so it's charged to neither, and has a line of its own.
 - **Who gives the geometry?** The page size always comes from the kernel, which can't be wrong about it. The rest is worked out from the machine, and options can replace it.
 - **Which process is "a worker"?** A new worker is taken to be like the measured process whose tables cost most, so that a projection errs on the high side.
-- **Which memory gets larger pages?** Shared memory that's named as such (/dev/shm, System V, memfd or anonymous), memory that's in reserved huge pages already, and private anonymous memory that's at least half resident, apart from the heap and the stack. A region that can't be accessed gets none. Each other one gets the largest page that fits in it.
+- **Which memory gets larger pages?** Shared memory that's named as such (/dev/shm, System V, memfd or anonymous), memory that's in reserved huge pages already, and private anonymous memory that's at least half resident, apart from the heap and the stack. A region that can't be accessed gets none. Each other one gets the largest page that fits in it. The sizes follow from the geometry, and the machine isn't asked whether it has them.
+- **Should a change that leaves the kernel's figure the same be marked?** It isn't, which falls short of rule 5. If a region moves while the process is read, its tables are unexplained and there's no mark. Reading the regions twice would catch that case, but would mark more busy workers, and still miss pages that come and go.
+- **Should a search say that it was denied some processes?** It passes over one whose status it can't read, as when /proc is mounted with hidepid, and may then say that no process has the name. That falls short of rule 5 too. It could print how many it passed over, but on such a machine it would do so in every search.
+- **Should tables that processes really share be counted once?** Tables for reserved huge pages can be shared, and a child of vfork uses all of its parent's. Each process is charged for them, as in VmPTE, so the total is then more than the machine spends. The kcmp call could tell the second case.
+- **Should "all touched" stop at the end of a file?** It fills the whole region. So 1 TiB that's mapped over a small file, as LMDB does, is projected at 2 GiB of tables that no worker could come to have. Finding the file's size would take more access than reading /proc.
+- **Should PAGES TO RESERVE cover the new workers?** It covers only the measured processes, though it's printed beside the cost of more.
 
 ## Rules that must always hold
 1. A region is charged for exactly the tables that its present pages need, however large it is and however few pages are present.
@@ -18,12 +23,11 @@
 ## Other rules
 - The levels counted are those in the kernel's figure, VmPTE: the lowest three, but never the top one. The machine's total includes the others.
 - A page counts as present if it has an entry, so swapped pages, guard pages and the shared zero page do.
-- Processes can share tables for reserved huge pages. Those count in each process, as they do in VmPTE. So do all the tables of a child that still runs in its parent's memory, as after vfork.
-- Regions are added up by the file or shared object that they map, or else by name, so all unnamed private memory is one row.
+- Regions are added up by the file or shared object that they map, or else by name, so all unnamed private memory is one row. A file that's mapped by two names, as with a hard link, has two rows, and its pages are reserved twice.
+- A private mapping of /dev/zero by another path, as in a chroot, is taken for a file unless it has transparent huge pages of its own.
 - A thread's id stands for its process, and no process is measured twice.
 - `--name` compares the first 15 bytes, which is all that the kernel keeps. It's an error if no process has the name. A search never finds the tool itself.
 - A process that a search found, and that has since ended or has no memory, is named on standard error but doesn't change the exit code, unless no process at all could be measured.
-- A search passes over a process whose status it isn't allowed to read, as when /proc is mounted with hidepid.
-- A process is marked as changed if the kernel's figure differed before and after it was read. The later figure is used. So a change that leaves that figure the same isn't marked.
+- A process is marked as changed if the kernel's figure differed before and after it was read. The later figure is used.
 - Before Linux 6.7, a region that can't be accessed and has nothing resident or swapped isn't read, so any tables that it has are unexplained.
 - A projection leaves each region at its address, so aligning it for larger pages could change its count by a table at each level.
