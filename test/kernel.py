@@ -11,9 +11,10 @@ import shutil
 import signal
 import subprocess
 import sys
+import tempfile
 import time
 
-PAGE, MIB, GIB = 4096, 1 << 20, 1 << 30
+PAGE, MIB, GIB, TIB = 4096, 1 << 20, 1 << 30, 1 << 40
 BLOCK = 2 * MIB
 BASE = 1 << 44
 
@@ -42,6 +43,11 @@ class Subject:
     def map(self, kind, offset, size):
         self.do(kind, offset, size)
         self.can("small", offset, size)
+
+    def map_file(self, file, size=TIB, start=0):
+        """Maps an open file at BASE, shared, from the file's byte `start`."""
+        self.do(f"/proc/{os.getpid()}/fd/{file.fileno()}", 0, size, start)
+        self.can("small", 0, size)
 
     def tables(self, unexplained=0):
         """Returns the tables that each region above BASE needs, by its offset."""
@@ -145,6 +151,32 @@ def test_the_projection_for_a_touched_cache_comes_true(subject):
     subject.do("write", 3 * PAGE, 3 * GIB, BLOCK)
     subject.do("write", 3 * GIB, PAGE)
     assert report(subject.pid)["totals"]["kernel_bytes"] == projected
+
+
+def tables_to_fill(found):
+    """How many tables "all touched" adds to "as touched", at each size of page."""
+    totals = [row["total_bytes"] // PAGE for row in found["projections"]]
+    return [filled - now for now, filled in zip(totals[::2], totals[1::2])]
+
+
+def test_all_touched_stops_at_the_end_of_a_file(_):
+    for size, start, tables in [(GIB, 0, 514), (GIB, GIB // 2, 258), (GIB, GIB, 0), (BLOCK + 1, 0, 4)]:
+        with Subject() as subject, tempfile.NamedTemporaryFile(dir=".") as file:
+            file.truncate(size)
+            subject.map_file(file, start=start)
+            found = report(subject.pid)
+            assert tables_to_fill(found)[0] == tables, (size, start, tables_to_fill(found))
+            assert subject.tables() == {}
+
+
+def test_the_projection_for_a_small_file_in_a_large_region_comes_true(subject):
+    with tempfile.NamedTemporaryFile(dir=".") as file:
+        file.truncate(MIB)
+        subject.map_file(file)
+        projected = report(subject.pid)["projections"][1]["total_bytes"]
+        subject.do("read", 0, MIB)
+        found = report(subject.pid)
+    assert found["totals"]["kernel_bytes"] == projected and tables_to_fill(found) == [0, 0, 0]
 
 
 def test_a_cache_in_several_regions_is_reserved_once(subject):

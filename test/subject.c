@@ -2,6 +2,7 @@
 // "ok" or "no". Offsets and sizes are in bytes, and offsets count from `base`, which nothing else
 // is near, so that its tables are known exactly.
 #define _GNU_SOURCE
+#include <fcntl.h>
 #include <linux/userfaultfd.h>
 #include <pthread.h>
 #include <sched.h>
@@ -24,6 +25,11 @@ static char *const base = (char *)((uintptr_t)1 << 44);
 static int map(char *at, size_t size, int flags) {
   flags |= MAP_ANONYMOUS | MAP_FIXED_NOREPLACE;
   return mmap(at, size, PROT_READ | PROT_WRITE, flags, -1, 0) == at;
+}
+
+static int map_file(const char *path, char *at, size_t size, size_t from) {
+  int file = open(path, O_RDONLY);
+  return mmap(at, size, PROT_READ, MAP_SHARED | MAP_FIXED_NOREPLACE, file, from) == at && !close(file);
 }
 
 // Starts a worker, which reads a byte at each `step`, and then waits for this process to end.
@@ -54,6 +60,7 @@ static int borrow_memory(void *unused) {
 }
 
 static int obey(const char *command, char *at, size_t size, size_t step) {
+  if (command[0] == '/') return map_file(command, at, size, step);
   if (!strcmp(command, "shared")) return map(at, size, MAP_SHARED | MAP_NORESERVE);
   if (!strcmp(command, "hugetlb")) return map(at, size, MAP_SHARED | MAP_HUGETLB);
   if (!strcmp(command, "private")) return map(at, size, MAP_PRIVATE | MAP_NORESERVE);
@@ -73,9 +80,9 @@ static int obey(const char *command, char *at, size_t size, size_t step) {
 }
 
 static void *serve(void *unused) {
-  char command[16];
+  char command[64];
   size_t offset, size, step;
-  while (scanf("%15s %zu %zu %zu", command, &offset, &size, &step) == 4) {
+  while (scanf("%63s %zu %zu %zu", command, &offset, &size, &step) == 4) {
     pthread_t next;
     if (!strcmp(command, "leave") && !pthread_create(&next, NULL, serve, NULL)) return unused;
     puts(obey(command, base + offset, size, step) ? "ok" : "no");
