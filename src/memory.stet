@@ -13,6 +13,10 @@ pub table Kind | label: Str {
 // they're private.
 pub data Source { kind: Kind, name: Text, device: Text = "00:00", inode: Text = "0" }
 
+// How long the file is that a shared region maps. Anonymous shared memory, System V memory and
+// devices have no end to stop at, and nobody asks about a region that isn't shared and usable.
+pub type FileSize = bytes(u64) | unknown | endless
+
 pub data Region {
   start: Address,
   end: Address,
@@ -24,6 +28,7 @@ pub data Region {
   swapped_bytes: Size = 0,
   proportional_bytes: Size = 0,  // PSS, which divides each page among the processes that map it
   file_huge_bytes: Size = 0,     // in transparent huge pages of a file or of shared memory
+  file_size: FileSize = :endless,
 } where start < end
 
 pub fn Region.size(self) -> Span { @end - @start }

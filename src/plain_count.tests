@@ -3,17 +3,19 @@
 import json { Json }
 import ./fake_linux { FakeProcess }
 import ./kernel
-import ./memory { Pages, Region, Source }
+import ./memory { FileSize, Pages, Region, Source }
 import ./samples { gib, mib, page }
 
-table Backing | source: Source                                   | page_bytes: Int {
+table Backing | source: Source                                         | page_bytes: Int {
   cache       | Source { kind: :shared, name: "/dev/shm/cache", inode: "1" } | page
   same_name   | Source { kind: :shared, name: "/dev/shm/cache", inode: "2" } | page
   reserved    | Source { kind: :shared, name: "/huge/cache", inode: "3" } | 2 * mib
   data_file   | Source { kind: :shared, name: "/data/table", inode: "4" } | page
+  zeroes      | Source { kind: :shared, name: "/dev/zero (deleted)", inode: "6" } | page
+  device      | Source { kind: :shared, name: "/dev/fb0", inode: "7" } | page
   library     | Source { kind: :file, name: "/lib/libc.so", inode: "5" } | page
-  heap        | Source { kind: :anonymous, name: "[heap]" }      | page
-  unnamed     | Source { kind: :anonymous, name: "[anonymous]" } | page
+  heap        | Source { kind: :anonymous, name: "[heap]" }            | page
+  unnamed     | Source { kind: :anonymous, name: "[anonymous]" }       | page
 }
 
 table Length | bytes: Int {
@@ -31,11 +33,22 @@ table Gap   | bytes: Int {
   very_far  | 511 * gib
 }
 
+table FileLength | size: FileSize {
+  empty          | :bytes(0)
+  one_byte       | :bytes(1)
+  one_table      | :bytes(2 * mib)
+  just_over      | :bytes(2 * mib + 1)
+  one_gib        | :bytes(gib)
+  very_long      | :bytes(511 * gib + 5 * mib)
+  hidden         | :unknown
+}
+
 data RegionPlan {
   gap: Gap,
   offset: Gap,
   length: Length,
   backing: Backing,
+  file_length: FileLength,
   is_accessible: Bool,
   is_resident: Bool,
   is_touched: [Bool; 4],
@@ -51,6 +64,7 @@ pub fn ProcessPlan.process(self, id: Int) -> FakeProcess {
     start = (end + plan.gap.bytes).round_up(page_bytes)
     size = plan.length.bytes.round_up(page_bytes)
     end = start + size
+    is_file = plan.backing is :cache | :same_name | :reserved | :data_file
     regions.push(Region {
       start,
       end,
@@ -59,6 +73,7 @@ pub fn ProcessPlan.process(self, id: Int) -> FakeProcess {
       page_bytes,
       is_accessible: plan.is_accessible,
       resident_bytes: if plan.is_resident { size } else { 0 },
+      file_size: if is_file { plan.file_length.size } else { :endless },
     })
 
     for at, is_touched in plan.is_touched {
@@ -79,7 +94,7 @@ pub fn ProcessPlan.process(self, id: Int) -> FakeProcess {
 
 fn page_with(region: Region, limit: Int) -> Int {
   can_move = match region.source.name {
-    "/dev/shm/cache" | "/huge/cache" => true
+    "/dev/shm/cache" | "/huge/cache" | "/dev/zero (deleted)" => true
     "[anonymous]" => region.resident_bytes > 0
     else => false
   }
@@ -93,6 +108,16 @@ fn page_with(region: Region, limit: Int) -> Int {
   region.page_bytes
 }
 
+// The addresses of bytes that can be read: one in each 2 MiB, and the last.
+fn readable_bytes(region: Region) -> List<Int> {
+  var addresses: List<Int> = [region.end - 1]
+  for address in region.start..region.end by 2 * mib { addresses.push(address) }
+  :bytes(size) = region.file_size else return addresses
+  last_byte = region.start - Int(region.offset) + Int(size) - 1
+  addresses.push(last_byte)
+  addresses.filter(address => region.start <= address < region.end and address <= last_byte)
+}
+
 // Each table that the process would have, with the regions that need it.
 fn tables(
   process: FakeProcess,
@@ -104,8 +129,7 @@ fn tables(
     var addresses = process.present.map(pages => Int(pages.start))
     addresses.retain(address => region.start <= address < region.end)
     if is_all_touched and region.source.kind == :shared and region.is_accessible {
-      for address in region.start..region.end by 2 * mib { addresses.push(address) }
-      addresses.push(region.end - 1)
+      addresses.extend(readable_bytes(region))
     }
 
     page_bytes = page_with(region, limit)

@@ -7,10 +7,11 @@ import ./tally { Run }
 
 // What a worker's pages come to in the end, once it has read all of its shared memory.
 pub fn with_shared_memory_touched(memory: Memory) -> List<Run> {
-  // It keeps the pages that there are, fills all usable shared memory, and adds nothing elsewhere.
+  // It keeps the pages that there are, fills all usable shared memory up to the end of its file,
+  // and adds nothing elsewhere.
   claim every run in memory.runs { result.has(run) }
   claim every at, region in memory.regions {
-    if is_usable_shared(region) { covers(result, at, region.start, region.end) }
+    if is_usable_shared(region) { covers(result, at, region, region.end) }
   }
 
   claim every run in result { memory.runs.has(run) or is_filling(run, memory.regions) }
@@ -24,7 +25,7 @@ pub fn with_shared_memory_touched(memory: Memory) -> List<Run> {
     invariant every run in runs { memory.runs.has(run) or is_filling(run, memory.regions) }
     invariant every done in 0..at {
       if is_usable_shared(memory.regions[done]) {
-        covers(runs, done, memory.regions[done].start, memory.regions[done].end)
+        covers(runs, done, memory.regions[done], memory.regions[done].end)
       }
     }
 
@@ -32,7 +33,7 @@ pub fn with_shared_memory_touched(memory: Memory) -> List<Run> {
     var from = region.start
     while memory.runs.get(next) is some(run) and run.region == at {
       invariant 0 <= next <= memory.runs.size and region.start <= from <= region.end
-      invariant if fills_gaps { covers(runs, at, region.start, from) }
+      invariant if fills_gaps { covers(runs, at, region, from) }
 
       if fills_gaps and from < run.start {
         runs.push(Run { region: at, start: from, end: run.start, page_bytes: region.page_bytes })
@@ -55,9 +56,16 @@ spec fn is_usable_shared(region: Region) -> Bool {
   region.source.kind == :shared and region.is_accessible
 }
 
-spec fn covers(runs: [Run], region: Int, start: Int, end: Int) -> Bool {
-  every address in start..end {
-    any run in runs { run.region == region and run.start <= address < run.end }
+// Whether the page at this address comes after the one that holds its file's last byte.
+spec fn is_past_the_file(region: Region, address: Int) -> Bool {
+  position = region.offset + address - region.start
+  region.file_size is :bytes(size) and position / region.page_bytes * region.page_bytes >= size
+}
+
+spec fn covers(runs: [Run], at: Int, region: Region, end: Int) -> Bool {
+  every address in region.start..end {
+    is_past_the_file(region, address)
+      or any run in runs { run.region == at and run.start <= address < run.end }
   }
 }
 
@@ -66,6 +74,7 @@ spec fn is_filling(run: Run, regions: [Region]) -> Bool {
     and is_usable_shared(region)
     and is_inside(run, region)
     and run.page_bytes == region.page_bytes
+    and every address in run.start..run.end { not is_past_the_file(region, address) }
 }
 
 // Gives each region's runs the page size that `larger_pages` chose for it.

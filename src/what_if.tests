@@ -87,6 +87,38 @@ test "projected touching costs what real touching would" (samples: List<Sample>)
     == cost.cost_of(layout(samples, true).runs, samples.size, x86())
 }
 
+test "a file is filled as if each of its pages were read" (
+  offset_pages: u16,
+  region_pages: u16,
+  file_pages: u16,
+  extra_bytes: u8,
+) {
+  file_bytes = page * Int(file_pages) + extra_bytes
+  mapped = Region {
+    ..region(:shared, gib - mib, page * (1 + Int(region_pages))),
+    offset: page * u64(offset_pages),
+    file_size: :bytes(u64(file_bytes)),
+  }
+
+  var read = List<Pages>()
+  for address in mapped.start..mapped.end by page {
+    if page * Int(offset_pages) + address - mapped.start < file_bytes { read.push(pages(address)) }
+  }
+
+  expect with_shared_memory_touched(memory_of([mapped], [])) == memory_of([mapped], read).runs
+}
+
+test "pages that are present count, even past the end of their file" {
+  mapped = Region { ..region(:shared, 0, gib), file_size: :bytes(1) }
+  expect with_shared_memory_touched(memory_of([mapped], [pages(8 * mib)]))
+    == memory_of([mapped], [pages(0), pages(8 * mib)]).runs
+}
+
+test "a file of reserved huge pages is filled to the end of its last one" {
+  mapped = Region { ..region(:shared, 0, gib, page_bytes: 2 * mib), file_size: :bytes(2 * mib + 1) }
+  expect with_shared_memory_touched(memory_of([mapped], [])).map(run => run.end) == [4 * mib]
+}
+
 test "larger pages never cost more tables" (samples: List<Sample>) {
   now = layout(samples, false)
   runs = with_pages(now.runs, larger_pages(now.regions, x86(), each(2 * mib, gib)))
