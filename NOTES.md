@@ -8,7 +8,6 @@
 - **Should a change that leaves the kernel's figure the same be marked?** It isn't, which falls short of rule 5. If a region moves while the process is read, its tables are unexplained and there's no mark. Reading the regions twice would catch that case, but would mark more busy workers, and still miss pages that come and go.
 - **Should a search say that it was denied some processes?** It passes over one whose status it can't read, as when /proc is mounted with hidepid, and may then say that no process has the name. That falls short of rule 5 too. It could print how many it passed over, but on such a machine it would do so in every search.
 - **Should tables that processes really share be counted once?** Tables for reserved huge pages can be shared, and a child of vfork uses all of its parent's. Each process is charged for them, as in VmPTE, so the total is then more than the machine spends. The kcmp call could tell the second case.
-- **Should "all touched" stop at the end of a file?** It fills the whole region. So 1 TiB that's mapped over a small file, as LMDB does, is projected at 2 GiB of tables that no worker could come to have. Finding the file's size would take more access than reading /proc.
 - **Should PAGES TO RESERVE cover the new workers?** It covers only the measured processes, though it's printed beside the cost of more.
 
 ## Rules that must always hold
@@ -19,6 +18,7 @@
 5. A process that couldn't be read is never passed off as costing nothing, and one that changed while it was read is marked.
 6. A projection promises no saving from larger pages for a region that couldn't use them.
 7. The tool only looks: it never changes a process, its memory or any file.
+8. "All touched" never adds a page past a file's end, unless the report says that it couldn't learn the size.
 
 ## Other rules
 - The levels counted are those in the kernel's figure, VmPTE: the lowest three, but never the top one. The machine's total includes the others.
@@ -31,3 +31,5 @@
 - A process is marked as changed if the kernel's figure differed before and after it was read. The later figure is used.
 - Before Linux 6.7, a region that can't be accessed and has nothing resident or swapped isn't read, so any tables that it has are unexplained.
 - A projection leaves each region at its address, so aligning it for larger pages could change its count by a table at each level.
+- "All touched" fills a shared file through the page that holds its last byte, allowing for the region's offset, at every size of page. Pages that are present always count. Anonymous shared memory, System V memory, and devices and whatever else isn't a regular file are filled whole.
+- A region that's shown as [anon_shmem:NAME] is taken for a file, since a memfd can be given such a name.

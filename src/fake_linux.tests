@@ -1,6 +1,6 @@
 // A made-up kernel, and the files that it would show in /proc.
 import ./geometry { Address, Paging }
-import ./kernel { Kernel, Refusal }
+import ./kernel { FileFacts, Kernel, Refusal }
 import ./memory { Pages, Region }
 import ./samples { page }
 
@@ -16,9 +16,15 @@ pub data FakeProcess {
   is_live: Bool = true,
 }
 
-pub shared type FakeKernel { processes: List<FakeProcess> = [], pub open_count: Int = 0 }
+pub shared type FakeKernel {
+  processes: List<FakeProcess> = [],
+  files: Map<Text, FileFacts> = Map(),
+  pub open_count: Int = 0,
+}
 
 pub fn FakeKernel.new() -> FakeKernel { FakeKernel {} }
+
+pub fn FakeKernel.add_file(edit self, path: Str, file: FileFacts) { @files[path] = file }
 
 // Starts the processes, and returns the files of /proc.
 pub fn FakeKernel.start(edit self, take processes: List<FakeProcess>) -> List<(Text, Text)> {
@@ -30,10 +36,28 @@ pub fn FakeKernel.start(edit self, take processes: List<FakeProcess>) -> List<(T
     files.push(("/proc/{process.id}/status", process.status()))
     files.push(("/proc/{process.id}/smaps", process.regions.map(r => smaps_entry(r)).join("")))
     files.push(("/proc/{process.id}/task/{process.id}/status", process.status()))
+    for region in process.regions {
+      link = "/proc/{process.id}/map_files/{region.start.hex(1)}-{region.end.hex(1)}"
+      if facts_of(region) is some(file) { @files[link] = file }
+    }
   }
 
   @processes = processes
   files
+}
+
+// Linux keeps anonymous shared memory in a regular file, and only its name says so.
+fn facts_of(region: Region) -> FileFacts? {
+  inode = try region.source.inode.to_u64()
+  match region.file_size {
+    :bytes(size) => FileFacts { is_regular: true, size, inode }
+    :endless => FileFacts {
+      is_regular: region.source.name == "/dev/zero (deleted)",
+      size: 0,
+      inode,
+    }
+    :unknown => none
+  }
 }
 
 pub fn FakeProcess.status(self) -> Text {
@@ -99,4 +123,6 @@ pub FakeKernel is Kernel {
 
     entries
   }
+
+  fn stat(self, path: Str) -> FileFacts? { @files.get(path) }
 }

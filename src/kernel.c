@@ -1,10 +1,12 @@
 // Answers the port in kernel.stet. It only makes the calls, and leaves every decision to Stet.
+#define _GNU_SOURCE
 #include <errno.h>
 #include <fcntl.h>
 #include <stdio.h>
 #include <string.h>
 #include <sys/auxv.h>
 #include <sys/ioctl.h>
+#include <sys/stat.h>
 #include <unistd.h>
 #include "stet.h"
 
@@ -61,4 +63,17 @@ static StetOutcome kernel_entries(int64_t descriptor, int64_t first_page, int64_
   uint64_t *entries = stet_allocate(count * sizeof *entries);
   ssize_t size = pread(descriptor, entries, count * sizeof *entries, first_page * sizeof *entries);
   return size < 0 ? fail_with_errno() : ok((U64List){.data = entries, .size = size / sizeof *entries});
+}
+
+static FileFactsOrNone kernel_stat(Text path) {
+  // A plain stat would have NFS write out the file's pages, and wait for its server.
+  int flags = AT_STATX_DONT_SYNC | AT_NO_AUTOMOUNT;
+  unsigned wanted = STATX_TYPE | STATX_SIZE | STATX_INO;
+  struct statx file;
+  if (strlen(path.data) != path.size || statx(AT_FDCWD, path.data, flags, wanted, &file) < 0
+      || (file.stx_mask & wanted) != wanted) {
+    return (FileFactsOrNone){.is_some = false};
+  }
+  FileFacts facts = {.is_regular = S_ISREG(file.stx_mode), .size = file.stx_size, .inode = file.stx_ino};
+  return (FileFactsOrNone){.is_some = true, .value = facts};
 }

@@ -3,6 +3,8 @@ import ./geometry { Address, Paging }
 
 pub type Refusal = denied | gone | unsupported | other(Text)
 
+pub data FileFacts { is_regular: Bool, size: u64, inode: u64 }
+
 pub port Kernel {
   paging() readonly -> Paging
 
@@ -18,6 +20,9 @@ pub port Kernel {
   // Reads the entries of `count` pages. It returns none once the process has ended or run another
   // program.
   entries(descriptor: Int, first_page: Size, count: Size) readonly -> List<u64> fails Refusal
+
+  // Asks about the file that a path leads to, without opening it. It returns none if it can't.
+  stat(path: Str) readonly -> FileFacts?
 }
 
 // An open pagemap stays with the memory that it was opened on, even if the id is used again.

@@ -13,6 +13,11 @@ pub table Kind | label: Str {
 // they're private.
 pub data Source { kind: Kind, name: Text, device: Text = "00:00", inode: Text = "0" }
 
+// A segment from shmget is named by its key.
+pub fn Source.is_system_v(self) -> Bool {
+  @name.strip_prefix("/SYSV")?.strip_suffix(" (deleted)")?.parse_digits(16) is not none
+}
+
 // How long the file is that a shared region maps. Anonymous shared memory, System V memory and
 // devices have no end to stop at, and nobody asks about a region that isn't shared and usable.
 pub type FileSize = bytes(u64) | unknown | endless
@@ -32,6 +37,9 @@ pub data Region {
 } where start < end
 
 pub fn Region.size(self) -> Span { @end - @start }
+
+// These are the regions that "all touched" fills.
+pub fn Region.is_usable_shared(self) -> Bool { @source.kind == :shared and @is_accessible }
 
 // Adjacent pages that all have entries, whether they're in memory or swapped out.
 pub data Pages { start: Address, end: Address, is_huge: Bool = false } where start < end

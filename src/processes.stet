@@ -1,5 +1,6 @@
 // Reads a running process, which may change or end at any moment.
 import io
+import ./file_sizes
 import ./geometry { Geometry }
 import ./kernel { Kernel, Pagemap, Refusal }
 import ./memory { Memory }
@@ -57,10 +58,14 @@ pub fn snapshot(id: Int, geometry: Geometry) -> Snapshot {
     fail unreadable(refusal)
   }
 
-  regions = proc_text.parse_smaps(read(thread, "smaps"), geometry.page_bytes) catch Malformed(e) {
+  var regions = proc_text.parse_smaps(
+    read(thread, "smaps"),
+    geometry.page_bytes,
+  ) catch Malformed(e) {
     fail malformed(e)
   }
 
+  for edit region in regions { region.file_size = file_sizes.size_of(thread, region) }
   memory = presence.read_memory(pagemap, regions, geometry) catch refusal {
     fail unreadable(refusal)
   }

@@ -1,7 +1,7 @@
 // The pages that a process would have if it touched more memory, or had larger pages.
 import ./blocks
 import ./cost
-import ./geometry { Geometry, Span }
+import ./geometry { Address, Geometry, Span }
 import ./memory { Memory, Region, Source, is_inside }
 import ./tally { Run }
 
@@ -29,14 +29,15 @@ pub fn with_shared_memory_touched(memory: Memory) -> List<Run> {
       }
     }
 
-    fills_gaps = region.source.kind == :shared and region.is_accessible
+    fill_end = end_of_filling(region)
     var from = region.start
     while memory.runs.get(next) is some(run) and run.region == at {
       invariant 0 <= next <= memory.runs.size and region.start <= from <= region.end
-      invariant if fills_gaps { covers(runs, at, region, from) }
+      invariant if is_usable_shared(region) { covers(runs, at, region, from) }
 
-      if fills_gaps and from < run.start {
-        runs.push(Run { region: at, start: from, end: run.start, page_bytes: region.page_bytes })
+      gap_end = min(run.start, fill_end)
+      if from < gap_end {
+        runs.push(Run { region: at, start: from, end: gap_end, page_bytes: region.page_bytes })
       }
 
       runs.push(run)
@@ -44,12 +45,25 @@ pub fn with_shared_memory_touched(memory: Memory) -> List<Run> {
       next += 1
     }
 
-    if fills_gaps and from < region.end {
-      runs.push(Run { region: at, start: from, end: region.end, page_bytes: region.page_bytes })
+    if from < fill_end {
+      runs.push(Run { region: at, start: from, end: fill_end, page_bytes: region.page_bytes })
     }
   }
 
   runs
+}
+
+// A page past the end of a file can't be touched, since the process would get SIGBUS.
+fn end_of_filling(region: Region) -> Address {
+  claim region.start <= result <= region.end
+  claim every address in region.start..region.end {
+    (address < result) == (is_usable_shared(region) and not is_past_the_file(region, address))
+  }
+
+  if not region.is_usable_shared() { return region.start }
+  :bytes(size) = region.file_size else return region.end
+  pages_end = (i128(size) + region.page_bytes - 1) / region.page_bytes * region.page_bytes
+  region.start + Int(min(max(pages_end - region.offset, 0), region.size()))
 }
 
 spec fn is_usable_shared(region: Region) -> Bool {
@@ -149,11 +163,7 @@ const shared_memory_names: List<Text> = [
 // device rules out most disks, but not btrfs or NFS, whose major number is 0 too.
 fn is_shared_memory(source: Source) -> Bool {
   if not source.device.starts_with("00:") { return false }
-  if source.name.strip_prefix("/SYSV") is some(key) {
-    return key.strip_suffix(" (deleted)")?.parse_digits(16) is not none
-  }
-
-  shared_memory_names.any(prefix => source.name.starts_with(prefix))
+  source.is_system_v() or shared_memory_names.any(prefix => source.name.starts_with(prefix))
 }
 
 fn can_move(region: Region, geometry: Geometry) -> Bool {

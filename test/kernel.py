@@ -179,6 +179,28 @@ def test_the_projection_for_a_small_file_in_a_large_region_comes_true(subject):
     assert found["totals"]["kernel_bytes"] == projected and tables_to_fill(found) == [0, 0, 0]
 
 
+def can_follow_map_files():
+    return os.path.exists(glob.glob("/proc/self/map_files/*")[0])
+
+
+def test_a_file_in_memory_or_with_no_name_has_an_end_too(_):
+    if not can_follow_map_files():
+        return "finding a file that has no name takes root"
+    for make, tables in [(lambda: tempfile.NamedTemporaryFile(dir="/dev/shm"), [514, 2, 1]),
+                         (lambda: open(os.memfd_create("cache"), "wb"), [514, 2, 1]),
+                         (lambda: tempfile.TemporaryFile(dir="."), [514, 514, 514])]:
+        with Subject() as subject, make() as file:
+            file.truncate(GIB)
+            subject.map_file(file)
+            assert tables_to_fill(report(subject.pid)) == tables
+
+
+def test_a_device_is_filled_whole(subject):
+    with open("/dev/zero", "rb") as device:
+        subject.map_file(device, GIB)
+    assert tables_to_fill(report(subject.pid))[0] == 514
+
+
 def test_a_cache_in_several_regions_is_reserved_once(subject):
     subject.do("shared", 0, 4 * GIB)
     if not subject.can("small", GIB + PAGE, GIB + PAGE):

@@ -1,0 +1,45 @@
+// Learns how long the files are that a process shares, without opening them.
+import ./kernel { FileFacts, Kernel }
+import ./memory { FileSize, Region, Source }
+
+pub fn size_of(id: Int, region: Region) -> FileSize {
+  // A size is always that of a regular file with the mapped one's inode.
+  claim if result is :bytes(size) {
+    last Kernel.stat returned some(file)
+      and file.is_regular
+      and file.size == size
+      and has_inode_of(file, region.source)
+  }
+
+  // What may be a file is only taken to have no end if the kernel said that it's something else.
+  claim if result is :endless and region.is_usable_shared() and may_be_file(region.source) {
+    last Kernel.stat returned some(file)
+      and not file.is_regular
+      and has_inode_of(file, region.source)
+  }
+
+  if not region.is_usable_shared() or not may_be_file(region.source) { return :endless }
+  file = mapped_file(id, region) else return :unknown
+  if file.is_regular { :bytes(file.size) } else { :endless }
+}
+
+// This link leads to the file even if it has no name. Its inode shows if another has been mapped
+// there since. Its device can't be compared, since btrfs gives a different one in smaps.
+fn mapped_file(id: Int, region: Region) -> FileFacts? {
+  file = try Kernel.stat("/proc/{id}/map_files/{region.start.hex(1)}-{region.end.hex(1)}")
+  if has_inode_of(file, region.source) { file } else { none }
+}
+
+fn has_inode_of(file: FileFacts, source: Source) -> Bool { source.inode == "{file.inode}" }
+
+// The kernel keeps anonymous and System V memory in files of its own, which only their names tell
+// from others. A name such as [anon_shmem:cache] doesn't, since a memfd can be given one too.
+fn may_be_file(source: Source) -> Bool {
+  if not source.device.starts_with("00:") { return true }
+  if source.name == "/dev/zero (deleted)" or source.name == "/anon_hugepage (deleted)" {
+    return false
+  }
+
+  not source.is_system_v()
+    and (source.name.starts_with("/") or source.name.starts_with("[anon_shmem:"))
+}
