@@ -15,6 +15,7 @@ data Document is Json {
   processes: List<Process>,
   unread: List<Unread>,
   projections: List<Forecast>,
+  unsized_regions: Int,
 }
 
 data Totals { counted_bytes: Int, neighbors_bytes: Int, unexplained_bytes: Int, kernel_bytes: Int }
@@ -60,6 +61,7 @@ pub fn render(report: Report, forecasts: [Forecast], machine: MachineMemory) -> 
     processes: report.processes.map(row => process(row, report.keeps_regions)),
     unread: report.unread.map(unread => Unread { pid: unread.id, reason: unread.reason.message() }),
     projections: forecasts,
+    unsized_regions: report.unsized_regions,
   }
 
   json.pretty(json.encode(document)) + "\n"

@@ -3,7 +3,7 @@ import json
 import server/scenarios { CommandResult, run_command, write_file }
 import ./fake_linux { FakeKernel, FakeProcess }
 import ./kernel { Kernel }
-import ./memory { Pages, Region, Source }
+import ./memory { FileSize, Pages, Region, Source }
 import ./plain_count
 import ./samples { gib, mib, page, pages, region }
 
@@ -267,6 +267,36 @@ test "each new worker adds its own tables, and no more shared pages" (more: u16)
   })
 }
 
+// A process that maps 1 TiB of a file, and has touched none of it.
+fn with_a_file(id: Int, file_size: FileSize) -> FakeProcess {
+  source = Source { kind: :shared, name: "/data/table", inode: "5" }
+  FakeProcess {
+    id,
+    regions: [Region { ..region(:shared, 1 << 44, 1024 * gib), source, file_size }],
+  }
+}
+
+test "the report says how many regions were filled without their file's size" with scenarios {
+  with_processes(
+    [with_a_file(10, :bytes(gib)), with_a_file(11, :unknown), with_a_file(12, :unknown)],
+    () => {
+      warning =
+        ` filled whole, as a file's size couldn't be learned, so "all touched" may be too high.`
+      (ids, tables, count, expected) = each(
+        ("10", 514, 0, ""),
+        ("11", 525_314, 1, "1 region was{warning}"),
+        ("10 11 12", 514 + 2 * 525_314, 2, "2 regions were{warning}"),
+      )
+      document = json.parse(run_command("{ids} --json").stdout)
+      expect document.at("projections").item(1).at("total_bytes").int() == tables * page
+      expect document.at("unsized_regions").int() == count
+      result = run_command(ids)
+      expect result.exit_code == 0 and result.stderr == ""
+      expect result.stdout.lines().filter(line => line.contains("too high")).join("") == expected
+    },
+  )
+}
+
 // A worker's smaps, if it maps each (offset, size) of a cache.
 fn mapping(parts: [(Int, Int)]) -> Text {
   var smaps = ""
@@ -320,5 +350,6 @@ test "the report agrees with a plain list of every table" (plans: ProcessPlans, 
       == plain_count.rows(readable).sorted_by(row => (row.inode[..], row.name[..]))
     expect document.at("projections").decode<List<plain_count.Projected>>()
       == plain_count.projections(readable, more)
+    expect document.at("unsized_regions").int() == plain_count.unsized_regions(readable)
   })
 }

@@ -222,6 +222,12 @@ pub fn projections(processes: [FakeProcess], more_workers: Int) -> List<Projecte
   found
 }
 
+pub fn unsized_regions(processes: [FakeProcess]) -> Int {
+  processes.sum(process => {
+    process.regions.count(region => region.is_accessible and region.file_size == :unknown)
+  })
+}
+
 // Lists each 2 MiB that would be in a larger page. Shared memory is the same whoever maps it, and
 // each private region is memory of its own.
 fn reserve(processes: [FakeProcess], source: Source, limit: Int) -> Int {

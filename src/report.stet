@@ -39,6 +39,7 @@ pub type Report {
   pub readonly shared_bytes: Int = 0,
   pub readonly balance: Balance = Balance(0, 0),
   pub readonly projection: Projection,
+  pub readonly unsized_regions: Int = 0,  // filled whole, since their files' sizes are unknown
   sources: Map<Source, SourceRow> = Map(),
 }
   // The rows add up to what was counted, so none of them holds any of what's unexplained.
@@ -55,7 +56,7 @@ pub type Report {
 pub fn Report.new(take geometry: Geometry, keeps_regions: Bool) -> Report {
   claim result.processes.is_empty() and result.unread.is_empty() and result.sources.is_empty()
   claim result.balance.counted_bytes == 0 and result.balance.kernel_bytes == 0
-  claim result.shared_tables == 0
+  claim result.shared_tables == 0 and result.unsized_regions == 0
 
   Report { geometry, keeps_regions, projection: Projection(geometry) }
 }
@@ -93,6 +94,10 @@ pub fn Report.add(edit self, snapshot: Snapshot) {
       + old @shared_tables
       + cost.count_needed(memory.found, levels)
 
+  // Each region that "all touched" may fill past the end of its file is counted.
+  claim @unsized_regions
+    == old @unsized_regions + memory.regions.count(region => region.file_size is :unknown)
+
   // The process gets one row, with its own figures and its mark.
   claim @processes.size == old @processes.size + 1
     and @processes[..@processes.size - 1] == old @processes
@@ -106,6 +111,7 @@ pub fn Report.add(edit self, snapshot: Snapshot) {
   counted = cost.cost_of(snapshot.memory.runs, regions.size, @geometry)
   add_rows(edit @sources, rows_by_source(regions, counted))
   @projection.add(snapshot.memory, @geometry)
+  @unsized_regions += regions.count(region => region.file_size is :unknown)
   balance = Balance(counted.bytes(), snapshot.kernel_bytes)
   @shared_tables += counted.shared_tables
   @shared_bytes += counted.shared_bytes

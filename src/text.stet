@@ -142,7 +142,13 @@ fn projected(report: Report, forecasts: [Forecast]) -> Text {
   }
 
   table_text = unicode.format_table(rows, [:left, :left, :right, :right, :right, :right])
-  "What the tables would cost\n{table_text}{projection_notes}"
+  "What the tables would cost\n{table_text}{unsized_warning(report.unsized_regions)}{projection_notes}"
+}
+
+fn unsized_warning(count: Int) -> Text {
+  if count == 0 { return "" }
+  regions = count.with_noun("region was", "regions were")
+  "{regions} filled whole, as a file's size couldn't be learned, so \"all touched\" may be too high.\n"
 }
 
 // The levels' columns have all the tables that a region needs, so neighbors' may overlap. COST has

@@ -1,6 +1,7 @@
 #!/usr/bin/env python3
 """Runs the built program on real processes, whose tables are known, and on the real kernel."""
 import array
+import ctypes
 import glob
 import json
 import os
@@ -166,7 +167,7 @@ def test_all_touched_stops_at_the_end_of_a_file(_):
             subject.map_file(file, start=start)
             found = report(subject.pid)
             assert tables_to_fill(found)[0] == tables, (size, start, tables_to_fill(found))
-            assert subject.tables() == {}
+            assert found["unsized_regions"] == 0 and subject.tables() == {}
 
 
 def test_the_projection_for_a_small_file_in_a_large_region_comes_true(subject):
@@ -193,6 +194,26 @@ def test_a_file_in_memory_or_with_no_name_has_an_end_too(_):
             file.truncate(GIB)
             subject.map_file(file)
             assert tables_to_fill(report(subject.pid)) == tables
+
+
+def report_without_map_files(pid):
+    """Runs the tool without the capabilities that those links take, as most users are."""
+    def drop_capabilities():
+        drop_from_bounding_set, sys_admin, checkpoint_restore = 24, 21, 40
+        for capability in [sys_admin, checkpoint_restore]:
+            ctypes.CDLL(None).prctl(drop_from_bounding_set, ctypes.c_ulong(capability))
+
+    command = [os.environ["PROGRAM"], "--json", str(pid)]
+    return json.loads(subprocess.check_output(command, preexec_fn=drop_capabilities))
+
+
+def test_a_file_whose_size_cannot_be_learned_is_filled_whole_and_counted(subject):
+    with tempfile.TemporaryFile(dir=".") as file:
+        file.truncate(GIB)
+        subject.map_file(file)
+    subject.map("shared", 2 * TIB, GIB)
+    found = report_without_map_files(subject.pid)
+    assert (tables_to_fill(found)[0], found["unsized_regions"]) == (525_314 + 514, 1)
 
 
 def test_a_device_is_filled_whole(subject):
