@@ -32,5 +32,6 @@
 - Before Linux 6.7, a region that can't be accessed and has nothing resident or swapped isn't read, so any tables that it has are unexplained.
 - A projection leaves each region at its address, so aligning it for larger pages could change its count by a table at each level.
 - "All touched" fills a shared file through the page that holds its last byte, allowing for the region's offset, at every size of page. Pages that are present always count. Anonymous shared memory, System V memory, and devices and whatever else isn't a regular file are filled whole.
+- A file's size is asked for through /proc/PID/map_files, which takes CAP_SYS_ADMIN or CAP_CHECKPOINT_RESTORE, or else by its name, if that still leads to the same device and inode. So without those rights, the size of a memfd, a deleted file or a file on btrfs can't be learned. On a network file system, it's the size that this machine last saw.
 - A file whose size can't be learned is filled whole too, which is no error. A line under the projections says how many regions were, and JSON always gives that count, over all measured processes, as `unsized_regions`. A region that can't be accessed isn't filled, so it isn't counted.
 - A region that's shown as [anon_shmem:NAME] is taken for a file, since a memfd can be given such a name.

@@ -49,13 +49,10 @@ pub fn FakeKernel.start(edit self, take processes: List<FakeProcess>) -> List<(T
 // Linux keeps anonymous shared memory in a regular file, and only its name says so.
 fn facts_of(region: Region) -> FileFacts? {
   inode = try region.source.inode.to_u64()
+  file = FileFacts { is_regular: true, size: 0, major: 0, minor: 1, inode }
   match region.file_size {
-    :bytes(size) => FileFacts { is_regular: true, size, inode }
-    :endless => FileFacts {
-      is_regular: region.source.name == "/dev/zero (deleted)",
-      size: 0,
-      inode,
-    }
+    :bytes(size) => FileFacts { ..file, size }
+    :endless => FileFacts { ..file, is_regular: region.source.name == "/dev/zero (deleted)" }
     :unknown => none
   }
 }

@@ -19,15 +19,33 @@ pub fn size_of(id: Int, region: Region) -> FileSize {
   }
 
   if not region.is_usable_shared() or not may_be_file(region.source) { return :endless }
-  file = mapped_file(id, region) else return :unknown
+  file = by_link(id, region) else by_name(id, region.source) else return :unknown
   if file.is_regular { :bytes(file.size) } else { :endless }
 }
 
 // This link leads to the file even if it has no name. Its inode shows if another has been mapped
 // there since. Its device can't be compared, since btrfs gives a different one in smaps.
-fn mapped_file(id: Int, region: Region) -> FileFacts? {
+fn by_link(id: Int, region: Region) -> FileFacts? {
   file = try Kernel.stat("/proc/{id}/map_files/{region.start.hex(1)}-{region.end.hex(1)}")
   if has_inode_of(file, region.source) { file } else { none }
+}
+
+// Only root can usually follow that link. A name may lead to another file by now, and it's from the
+// process's own root if that has mounts of its own, as in a container.
+fn by_name(id: Int, source: Source) -> FileFacts? {
+  claim if result is some(file) { has_inode_of(file, source) and is_on_device_of(file, source) }
+
+  if not source.name.starts_with("/") { return none }
+  for path in [source.name, "/proc/{id}/root{source.name}"] {
+    file = Kernel.stat(path) else continue
+    if has_inode_of(file, source) and is_on_device_of(file, source) { return file }
+  }
+
+  none
+}
+
+fn is_on_device_of(file: FileFacts, source: Source) -> Bool {
+  source.device == "{file.major.hex(2)}:{file.minor.hex(2)}"
 }
 
 fn has_inode_of(file: FileFacts, source: Source) -> Bool { source.inode == "{file.inode}" }

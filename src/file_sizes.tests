@@ -4,7 +4,7 @@ import ./samples { gib, region }
 with Kernel = FakeKernel.new()
 
 const link = "/proc/7/map_files/1000-40001000"
-const file = FileFacts { is_regular: true, size: 100, inode: 5 }
+const file = FileFacts { is_regular: true, size: 100, major: 0x103, minor: 2, inode: 5 }
 
 fn mapping(name: Str, device: Str = "00:01") -> Region {
   Region {
@@ -52,4 +52,20 @@ test "a device has no end, though its size is 0" {
 test "a file that's been mapped in its place since doesn't give a region its size" {
   Kernel.add_file(link, FileFacts { ..file, inode: 6, is_regular: each(false, true) })
   expect size_of(7, mapping("/data/table")) == :unknown
+}
+
+test "without that link, a file is found by its name, from either root" {
+  Kernel.add_file("/data/table", FileFacts { ..file, inode: 6, size: 1 })
+  Kernel.add_file(each("/data/table", "/proc/7/root/data/table"), file)
+  expect size_of(7, mapping("/data/table", "103:02")) == :bytes(100)
+}
+
+test "another file that has its name doesn't give a region its size" {
+  other = each(
+    FileFacts { ..file, inode: 6 },
+    FileFacts { ..file, major: 3 },
+    FileFacts { ..file, minor: 3 },
+  )
+  Kernel.add_file(each("/data/table", "/proc/7/root/data/table"), other)
+  expect size_of(7, mapping("/data/table", "103:02")) == :unknown
 }

@@ -74,6 +74,9 @@ static FileFactsOrNone kernel_stat(Text path) {
       || (file.stx_mask & wanted) != wanted) {
     return (FileFactsOrNone){.is_some = false};
   }
-  FileFacts facts = {.is_regular = S_ISREG(file.stx_mode), .size = file.stx_size, .inode = file.stx_ino};
+  FileFacts facts = {
+    .is_regular = S_ISREG(file.stx_mode), .size = file.stx_size,
+    .major = file.stx_dev_major, .minor = file.stx_dev_minor, .inode = file.stx_ino,
+  };
   return (FileFactsOrNone){.is_some = true, .value = facts};
 }

@@ -3,7 +3,7 @@ import ./geometry { Address, Paging }
 
 pub type Refusal = denied | gone | unsupported | other(Text)
 
-pub data FileFacts { is_regular: Bool, size: u64, inode: u64 }
+pub data FileFacts { is_regular: Bool, size: u64, major: u32, minor: u32, inode: u64 }
 
 pub port Kernel {
   paging() readonly -> Paging

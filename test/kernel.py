@@ -45,10 +45,10 @@ class Subject:
         self.do(kind, offset, size)
         self.can("small", offset, size)
 
-    def map_file(self, file, size=TIB, start=0):
-        """Maps an open file at BASE, shared, from the file's byte `start`."""
-        self.do(f"/proc/{os.getpid()}/fd/{file.fileno()}", 0, size, start)
-        self.can("small", 0, size)
+    def map_file(self, file, size=TIB, start=0, at=0):
+        """Maps an open file, shared, from the file's byte `start`."""
+        self.do(f"/proc/{os.getpid()}/fd/{file.fileno()}", at, size, start)
+        self.can("small", at, size)
 
     def tables(self, unexplained=0):
         """Returns the tables that each region above BASE needs, by its offset."""
@@ -216,10 +216,24 @@ def test_a_file_whose_size_cannot_be_learned_is_filled_whole_and_counted(subject
     assert (tables_to_fill(found)[0], found["unsized_regions"]) == (525_314 + 514, 1)
 
 
+def test_a_file_is_found_by_its_name_until_another_takes_it(subject):
+    with open("table", "wb") as file:
+        file.truncate(GIB)
+        subject.map_file(file)
+    found = report_without_map_files(subject.pid)
+    assert (tables_to_fill(found)[0], found["unsized_regions"]) == (514, 0)
+    os.remove("table")
+    for name in ["table", "table (deleted)"]:
+        open(name, "wb").close()
+    found = report_without_map_files(subject.pid)
+    assert (tables_to_fill(found)[0], found["unsized_regions"]) == (525_314, 1)
+
+
 def test_a_device_is_filled_whole(subject):
     with open("/dev/zero", "rb") as device:
         subject.map_file(device, GIB)
-    assert tables_to_fill(report(subject.pid))[0] == 514
+    for found in [report(subject.pid), report_without_map_files(subject.pid)]:
+        assert (tables_to_fill(found)[0], found["unsized_regions"]) == (514, 0)
 
 
 def test_a_cache_in_several_regions_is_reserved_once(subject):
@@ -441,11 +455,14 @@ def test_every_system_call_only_looks(subject):
         return "tracing the tool takes root and strace"
     subject.map("shared", 0, GIB)
     subject.do("write", 0, GIB, 8 * BLOCK)
+    with open("never_opened", "wb") as file:
+        subject.map_file(file, at=TIB)
     for name, options in [("scan", []), ("entries", ["-E", "LD_PRELOAD=./old_kernel.so"])]:
         subprocess.check_output(["strace", "-ff", "-y", "-qq", "-e", "signal=none", "-o", name, *options,
                                  os.environ["PROGRAM"], str(subject.pid), "--children", "--regions"])
         calls = [line for trace in glob.glob(f"{name}.*") for line in open(trace)]
         assert any(f"/proc/{subject.pid}/pagemap" in call for call in calls)
+        assert [call[:6] for call in calls if "never_opened" in call.split(", {")[0] or "map_files" in call] == ["statx("]
         for call in calls:
             # old_kernel.so makes that file, and the tool's exit can cut another thread's call short.
             assert call.startswith(('creat("scan_was_refused"', "???")) or only_looks(call, subject.pid), call
