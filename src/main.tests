@@ -1,6 +1,6 @@
 // These tests run the real main on a made-up machine.
 import json
-import server/scenarios { CommandResult, run_command, write_file }
+import server/scenarios { CommandResult, main_host, run_command, write_file }
 import ./fake_linux { FakeKernel, FakeProcess }
 import ./kernel { Kernel }
 import ./memory { FileSize, Pages, Region, Source }
@@ -254,6 +254,30 @@ test "a search doesn't pass over a process whose status can't be understood" wit
     expect run_command("--name db") == CommandResult {
       exit_code: 1,
       stderr: "pagetables: can't list the processes: its status file can't be understood\n",
+    }
+  })
+}
+
+fn deny_status(ids: [Int]) {
+  main_host().edit_disk(disk => { disk.denied = ids.map(id => "/proc/{id}/status") })
+}
+
+test "a search says how many processes it was denied" with scenarios {
+  with_processes(database().map(process => FakeProcess { ..process, name: "dbwork" }), () => {
+    deny_status([12])
+    result = run_command(each("--name dbwork", "10 --children"))
+    expect result.stderr == "pagetables: 1 process was passed over, since access was denied\n"
+    expect result.exit_code == 0 and has_row(result, "Measured 2 processes, and 1 passed over")
+    expect json.parse(run_command("10 --json").stdout).at("passed_over").int() == 0
+
+    deny_status([10, 11, 12])
+    expect run_command("--name dbwork") == CommandResult {
+      exit_code: 1,
+      stderr: """
+          pagetables: 3 processes were passed over, since access was denied
+          pagetables: no process is named dbwork
+
+          """,
     }
   })
 }
