@@ -282,6 +282,37 @@ test "a search says how many processes it was denied" with scenarios {
   })
 }
 
+type Access = readable | denied | damaged
+
+test "every process is in the report or said to be passed over, however a search ends" (
+  access: [Access; 3],
+  is_given: [Bool; 3],
+) with scenarios {
+  search = each("--name db", "--name nobody", "--name db --children --more-workers {1 << 56}")
+  ids = [10, 11, 12]
+  given = ids.filter(id => is_given[id - 10])
+  denied = ids.filter(id => access[id - 10] == :denied)
+  passed_over = denied.count(id => not given.has(id))
+  with_processes(database(), () => {
+    for id in ids {
+      if access[id - 10] == :damaged { write_file("/proc/{id}/status", "nonsense") }
+    }
+
+    deny_status(denied)
+    result = run_command("{given.map(id => "{id} ").join("")}{search} --json")
+    warnings = result.stderr.lines().filter(line => line.contains("passed over"))
+    expect warnings.size == min(passed_over, 1)
+    expect warnings.all(line => line.starts_with("pagetables: {passed_over} "))
+    if search != "--name db" or access.has(:damaged) or not access.has(:readable) { return }
+
+    document = json.parse(result.stdout)
+    expect document.at("passed_over").int() == passed_over
+    expect document.at("processes").items().count() == ids.size - denied.size
+    expect document.at("unread").items().count() == denied.size - passed_over
+    expect result.exit_code == if passed_over == denied.size { 0 } else { 1 }
+  })
+}
+
 test "each new worker adds its own tables, and no more shared pages" (more: u16) with scenarios {
   with_processes(database(), () => {
     document = json.parse(run_command("--name db --json --more-workers {more}").stdout)
