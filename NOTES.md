@@ -6,7 +6,6 @@
 - **Which process is "a worker"?** A new worker is taken to be like the measured process whose tables cost most, so that a projection errs on the high side.
 - **Which memory gets larger pages?** Shared memory that's named as such (/dev/shm, System V, memfd or anonymous), memory that's in reserved huge pages already, and private anonymous memory that's at least half resident, apart from the heap and the stack. A region that can't be accessed gets none. Each other one gets the largest page that fits in it. The sizes follow from the geometry, and the machine isn't asked whether it has them.
 - **Should a change that leaves the kernel's figure the same be marked?** It isn't, which falls short of rule 5. If a region moves while the process is read, its tables are unexplained and there's no mark. Reading the regions twice would catch that case, but would mark more busy workers, and still miss pages that come and go.
-- **Should a search say that it was denied some processes?** It passes over one whose status it can't read, as when /proc is mounted with hidepid, and may then say that no process has the name. That falls short of rule 5 too. It could print how many it passed over, but on such a machine it would do so in every search.
 - **Should tables that processes really share be counted once?** Tables for reserved huge pages can be shared, and a child of vfork uses all of its parent's. Each process is charged for them, as in VmPTE, so the total is then more than the machine spends. The kcmp call could tell the second case.
 - **Should PAGES TO RESERVE cover the new workers?** It covers only the measured processes, though it's printed beside the cost of more.
 
@@ -19,6 +18,7 @@
 6. A projection promises no saving from larger pages for a region that couldn't use them.
 7. The tool only looks: it never changes a process, its memory or any file.
 8. "All touched" never adds a page past a file's end, unless the report says that it couldn't learn the size.
+9. A search that was denied a process always says so.
 
 ## Other rules
 - The levels counted are those in the kernel's figure, VmPTE: the lowest three, but never the top one. The machine's total includes the others.
@@ -28,6 +28,7 @@
 - A thread's id stands for its process, and no process is measured twice.
 - `--name` compares the first 15 bytes, which is all that the kernel keeps. It's an error if no process has the name. A search never finds the tool itself.
 - A process that a search found, and that has since ended or has no memory, is named on standard error but doesn't change the exit code, unless no process at all could be measured.
+- A search counts each process whose status it's denied, whatever its name or parent may be, unless it was given by PID. If there are any, the "Measured" line and standard error say how many were passed over, and standard error does even if there's no report. JSON always has `passed_over`. They're in no figure, and don't change the exit code. `--children` doesn't find their descendants through them.
 - A process is marked as changed if the kernel's figure differed before and after it was read. The later figure is used.
 - Before Linux 6.7, a region that can't be accessed and has nothing resident or swapped isn't read, so any tables that it has are unexplained.
 - A projection leaves each region at its address, so aligning it for larger pages could change its count by a table at each level.

@@ -14,6 +14,7 @@ data Document is Json {
   sources: List<Source>,
   processes: List<Process>,
   unread: List<Unread>,
+  passed_over: Int,
   projections: List<Forecast>,
   unsized_regions: Int,
 }
@@ -60,6 +61,7 @@ pub fn render(report: Report, forecasts: [Forecast], machine: MachineMemory) -> 
     sources: report.sources_by_cost().map(row => source(row)),
     processes: report.processes.map(row => process(row, report.keeps_regions)),
     unread: report.unread.map(unread => Unread { pid: unread.id, reason: unread.reason.message() }),
+    passed_over: report.passed_over,
     projections: forecasts,
     unsized_regions: report.unsized_regions,
   }

@@ -12,6 +12,7 @@ import ./selection
 import ./text
 
 data NoneNamed { name: Text }
+data Choice { ids: Set<Int>, passed_over: Size = 0 }
 
 // Works out which regions of memory cost these processes their page tables.
 data Options {
@@ -41,15 +42,39 @@ fn geometry_of(options: Options) -> Geometry {
 }
 
 // `given` are the processes whose ids are on the command line.
-fn choose(options: Options, given: [Int]) -> Set<Int> {
-  if options.name.is_empty() and not options.children { return Set.of(given) }
+fn choose(options: Options, given: [Int]) -> Choice {
+  // A search that was denied a process always says so, even if it goes on to fail.
+  claim after processes.running() returned listing {
+    count = listing.denied.count(id => not given.has(id))
+    count == 0 or warn_of_passing_over(count) called
+  }
+
+  claim if succeeds {
+    every processes.running() returned listing {
+      result.passed_over == listing.denied.count(id => not given.has(id))
+    }
+  }
+
+  if options.name.is_empty() and not options.children { return Choice { ids: Set.of(given) } }
+  listing = processes.running()
+  passed_over = listing.denied.count(id => not given.has(id))
+  if passed_over > 0 { warn_of_passing_over(passed_over) }
+  if listing.failure is some(reason) { fail reason }
+
   own_id = Process.pid()
-  others = processes.running().filter(process => process.process_id != own_id)
+  others = listing.found.filter(process => process.process_id != own_id)
   for name in options.name {
     if not others.any(process => selection.is_named(process, name)) { fail NoneNamed { name } }
   }
 
-  selection.select(others, given, options.name, options.children)
+  Choice { ids: selection.select(others, given, options.name, options.children), passed_over }
+}
+
+fn warn_of_passing_over(count: Size) {
+  complain(
+    0,
+    "{count.with_noun("process was", "processes were")} passed over, since access was denied",
+  )
 }
 
 // Only one process's pages are held at a time, since the machine may be short of memory.
@@ -103,8 +128,8 @@ fn main() -> u8 {
     }
   }
 
-  var report = Report(geometry, options.regions)
-  measure(chosen, edit report)
+  var report = Report(geometry, options.regions, chosen.passed_over)
+  measure(chosen.ids, edit report)
   for unread in report.unread {
     complain(1, "process {unread.id}: {unread.reason.message()}")
   }

@@ -85,18 +85,37 @@ pub fn snapshot(id: Int, geometry: Geometry) -> Snapshot {
   }
 }
 
+pub data Listing {
+  found: List<Status> = [],
+  denied: List<Int> = [],
+  failure: Unreadable? = none,  // the first other reason that a running process wasn't found
+}
+
 // Lists every process that this user can see.
-pub fn running() -> List<Status> {
+pub fn running() -> Listing {
+  claim if succeeds {
+    every status(id) failed reason {
+      if reason is :denied { result.denied.has(id) }
+    }
+  }
+
+  claim if fails { status never called }
+
   names = io.list_names("/proc") catch e { fail Unreadable.failed("{e}") }
-  var found = List<Status>()
+  var listing = Listing {}
   for id in names.filter_map(name => name.parse_digits(10)).sorted() {
-    found.push(status(id) catch reason {
-      if reason is :gone | :denied { continue }
-      fail reason
+    listing.found.push(status(id) catch reason {
+      match reason {
+        :gone => {}
+        :denied => listing.denied.push(id)
+        else => listing.failure = listing.failure else reason
+      }
+
+      continue
     })
   }
 
-  found
+  listing
 }
 
 // A thread has an id too, but no tables of its own, so it stands for its process. An id that can't

@@ -74,14 +74,16 @@ test "a process that's still there isn't called gone when a file can't be read" 
 test "a search passes over a process that ends as it's listed" {
   start([worker()])
   Fs.list.answer_next(:ok(["6", "7"]))
-  expect running().map(process => process.process_id) == [7]
+  listing = running()
+  expect listing.found.map(process => process.process_id) == [7]
+  expect listing.denied.is_empty() and listing.failure is none
 }
 
 test "a process has the name that it gave itself" (picks: List<u8>) {
   awkward: List<Text> = ["\\", "\n", "n", "\t", " ", ":", "é"]
   name = picks.map(pick => awkward[Int(pick) % awkward.size]).join("")
   start([FakeProcess { ..worker(), name }])
-  expect running()[0].name == name and snapshot(7, x86()).name == name
+  expect running().found[0].name == name and snapshot(7, x86()).name == name
 }
 
 test "a process whose first thread has exited is read through another" {

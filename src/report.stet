@@ -33,6 +33,7 @@ pub data Unread { id: Int, reason: Unreadable }
 pub type Report {
   pub readonly geometry: Geometry,
   pub readonly keeps_regions: Bool,
+  pub readonly passed_over: Size,  // how many processes a search was denied
   pub readonly processes: List<ProcessRow> = [],
   pub readonly unread: List<Unread> = [],
   pub readonly shared_tables: Int = 0,
@@ -53,12 +54,13 @@ pub type Report {
   // Projections start from what was counted in each process, and not from the kernel's figure.
   claim @projection.starts_from(@geometry, @processes.map(process => process.balance.counted_bytes))
 
-pub fn Report.new(take geometry: Geometry, keeps_regions: Bool) -> Report {
+pub fn Report.new(take geometry: Geometry, keeps_regions: Bool, passed_over: Size) -> Report {
   claim result.processes.is_empty() and result.unread.is_empty() and result.sources.is_empty()
   claim result.balance.counted_bytes == 0 and result.balance.kernel_bytes == 0
   claim result.shared_tables == 0 and result.unsized_regions == 0
+  claim result.passed_over == passed_over
 
-  Report { geometry, keeps_regions, projection: Projection(geometry) }
+  Report { geometry, keeps_regions, passed_over, projection: Projection(geometry) }
 }
 
 pub fn Report.add(edit self, snapshot: Snapshot) {
@@ -105,6 +107,7 @@ pub fn Report.add(edit self, snapshot: Snapshot) {
   claim @unread == old @unread
     and @geometry == old @geometry
     and @keeps_regions == old @keeps_regions
+    and @passed_over == old @passed_over
 
   proof cost.joining_keeps_the_cost(snapshot.memory.runs, snapshot.memory.found, @geometry)
   regions = snapshot.memory.regions

@@ -34,10 +34,16 @@ fn overview(report: Report, machine: MachineMemory) -> Text {
     ", and {report.unread.size} that couldn't be read"
   }
 
+  passed_over = if report.passed_over == 0 {
+    ""
+  } else {
+    ", and {report.passed_over.with_commas()} passed over"
+  }
+
   entries = geometry.entries.map(count => "{count}").join(",")
   unicode.format_table(
     [
-      ["Measured", "{processes(report.processes.size)}{unread}"],
+      ["Measured", "{processes(report.processes.size)}{unread}{passed_over}"],
       ["Their sizes", "{rounded(sizes)} (PSS, which leaves out page tables)"],
       ["Their page tables", rounded(report.balance.kernel_bytes)],
       [
