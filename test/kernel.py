@@ -313,10 +313,10 @@ def wait_for_state(pid, state):
     time.sleep(0.1)  # The state is set just before the process leaves the processor.
 
 
-def run_interrupted(pid, step, change):
+def run_interrupted(pid, step, change, options=("--json",)):
     """Runs the tool, and calls `change` while pause.c has it stopped after `step`."""
     variables = {**os.environ, "LD_PRELOAD": "./pause.so", "PAUSE_AFTER": step}
-    with subprocess.Popen([os.environ["PROGRAM"], "--json", str(pid)], env=variables, text=True,
+    with subprocess.Popen([os.environ["PROGRAM"], *options, str(pid)], env=variables, text=True,
                           stdout=subprocess.PIPE, stderr=subprocess.PIPE) as tool:
         try:
             wait_for_state(tool.pid, "T")
@@ -338,6 +338,17 @@ def test_a_process_that_grows_while_it_is_read_is_marked(subject):
     for block, step in enumerate(["open", "scan"]):
         assert is_marked(subject.pid, step, lambda: subject.do("write", block * BLOCK, PAGE))
         assert not is_marked(subject.pid, step, lambda: None)
+
+
+def test_a_process_whose_region_moves_while_it_is_read_is_marked(subject):
+    subject.map("private", 0, GIB)
+    subject.do("write", 0, GIB, BLOCK)
+    tables = report(subject.pid)["totals"]["kernel_bytes"]
+    assert is_marked(subject.pid, "regions", lambda: subject.do("move", 0, GIB, 2 * GIB))
+    assert report(subject.pid)["totals"]["kernel_bytes"] == tables
+    code, output, _ = run_interrupted(subject.pid, "regions", lambda: subject.do("move", 2 * GIB, GIB, 2 * GIB), [])
+    assert code == 0 and "(changed while it was read)" in output, output
+    assert not is_marked(subject.pid, "regions", lambda: None)
 
 
 def test_a_process_that_ends_or_runs_another_program_has_no_figures(_):

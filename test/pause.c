@@ -1,5 +1,6 @@
 // Loaded into the tool, this stops it once, so that a test can change the process that it's reading.
-// PAUSE_AFTER is "open", for when it has opened pagemap, or "scan", for when it has scanned a region.
+// PAUSE_AFTER is "open", for when it has opened pagemap, "regions", for when it's about to scan the
+// first of them, or "scan", for when it has scanned one.
 #include <errno.h>
 #include <signal.h>
 #include <stdlib.h>
@@ -21,6 +22,7 @@ int open(const char *path, int flags, int mode) {
 }
 
 int ioctl(int descriptor, unsigned long request, void *argument) {
-  int result = syscall(SYS_ioctl, descriptor, request, argument);
-  return (request & 0xffff) == ('f' << 8 | 16) ? pause_after("scan", result) : result;
+  if ((request & 0xffff) != ('f' << 8 | 16)) return syscall(SYS_ioctl, descriptor, request, argument);
+  pause_after("regions", 0);
+  return pause_after("scan", syscall(SYS_ioctl, descriptor, request, argument));
 }

@@ -69,6 +69,7 @@ static int obey(const char *command, char *at, size_t size, size_t step) {
   if (!strcmp(command, "collapse")) return !madvise(at, size, MADV_COLLAPSE_NOW);
   if (!strcmp(command, "guard")) return !madvise(at, size, MADV_GUARD);
   if (!strcmp(command, "discard")) return !madvise(at, size, MADV_DONTNEED);
+  if (!strcmp(command, "move")) return mremap(at, size, size, MREMAP_MAYMOVE | MREMAP_FIXED, at + step) == at + step;
   if (!strcmp(command, "track")) return track_writes(at, size);
   if (!strcmp(command, "lend")) return clone(borrow_memory, at + size, CLONE_VM | SIGCHLD, NULL) > 0;
   if (!strcmp(command, "exec")) return execl("./subject", "subject", NULL) == 0;
