@@ -35,6 +35,7 @@ pub fn FakeKernel.start(edit self, take processes: List<FakeProcess>) -> List<(T
   for process in processes {
     files.push(("/proc/{process.id}/status", process.status()))
     files.push(("/proc/{process.id}/smaps", process.regions.map(r => smaps_entry(r)).join("")))
+    files.push(("/proc/{process.id}/maps", maps(process.regions)))
     files.push(("/proc/{process.id}/task/{process.id}/status", process.status()))
     for region in process.regions {
       link = "/proc/{process.id}/map_files/{region.start.hex(1)}-{region.end.hex(1)}"
@@ -61,6 +62,10 @@ pub fn FakeProcess.status(self) -> Text {
   tables = if @table_kib is some(kib) { "VmPTE:\t{kib} kB\n" } else { "" }
   escaped = @name.replace("\\", "\\\\").replace("\n", "\\n")
   "Name:\t{escaped}\nTgid:\t{@id}\nPPid:\t{@parent_id}\n{tables}"
+}
+
+pub fn maps(regions: [Region]) -> Text {
+  regions.map(region => "{smaps_entry(region).lines()[0]}\n").join("")
 }
 
 fn smaps_entry(region: Region) -> Text {

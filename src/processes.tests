@@ -2,7 +2,7 @@ import system { FakeDisk }
 import ./cost
 import ./fake_linux { FakeKernel, FakeProcess }
 import ./kernel { Kernel }
-import ./memory { Pages, Region }
+import ./memory { Pages, Region, Source }
 import ./samples { gib, mib, page, pages, region, x86 }
 
 with Kernel = FakeKernel.new(), Fs, Disk, FileInfo, FileControl = FakeDisk.new()
@@ -55,6 +55,54 @@ test "a process whose tables changed while it was read is marked" {
   for _ in 0..2 { Fs.read.answer_next(:ok(copy earlier.bytes)) }
   found = snapshot(7, x86())
   expect found.has_changed and found.kernel_bytes == 12 * 1024
+}
+
+table Change   | is_marked: Bool {
+  moved        | true
+  grown        | true
+  trimmed      | true
+  split        | true
+  unmapped     | true
+  added        | true
+  other_inode  | true
+  other_name   | true
+  other_offset | true
+  made_private | true
+  protected    | false
+  paged_in     | false
+}
+
+fn changed(was: Region, change: Change) -> List<Region> {
+  middle = was.start + mib
+  match change {
+    :moved => [Region { ..was, start: was.start + gib, end: was.end + gib }]
+    :grown => [Region { ..was, end: was.end + page }]
+    :trimmed => [Region { ..was, start: middle }]
+    :split => [Region { ..was, end: middle }, Region { ..was, start: middle }]
+    :unmapped => []
+    :added => [was, region(:anonymous, was.end, page)]
+    :other_inode => [Region { ..was, source: Source { ..was.source, inode: "9" } }]
+    :other_name => [Region { ..was, source: Source { ..was.source, name: "/other" } }]
+    :other_offset => [Region { ..was, offset: page }]
+    :made_private => [Region { ..was, source: Source { ..was.source, kind: :file } }]
+    :protected => [Region { ..was, is_accessible: false }]
+    :paged_in => [Region { ..was, resident_bytes: page }]
+  }
+}
+
+test "a process is marked just if a region's place, or what it maps, has changed" (
+  changes: [Change?; 3],
+) {
+  var before = List<Region>(), after = List<Region>()
+  for at, planned in changes {
+    was = region(:shared, at * 2 * gib, 2 * mib)
+    before.push(was)
+    after.extend(if planned is some(change) { changed(was, change) } else { [was] })
+  }
+
+  start([FakeProcess { ..worker(), regions: before }])
+  Fs.files["/proc/7/maps"] = copy fake_linux.maps(after).bytes
+  expect snapshot(7, x86()).has_changed == changes.any(change => change?.is_marked == true)
 }
 
 test "a process whose memory is gone by the last look at its status has no snapshot" {
