@@ -5,7 +5,6 @@
 - **Who gives the geometry?** The page size always comes from the kernel, which can't be wrong about it. The rest is worked out from the machine, and options can replace it.
 - **Which process is "a worker"?** A new worker is taken to be like the measured process whose tables cost most, so that a projection errs on the high side.
 - **Which memory gets larger pages?** Shared memory that's named as such (/dev/shm, System V, memfd or anonymous), memory that's in reserved huge pages already, and private anonymous memory that's at least half resident, apart from the heap and the stack. A region that can't be accessed gets none. Each other one gets the largest page that fits in it. The sizes follow from the geometry, and the machine isn't asked whether it has them.
-- **Should a change that leaves the kernel's figure the same be marked?** It isn't, which falls short of rule 5. If a region moves while the process is read, its tables are unexplained and there's no mark. Reading the regions twice would catch that case, but would mark more busy workers, and still miss pages that come and go.
 - **Should tables that processes really share be counted once?** Tables for reserved huge pages can be shared, and a child of vfork uses all of its parent's. Each process is charged for them, as in VmPTE, so the total is then more than the machine spends. The kcmp call could tell the second case.
 - **Should PAGES TO RESERVE cover the new workers?** It covers only the measured processes, though it's printed beside the cost of more.
 
@@ -29,7 +28,7 @@
 - `--name` compares the first 15 bytes, which is all that the kernel keeps. It's an error if no process has the name. A search never finds the tool itself.
 - A process that a search found, and that has since ended or has no memory, is named on standard error but doesn't change the exit code, unless no process at all could be measured.
 - A search counts each process whose status it's denied, whatever its name or parent may be, unless it was given by PID. If there are any, the "Measured" line and standard error say how many were passed over, and standard error does even if there's no report. JSON always has `passed_over`. They're in no figure, and don't change the exit code. `--children` doesn't find their descendants through them.
-- A process is marked as changed if the kernel's figure differed before and after it was read. The later figure is used.
+- A process is marked as changed if the kernel's figure, its regions' addresses or what they map differed before and after its pages were read. The later figure and the earlier regions are used. What a region maps is its device, inode, name and offset, and whether it's shared. So renaming or deleting a mapped file marks it, and changing a whole region's permissions doesn't.
 - Before Linux 6.7, a region that can't be accessed and has nothing resident or swapped isn't read, so any tables that it has are unexplained.
 - A projection leaves each region at its address, so aligning it for larger pages could change its count by a table at each level.
 - "All touched" fills a shared file through the page that holds its last byte, allowing for the region's offset, at every size of page. Pages that are present always count. Anonymous shared memory, System V memory, and devices and whatever else isn't a regular file are filled whole.

@@ -14,6 +14,10 @@ pub fn read_memory(pagemap: Pagemap, take regions: List<Region>, geometry: Geome
     result.page_bytes == geometry.page_bytes and result.block_bytes == geometry.block_bytes()
   }
 
+  claim if succeeds {
+    Kernel.entries never failed and not Kernel.scan failed (:denied | :gone | :other(_))
+  }
+
   var memory = Memory(geometry.page_bytes, geometry.block_bytes())
   for region in regions {
     memory.add_region(region)

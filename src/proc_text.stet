@@ -44,7 +44,8 @@ pub fn parse_meminfo(text: [u8]) -> MachineMemory {
   }
 }
 
-// Returns the regions in address order, and none overlaps another.
+// Returns the regions in address order, and none overlaps another. It reads maps too, which has
+// only the headings.
 pub fn parse_smaps(text: [u8], page_bytes: Span) -> List<Region> {
   var regions = List<Region>(), is_skipping = false
   for line in text.split('\n') {

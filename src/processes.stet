@@ -3,7 +3,7 @@ import io
 import ./file_sizes
 import ./geometry { Geometry }
 import ./kernel { Kernel, Pagemap, Refusal }
-import ./memory { Memory }
+import ./memory { Memory, Region }
 import ./presence
 import ./proc_text { Malformed, Reaped, Status }
 
@@ -23,7 +23,7 @@ pub data Snapshot {
   name: Text,
   memory: Memory,
   kernel_bytes: Size,  // the kernel's figure, just after the pages were read
-  has_changed: Bool,   // whether that figure was different just before
+  has_changed: Bool,   // whether that figure, or the regions, were different just before
 }
 
 pub fn snapshot(id: Int, geometry: Geometry) -> Snapshot {
@@ -47,6 +47,15 @@ pub fn snapshot(id: Int, geometry: Geometry) -> Snapshot {
     Kernel.entries never failed and not Kernel.scan failed (:denied | :gone | :other(_))
   }
 
+  // It's marked unless its regions were read again after its pages, and were the same.
+  claim if succeeds {
+    after presence.read_memory(_, _, _) returned _ { read_regions called }
+  }
+
+  claim if succeeds and not result.has_changed {
+    last read_regions returned later and is_same_layout(result.memory.regions, later)
+  }
+
   thread = thread_with_memory(id)
 
   // This has to come before the open. If a child of vfork runs another program just after that, its
@@ -58,18 +67,14 @@ pub fn snapshot(id: Int, geometry: Geometry) -> Snapshot {
     fail unreadable(refusal)
   }
 
-  var regions = proc_text.parse_smaps(
-    read(thread, "smaps"),
-    geometry.page_bytes,
-  ) catch Malformed(e) {
-    fail malformed(e)
-  }
-
+  var regions = read_regions(thread, "smaps", geometry)
   for edit region in regions { region.file_size = file_sizes.size_of(thread, region) }
   memory = presence.read_memory(pagemap, regions, geometry) catch refusal {
     fail unreadable(refusal)
   }
 
+  // This has the headings of smaps, without the walk through every page that smaps takes.
+  regions_after = read_regions(thread, "maps", geometry)
   after = status(thread)
 
   // The files of a process that has ended read as empty, and give no error.
@@ -81,8 +86,30 @@ pub fn snapshot(id: Int, geometry: Geometry) -> Snapshot {
     name: if thread == id { after.name } else { status(id).name },
     memory,
     kernel_bytes,
-    has_changed: before.table_bytes != kernel_bytes,
+    has_changed: before.table_bytes != kernel_bytes
+      or not is_same_layout(memory.regions, regions_after),
   }
+}
+
+fn read_regions(id: Int, file: Str, geometry: Geometry) -> List<Region> {
+  proc_text.parse_smaps(read(id, file), geometry.page_bytes) catch Malformed(_) {
+    fail malformed(Malformed { file })
+  }
+}
+
+fn is_same_layout(before: [Region], after: [Region]) -> Bool {
+  before.size == after.size and every at, region in before { is_same_mapping(region, after[at]) }
+}
+
+// The kinds can't be compared whole, since it can take smaps to tell that a region is anonymous.
+fn is_same_mapping(a: Region, b: Region) -> Bool {
+  a.start == b.start
+    and a.end == b.end
+    and a.offset == b.offset
+    and a.source.device == b.source.device
+    and a.source.inode == b.source.inode
+    and a.source.name == b.source.name
+    and (a.source.kind == :shared) == (b.source.kind == :shared)
 }
 
 pub data Listing {

@@ -105,6 +105,21 @@ test "a process is marked just if a region's place, or what it maps, has changed
   expect snapshot(7, x86()).has_changed == changes.any(change => change?.is_marked == true)
 }
 
+test "a region isn't marked for what only smaps says of it, but is for another device" {
+  start([FakeProcess { id: 7 }])
+  heading = "0-4000000 rw-p 0 fe:00 9 /srv/jail/dev/zero\n"
+  Fs.files["/proc/7/smaps"] = concat([heading, "AnonHugePages: 65536 kB\n"])
+  device = each("fe:00", "fe:01")
+  Fs.files["/proc/7/maps"] = copy heading.replace("fe:00", device).bytes
+  expect snapshot(7, x86()).has_changed == (device != "fe:00")
+}
+
+test "a process whose regions can't be read again has no snapshot" {
+  start([worker()])
+  Fs.files["/proc/7/maps"] = copy "nonsense".bytes
+  expect snapshot(7, x86()) fails Unreadable.failed("its maps file can't be understood")
+}
+
 test "a process whose memory is gone by the last look at its status has no snapshot" {
   start([FakeProcess { ..worker(), table_kib: none }])
   for _ in 0..2 { Fs.read.answer_next(:ok(copy worker().status().bytes)) }

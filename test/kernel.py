@@ -447,7 +447,7 @@ def only_looks(call, pid):
         # Even reading a process's mem, cmdline or environ can bring its pages in.
         path = os.path.normpath(arguments.split('"')[1])
         return ("O_RDONLY" in arguments and not re.search("O_CREAT|O_TRUNC", arguments)
-                and not re.match(rf"/proc/{pid}/(?!(status|smaps|pagemap)$)", path))
+                and not re.match(rf"/proc/{pid}/(?!(status|smaps|maps|pagemap)$)", path))
     patterns = {
         "write": r"[12]<|\d+<anon_inode:\[eventfd\]>",
         "ioctl": r"\d+</proc/\d+/pagemap>, (PAGEMAP_SCAN|_IOC\(_IOC_READ\|_IOC_WRITE, 0x66, 0x10,)|.*, TCGETS",
