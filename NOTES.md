@@ -6,7 +6,6 @@
 - **Which process is "a worker"?** A new worker is taken to be like the measured process whose tables cost most, so that a projection errs on the high side.
 - **Which memory gets larger pages?** Shared memory that's named as such (/dev/shm, System V, memfd or anonymous), memory that's in reserved huge pages already, and private anonymous memory that's at least half resident, apart from the heap and the stack. A region that can't be accessed gets none. Each other one gets the largest page that fits in it. The sizes follow from the geometry, and the machine isn't asked whether it has them.
 - **Should tables that processes really share be counted once?** Tables for reserved huge pages can be shared, and a child of vfork uses all of its parent's. Each process is charged for them, as in VmPTE, so the total is then more than the machine spends. The kcmp call could tell the second case.
-- **Should PAGES TO RESERVE cover the new workers?** It covers only the measured processes, though it's printed beside the cost of more.
 
 ## Rules that must always hold
 1. A region is charged for exactly the tables that its present pages need, however large it is and however few pages are present.
@@ -35,3 +34,4 @@
 - A file's size is asked for through /proc/PID/map_files, which takes CAP_SYS_ADMIN or CAP_CHECKPOINT_RESTORE, or else by its name, if that still leads to the same device and inode. So without those rights, the size of a memfd, a deleted file or a file on btrfs can't be learned. On a network file system, it's the size that this machine last saw.
 - A file whose size can't be learned is filled whole too, which is no error. A line under the projections says how many regions were, and JSON always gives that count, over all measured processes, as `unsized_regions`. A region that can't be accessed isn't filled, so it isn't counted.
 - A region that's shown as [anon_shmem:NAME] is taken for a file, since a memfd can be given such a name.
+- PAGES TO RESERVE covers only the measured processes, and the report says under the table that it leaves out new workers. It takes each region whole, even past the end of its file.

@@ -83,6 +83,7 @@ test "a shared cache costs tables in each worker that has touched it" with scena
           up to 1 GiB  all touched      48 KiB      16 KiB        1.6 MiB             4 GiB
           A new worker is taken to be like the costliest process. What's unexplained isn't projected.
           Larger pages are reserved ones (hugetlb), for shared memory and mostly resident private memory.
+          PAGES TO RESERVE is for the measured processes only, and leaves out new workers.
 
           """,
     }

@@ -127,6 +127,7 @@ fn process_row(group: [ProcessRow], id: Str, name: Str) -> List<Text> {
 const projection_notes = """
     A new worker is taken to be like the costliest process. What's unexplained isn't projected.
     Larger pages are reserved ones (hugetlb), for shared memory and mostly resident private memory.
+    PAGES TO RESERVE is for the measured processes only, and leaves out new workers.
 
     """
 
