@@ -1,11 +1,7 @@
 # Notes
 
 ## Open questions
-- **Who pays for a table that serves two regions?** SPEC.md says only that it's counted once. Any split would be arbitrary, so it's charged to neither, and has a line of its own.
-- **Who gives the geometry?** The page size always comes from the kernel, which can't be wrong about it. The rest is worked out from the machine, and options can replace it.
-- **Which process is "a worker"?** A new worker is taken to be like the measured process whose tables cost most, so that a projection errs on the high side.
-- **Which memory gets larger pages?** Shared memory that's named as such (/dev/shm, System V, memfd or anonymous), memory that's in reserved huge pages already, and private anonymous memory that's at least half resident, apart from the heap and the stack. A region that can't be accessed gets none. Each other one gets the largest page that fits in it. The sizes follow from the geometry, and the machine isn't asked whether it has them.
-- **Should tables that processes really share be counted once?** Tables for reserved huge pages can be shared, and a child of vfork uses all of its parent's. Each process is charged for them, as in VmPTE, so the total is then more than the machine spends. The kcmp call could tell the second case.
+None.
 
 ## Rules that must always hold
 1. A region is charged for exactly the tables that its present pages need, however large it is and however few pages are present.
@@ -19,18 +15,24 @@
 9. A search that was denied a process always says so.
 
 ## Other rules
+- A table that serves neighboring regions is charged to none of them, and has a line of its own.
+- The page size always comes from the kernel. The rest of the geometry is worked out from the machine, and options can replace it.
+- A new worker is taken to be like the measured process whose tables cost most, so that a projection errs on the high side.
+- Larger pages go to shared memory that's named as such (/dev/shm, System V, memfd or anonymous), memory that's in reserved huge pages already, and private anonymous memory that's at least half resident, apart from the heap and the stack. A region that can't be accessed gets none. Each other one gets the largest page that fits in it. The sizes follow from the geometry, and the machine isn't asked whether it has them.
+- Tables that processes really share are charged to each of them, as in the kernel's figure.
 - The levels counted are those in the kernel's figure, VmPTE: the lowest three, but never the top one. The machine's total includes the others.
 - A page counts as present if it has an entry, so swapped pages, guard pages and the shared zero page do.
 - Regions are added up by the file or shared object that they map, or else by name, so all unnamed private memory is one row. A file that's mapped by two names, as with a hard link, has two rows, and its pages are reserved twice.
 - A private mapping of /dev/zero by another path, as in a chroot, is taken for a file unless it has transparent huge pages of its own.
 - A thread's id stands for its process, and no process is measured twice.
 - `--name` compares the first 15 bytes, which is all that the kernel keeps. It's an error if no process has the name. A search never finds the tool itself.
-- A process that a search found, and that has since ended or has no memory, is named on standard error but doesn't change the exit code, unless no process at all could be measured.
+- A process that a search found, and that has since ended or has no memory, is named on standard error but doesn't change the exit code.
+- A search that can measure nothing exits with 1.
 - A search counts each process whose status it's denied, whatever its name or parent may be, unless it was given by PID. If there are any, the "Measured" line and standard error say how many were passed over, and standard error does even if there's no report. JSON always has `passed_over`. They're in no figure, and don't change the exit code. `--children` doesn't find their descendants through them.
 - A process is marked as changed if the kernel's figure, its regions' addresses or what they map differed before and after its pages were read. The later figure and the earlier regions are used. What a region maps is its device, inode, name and offset, and whether it's shared. So renaming or deleting a mapped file marks it, and changing a whole region's permissions doesn't.
 - Before Linux 6.7, a region that can't be accessed and has nothing resident or swapped isn't read, so any tables that it has are unexplained.
 - A projection leaves each region at its address, so aligning it for larger pages could change its count by a table at each level.
-- "All touched" fills a shared file through the page that holds its last byte, allowing for the region's offset, at every size of page. Pages that are present always count. Anonymous shared memory, System V memory, and devices and whatever else isn't a regular file are filled whole.
+- "All touched" fills a shared file through the page that holds its last byte, allowing for the region's offset, and stops at that same address with larger pages. Pages that are present always count. Anonymous shared memory, System V memory, and devices and whatever else isn't a regular file are filled whole.
 - A file's size is asked for through /proc/PID/map_files, which takes CAP_SYS_ADMIN or CAP_CHECKPOINT_RESTORE, or else by its name, if that still leads to the same device and inode. So without those rights, the size of a memfd, a deleted file or a file on btrfs can't be learned. On a network file system, it's the size that this machine last saw.
 - A file whose size can't be learned is filled whole too, which is no error. A line under the projections says how many regions were, and JSON always gives that count, over all measured processes, as `unsized_regions`. A region that can't be accessed isn't filled, so it isn't counted.
 - A region that's shown as [anon_shmem:NAME] is taken for a file, since a memfd can be given such a name.
