@@ -120,6 +120,7 @@ pub data Listing {
 
 // Lists every process that this user can see.
 pub fn running() -> Listing {
+  // No denial is forgotten, so one status that can't be read mustn't make the whole call fail.
   claim if succeeds {
     every status(id) failed reason {
       if reason is :denied { result.denied.has(id) }

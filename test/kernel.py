@@ -298,6 +298,10 @@ def test_a_process_whose_first_thread_has_exited(subject):
     while "VmPTE" in open(f"/proc/{subject.pid}/status").read():
         time.sleep(0.01)
     assert subject.tables() == {0: [512, 1, 1]}
+    if can_follow_map_files():
+        with tempfile.TemporaryFile(dir=".") as file:
+            subject.map_file(file, at=TIB)
+        assert tables_to_fill(report(subject.pid)) == [0, 0, 0]
 
 
 def read_proc(pid, name):
