@@ -21,8 +21,10 @@ pub fn with_shared_memory_touched(memory: Memory) -> List<Run> {
     invariant every i in next..memory.runs.size { memory.runs[i].region >= at }
     invariant every i in 0..next { runs.has(memory.runs[i]) }
 
-    // So far, only shared memory has gained pages, and each usable region of it is full.
+    // So far, only shared memory has gained pages.
     invariant every run in runs { memory.runs.has(run) or is_filling(run, memory.regions) }
+
+    // Each usable region of it is full, up to the end of its file.
     invariant every done in 0..at {
       if is_usable_shared(memory.regions[done]) {
         covers(runs, done, memory.regions[done], memory.regions[done].end)
