@@ -1,7 +1,7 @@
 # Notes
 
 ## Open questions
-None.
+- Should a private mapping of a cache's file add to a worker's own memory? If a worker has only read a page there, and no other region maps that page, the kernel shows it as Private_Dirty. For now `--fit` takes the kernel's figure as it is, so such a page is paid for in every worker, and more may fit than it says.
 
 ## Rules that must always hold
 1. A region is charged for exactly the tables that its present pages need, however large it is and however few pages are present.
@@ -13,16 +13,19 @@ None.
 7. The tool only looks: it never changes a process, its memory or any file.
 8. "All touched" never adds a page past a file's end, unless the report says that it couldn't learn the size.
 9. A search that was denied a process always says so.
+10. A plan's growth plus its number of workers never exceeds the room, unless the plan says that it's short, and one more worker always would.
+11. A plan pays for a cache's memory once, however many processes or regions map it, and never as a worker's own. It pays for a cache's tables in every worker.
+12. The rest of the report and the exit code are the same with and without `--fit`, which needs no more access.
 
 ## Other rules
 - A table that serves neighboring regions is charged to none of them, and has a line of its own.
 - The page size always comes from the kernel. The rest of the geometry is worked out from the machine, and options can replace it.
-- A new worker is taken to be like the measured process whose tables cost most, so that a projection errs on the high side.
+- In the projections, a new worker is taken to be like the measured process whose tables cost most, so that a projection errs on the high side.
 - Larger pages go to shared memory that's named as such (/dev/shm, System V, memfd or anonymous), memory that's in reserved huge pages already, and private anonymous memory that's at least half resident, apart from the heap and the stack. A region that can't be accessed gets none. Each other one gets the largest page that fits in it. The sizes follow from the geometry, and the machine isn't asked whether it has them.
 - Tables that processes really share are charged to each of them, as in the kernel's figure.
 - The levels counted are those in the kernel's figure, VmPTE: the lowest three, but never the top one. The machine's total includes the others.
 - A page counts as present if it has an entry, so swapped pages, guard pages and the shared zero page do.
-- Regions are added up by the file or shared object that they map, or else by name, so all unnamed private memory is one row. A file that's mapped by two names, as with a hard link, has two rows, and its pages are reserved twice.
+- Regions are added up by the file or shared object that they map, or else by name, so all unnamed private memory is one row. A file that's mapped by two names, as with a hard link, has two rows, and PAGES TO RESERVE has its pages twice.
 - A private mapping of /dev/zero by another path, as in a chroot, is taken for a file unless it has transparent huge pages of its own.
 - A thread's id stands for its process, and no process is measured twice.
 - `--name` compares the first 15 bytes, which is all that the kernel keeps. It's an error if no process has the name. A search never finds the tool itself.
@@ -37,3 +40,12 @@ None.
 - A file whose size can't be learned is filled whole too, which is no error. A line under the projections says how many regions were, and JSON always gives that count, over all measured processes, as `unsized_regions`. A region that can't be accessed isn't filled, so it isn't counted.
 - A region that's shown as [anon_shmem:NAME] is taken for a file, since a memfd can be given such a name.
 - PAGES TO RESERVE covers only the measured processes, and the report says under the table that it leaves out new workers. It takes each region whole, even past the end of its file.
+- `--fit` adds the last table, after those of `--regions`, and only then does JSON have `fit`. The room is the available memory in the report's heading, or `--room SIZE`, which implies `--fit`. SIZE is digits, perhaps followed by a capital K, M, G or T (powers of 1024). Anything else, or 2^63 bytes or more, exits with 2.
+- There's a plan for each page limit of the projections, and each assumes "all touched". `--more-workers` and `--top` don't affect them.
+- A cache is accessible shared memory that's named as such and isn't in reserved huge pages already. In a plan only caches move, each region to the page that the projections give it. Other shared files, devices and reserved huge pages cost only tables.
+- A plan tells caches apart by device and inode, so a file with two names is one cache. A System V segment is told by its id and key, so two that have the same in different IPC namespaces are taken for one.
+- A cache's full size is what "all touched" fills, rounded out, by offset, to whole pages of the plan. Each byte counts once, at the largest page that any region gives it.
+- A plan's growth is the measured processes' tables in that plan less their counted tables now, plus each cache's full size less its regions' PSS (never below 0 for a cache). It can be negative, and what's unexplained plays no part. A region that can't be accessed adds to neither a cache's size nor its PSS.
+- A plan's worker is the measured process whose tables in that plan and own memory add up to most, or on a tie the one with the lowest PID. Own memory is Private_Dirty plus SwapPss, over private regions. The sum is then taken as at least one page, but its parts are shown as they are.
+- If growth alone exceeds the room, no workers fit, and the plan says by how much it's short. That's no error.
+- If a process was passed over, or is unread for any reason, a line under the plans says that fewer may fit, as `is_incomplete` does in JSON.
