@@ -32,7 +32,9 @@ pub data Region {
   resident_bytes: Size = 0,
   swapped_bytes: Size = 0,
   proportional_bytes: Size = 0,  // PSS, which divides each page among the processes that map it
-  file_huge_bytes: Size = 0,     // in transparent huge pages of a file or of shared memory
+  private_dirty_bytes: Size = 0,  // written, and mapped nowhere else, even in a shared region
+  proportional_swap_bytes: Size = 0,  // SwapPss
+  file_huge_bytes: Size = 0,  // in transparent huge pages of a file or of shared memory
   file_size: FileSize = :endless,
 } where start < end
 

@@ -124,6 +124,8 @@ fn set_field(edit region: Region, key: [u8], value: [u8]) {
     "Rss" | "Shared_Hugetlb" | "Private_Hugetlb" => add_size(edit region.resident_bytes, value)
     "Swap" => add_size(edit region.swapped_bytes, value)
     "Pss" => add_size(edit region.proportional_bytes, value)
+    "Private_Dirty" => add_size(edit region.private_dirty_bytes, value)
+    "SwapPss" => add_size(edit region.proportional_swap_bytes, value)
     "ShmemPmdMapped" | "FilePmdMapped" => add_size(edit region.file_huge_bytes, value)
 
     // Only anonymous memory has these, so its file must be /dev/zero by another path.

@@ -5,6 +5,9 @@ const smaps = """
     Rss:                   8 kB
     Pss:                   2 kB
     Pss_Dirty:             1 kB
+    Shared_Dirty:          1 kB
+    Private_Clean:         2 kB
+    Private_Dirty:         5 kB
     Swap:                  4 kB
     SwapPss:               3 kB
     THPeligible:           0
@@ -36,6 +39,8 @@ test "reads each region of smaps, and leaves out the kernel's" {
       resident_bytes: 8192,
       swapped_bytes: 4096,
       proportional_bytes: 2048,
+      private_dirty_bytes: 5120,
+      proportional_swap_bytes: 3072,
     },
     Region {
       start: 0x600000,
