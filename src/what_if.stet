@@ -56,7 +56,7 @@ pub fn with_shared_memory_touched(memory: Memory) -> List<Run> {
 }
 
 // A page past the end of a file can't be touched, since the process would get SIGBUS.
-fn end_of_filling(region: Region) -> Address {
+pub fn end_of_filling(region: Region) -> Address {
   claim region.start <= result <= region.end
   claim every address in region.start..region.end {
     (address < result) == (is_usable_shared(region) and not is_past_the_file(region, address))
@@ -138,18 +138,34 @@ pub fn larger_pages(regions: [Region], geometry: Geometry, limit: Span) -> List<
   })
 }
 
+// The same, but any region that isn't a cache keeps its pages.
+pub fn larger_pages_for_caches(regions: [Region], geometry: Geometry, limit: Span) -> List<Span?> {
+  var sizes = larger_pages(regions, geometry, limit)
+  for at, region in regions {
+    if not is_cache(region, geometry) { sizes[at] = none }
+  }
+
+  sizes
+}
+
+pub fn is_cache(region: Region, geometry: Geometry) -> Bool {
+  region.is_usable_shared()
+    and is_shared_memory(region.source)
+    and region.page_bytes <= geometry.page_bytes
+}
+
 // Which memory gets larger pages, as NOTES.md says. Telling shared memory by its name is only
 // tested.
 pub spec fn could_use(region: Region, size: Span, geometry: Geometry) -> Bool {
   source = region.source
   is_reserved = region.page_bytes > geometry.page_bytes
-  is_cache = source.kind == :shared and is_shared_memory(source)
+  is_shared = source.kind == :shared and is_shared_memory(source)
   is_dense = source.kind == :anonymous
     and source.name != "[heap]"
     and source.name != "[stack]"
     and 2 * region.resident_bytes >= region.end - region.start
   region.is_accessible
-    and (is_reserved or is_cache or is_dense)
+    and (is_reserved or is_shared or is_dense)
     and region.page_bytes < size <= region.end - region.start
     and any depth, level in geometry.levels { depth < 2 and level.span == size }
 }

@@ -1,0 +1,74 @@
+// Adds up the caches' memory. Unlike their tables, it's needed once, however many regions map it.
+import ./extents { Extent, bytes_covered }
+import ./geometry { Geometry, Span }
+import ./memory { Region, Source }
+import ./what_if
+
+// The name is left out, since one cache can have several, as with a hard link. But System V memory
+// shows its id as its inode, which a memfd or anonymous memory on the same device may have too.
+data CacheId { device: Text, inode: Text, system_v_name: Text? }
+
+data Cache { filled: Set<Extent> = Set(), proportional_bytes: Int = 0 }
+
+pub type Caches { by_id: Map<CacheId, Cache> = Map() }
+
+pub data HugePages { page_bytes: Span, count: Int }
+
+pub fn Caches.new() -> Caches { Caches {} }
+
+// `sizes` has the size of page that each region moves to, if it does.
+pub fn Caches.add(edit self, regions: [Region], sizes: [Span?], geometry: Geometry) {
+  for at, region in regions {
+    if what_if.is_cache(region, geometry) { @add_region(region, sizes[at] else region.page_bytes) }
+  }
+}
+
+fn Caches.add_region(edit self, region: Region, page_bytes: Span) {
+  edit cache = @by_id.get_or_insert(id_of(region.source), Cache {})
+  cache.proportional_bytes += region.proportional_bytes
+  filled_bytes = what_if.end_of_filling(region) - region.start
+  if filled_bytes > 0 {
+    _ = cache.filled.add(Extent(region.offset, filled_bytes, page_bytes))
+  }
+}
+
+fn id_of(source: Source) -> CacheId {
+  CacheId {
+    device: source.device,
+    inode: source.inode,
+    system_v_name: if source.is_system_v() { source.name } else { none },
+  }
+}
+
+// What the caches need to be full, beyond what the measured processes have of them.
+pub fn Caches.bytes_to_come(self) -> Int {
+  var total = 0
+  for _, cache in @by_id {
+    total += max(bytes_covered(cache.filled.keys()) - cache.proportional_bytes, 0)
+  }
+
+  total
+}
+
+// Lists the largest first, and leaves out a size that no cache needs.
+pub fn Caches.huge_pages(self, geometry: Geometry) -> List<HugePages> {
+  // Each page is a whole number of the smaller ones, and replaces those that it overlaps.
+  var needed = List<HugePages>(), in_larger_pages = 0
+  for page_bytes in reverse geometry.larger_pages() {
+    bytes = @bytes_in_pages_of_at_least(page_bytes)
+    count = (bytes - in_larger_pages) / page_bytes
+    if count > 0 { needed.push(HugePages { page_bytes, count }) }
+    in_larger_pages = bytes
+  }
+
+  needed
+}
+
+fn Caches.bytes_in_pages_of_at_least(self, page_bytes: Span) -> Int {
+  var total = 0
+  for _, cache in @by_id {
+    total += bytes_covered(cache.filled.keys().filter(extent => extent.page_bytes >= page_bytes))
+  }
+
+  total
+}
