@@ -186,7 +186,7 @@ spec fn bytes_needed_with(runs: [Run], sizes: [Span?], geometry: Geometry) -> In
   cost.bytes_needed(what_if.resized(runs, sizes), geometry.levels)
 }
 
-fn bytes_with(runs: [Run], sizes: [Span?], geometry: Geometry) -> Int {
+pub fn bytes_with(runs: [Run], sizes: [Span?], geometry: Geometry) -> Int {
   claim result == bytes_needed_with(runs, sizes, geometry) and result >= 0
 
   cost.cost_of(what_if.with_pages(runs, sizes), sizes.size, geometry).bytes()

@@ -1,0 +1,96 @@
+// Works out how many more workers fit in a given amount of memory, for each limit on a page's size.
+import ./caches { Caches, HugePages }
+import ./geometry { Geometry, Span }
+import ./memory { Memory, Region }
+import ./projection
+import ./tally { Run }
+import ./what_if
+
+pub type Room = Int where it >= 0
+
+pub data Plan {
+  page_limit: Span,  // the machine's own page size stands for leaving the pages as they are
+  huge_pages: List<HugePages>,
+  growth_bytes: Int,  // what the measured processes still need, which can be negative
+  worker_pid: Int,
+  worker_table_bytes: Int,
+  worker_memory_bytes: Int,
+  more_workers: Int,
+  short_bytes: Int,
+}
+
+// What one more process like this one would cost.
+data Worker { id: Int, table_bytes: Int, memory_bytes: Int }
+
+// What's been added up for one plan.
+type Draft {
+  page_limit: Span,
+  table_bytes: Int = 0,
+  costliest: Worker? = none,
+  caches: Caches = Caches(),
+}
+
+pub type Planner { drafts: List<Draft> }
+
+pub fn Planner.new(geometry: Geometry) -> Planner {
+  var drafts: List<Draft> = [Draft { page_limit: geometry.page_bytes }]
+  for page_limit in geometry.larger_pages() { drafts.push(Draft { page_limit }) }
+  Planner { drafts }
+}
+
+pub fn Planner.add(edit self, id: Int, memory: Memory, geometry: Geometry) {
+  touched = what_if.with_shared_memory_touched(memory)
+  for edit draft in @drafts { draft.add(id, memory.regions, touched, geometry) }
+}
+
+fn Draft.add(edit self, id: Int, regions: [Region], touched: [Run], geometry: Geometry) {
+  sizes = what_if.larger_pages_for_caches(regions, geometry, @page_limit)
+  @caches.add(regions, sizes, geometry)
+  @add_worker(Worker {
+    id,
+    table_bytes: projection.bytes_with(touched, sizes, geometry),
+    memory_bytes: own_memory(regions),
+  })
+}
+
+// The kernel calls a shared page private too, while only one process maps it.
+fn own_memory(regions: [Region]) -> Int {
+  regions.sum(region => {
+    if region.source.kind == :shared { return 0 }
+    region.private_dirty_bytes + region.proportional_swap_bytes
+  })
+}
+
+fn Draft.add_worker(edit self, worker: Worker) {
+  @table_bytes += worker.table_bytes
+  if @costliest is not some(other) or worker.outranks(other) { @costliest = worker }
+}
+
+fn Worker.bytes(self) -> Int { @table_bytes + @memory_bytes }
+
+fn Worker.outranks(self, other: Worker) -> Bool {
+  @bytes() > other.bytes() or (@bytes() == other.bytes() and @id < other.id)
+}
+
+// `counted_bytes` is what the processes' tables cost now. At least one has to have been added.
+pub fn Planner.plans(self, room: Room, counted_bytes: Int, geometry: Geometry) -> List<Plan> {
+  @drafts.map(draft => draft.plan(room, counted_bytes, geometry))
+}
+
+fn Draft.plan(self, room: Room, counted_bytes: Int, geometry: Geometry) -> Plan {
+  worker = @costliest else panic("a plan needs a measured process")
+  growth_bytes = @table_bytes - counted_bytes + @caches.bytes_to_come()
+
+  // Growth can be negative, so this can be too large for an Int.
+  left = i128(room) - growth_bytes
+  Plan {
+    page_limit: @page_limit,
+    huge_pages: @caches.huge_pages(geometry),
+    growth_bytes,
+    worker_pid: worker.id,
+    worker_table_bytes: worker.table_bytes,
+    worker_memory_bytes: worker.memory_bytes,
+    more_workers: Int(max(left, 0) / max(worker.bytes(), geometry.page_bytes)),
+    short_bytes: Int(max(-left, 0)),
+  }
+}
