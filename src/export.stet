@@ -1,6 +1,7 @@
 // Writes a report as JSON, for other programs. Every size is in bytes, and no row is left out.
 import json { Json }
 import ./cost { Balance }
+import ./fit { Fit }
 import ./proc_text { MachineMemory }
 import ./projection { Forecast }
 import ./report { ProcessRow, RegionRow, Report, SourceRow }
@@ -17,6 +18,7 @@ data Document is Json {
   passed_over: Int,
   projections: List<Forecast>,
   unsized_regions: Int,
+  fit: Fit?,
 }
 
 data Totals { counted_bytes: Int, neighbors_bytes: Int, unexplained_bytes: Int, kernel_bytes: Int }
@@ -51,7 +53,12 @@ data Region {
   own_bytes: Int,
 }
 
-pub fn render(report: Report, forecasts: [Forecast], machine: MachineMemory) -> Text {
+pub fn render(
+  report: Report,
+  forecasts: [Forecast],
+  machine: MachineMemory,
+  fit: Fit? = none,
+) -> Text {
   document = Document {
     page_bytes: report.geometry.page_bytes,
     entry_bytes: report.geometry.entry_bytes,
@@ -64,6 +71,7 @@ pub fn render(report: Report, forecasts: [Forecast], machine: MachineMemory) -> 
     passed_over: report.passed_over,
     projections: forecasts,
     unsized_regions: report.unsized_regions,
+    fit,
   }
 
   json.pretty(json.encode(document)) + "\n"

@@ -8,6 +8,12 @@ import ./what_if
 
 pub type Room = Int where it >= 0
 
+pub data Fit {
+  room_bytes: Room,
+  is_incomplete: Bool,  // whether a process was left out, so that fewer may fit
+  plans: List<Plan>,
+}
+
 pub data Plan {
   page_limit: Span,  // the machine's own page size stands for leaving the pages as they are
   huge_pages: List<HugePages>,

@@ -20,6 +20,7 @@ data Options {
   name: List<Text>,  // also measure every process that has this name
   children: Bool,  // also measure their children, and theirs
   more_workers: Size = 100,  // how many new workers to project
+  fit: Bool,  // also say how many more workers fit in the available memory
   regions: Bool,  // also list each process's regions, with their tables at each level
   json: Bool,  // print JSON, with every row, in bytes
   top: Size = 10,  // how many rows to list in each table
@@ -128,7 +129,7 @@ fn main() -> u8 {
     }
   }
 
-  var report = Report(geometry, options.regions, chosen.passed_over)
+  var report = Report(geometry, options.regions, chosen.passed_over, has_plans: options.fit)
   measure(chosen.ids, edit report)
   for unread in report.unread {
     complain(1, "process {unread.id}: {unread.reason.message()}")
@@ -140,10 +141,11 @@ fn main() -> u8 {
     return complain(2, "--more-workers is too large to project")
   }
 
+  fit = report.fit(machine.available_bytes)
   output = if options.json {
-    export.render(report, forecasts, machine)
+    export.render(report, forecasts, machine, fit)
   } else {
-    text.render(report, forecasts, machine, options.top)
+    text.render(report, forecasts, machine, options.top, fit)
   }
 
   io.with_stdout(add => add(output)) catch e { return complain(3, "the output is incomplete: {e}") }

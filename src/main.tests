@@ -409,3 +409,82 @@ test "the report agrees with a plain list of every table" (plans: ProcessPlans, 
     expect document.at("unsized_regions").int() == plain_count.unsized_regions(readable)
   })
 }
+
+const anonymous_cache = Source { kind: :shared, name: "/dev/zero (deleted)", inode: "6" }
+
+// Process 10 has written a quarter of 4 GiB that's shared, and 11 none. Each has 8 MiB of its own.
+fn two_workers(source: Source = anonymous_cache) -> List<FakeProcess> {
+  file_size: FileSize = if source == anonymous_cache { :endless } else { :bytes(4 * gib) }
+  shared = Region { ..region(:shared, 1 << 44, 4 * gib), source, file_size }
+  own = written(region(:anonymous, 1 << 45, 8 * mib), 8 * mib)
+  [
+    FakeProcess {
+      id: 10,
+      regions: [written(shared, gib), own],
+      present: [pages(shared.start, gib), pages(own.start, 8 * mib)],
+      table_kib: 520 * 4,
+    },
+    FakeProcess {
+      id: 11,
+      regions: [shared, own],
+      present: [pages(own.start, 8 * mib)],
+      table_kib: 6 * 4,
+    },
+  ]
+}
+
+fn written(region: Region, bytes: Size) -> Region {
+  Region { ..region, resident_bytes: bytes, proportional_bytes: bytes, private_dirty_bytes: bytes }
+}
+
+test "--fit plans for the available memory, and can be short of it" with scenarios {
+  with_processes(two_workers(), () => {
+    result = run_command("10 11 --fit")
+    expect result.exit_code == 0 and result.stderr == ""
+    expect result.stdout.split_text("\n\n").last() == """
+        How many more workers fit
+        Room: 1 GiB
+        PAGES        HUGE PAGES     GROWTH  WORKER'S TABLES  OWN MEMORY  PID       MORE WORKERS
+        as now       none            3 GiB            8 MiB       8 MiB   10  0, short by 2 GiB
+        up to 2 MiB  2,048 x 2 MiB   3 GiB           44 KiB       8 MiB   10  0, short by 2 GiB
+        up to 1 GiB  4 x 1 GiB       3 GiB           28 KiB       8 MiB   10  0, short by 2 GiB
+        Every plan assumes "all touched", and moves only caches to larger pages.
+        GROWTH is what the measured processes still need. A new worker is taken to be like process PID.
+
+        """
+  })
+}
+
+test "--fit changes nothing else, and says if a process was left out" with scenarios {
+  (chosen, is_incomplete) = each(
+    ("10 11 --regions", false),
+    ("10 11 12", true),
+    ("10 --name ended", true),
+    ("10 --children", true),
+  )
+  others: List<FakeProcess> = [
+    FakeProcess { id: 12, refusal: :denied },
+    FakeProcess { id: 13, name: "ended", is_live: false },
+    FakeProcess { id: 14 },
+  ]
+  with_processes(two_workers() + others, () => {
+    if chosen.contains("--children") { deny_status([14]) }
+    text = run_command("{chosen} --fit")
+    (rest, table) = text.stdout.cut_text("\nHow many more workers fit\n")
+    expect CommandResult { ..text, stdout: rest } == run_command(chosen)
+    expect table?.contains("\nFewer may fit") == is_incomplete
+
+    exported = run_command("{chosen} --fit --json")
+    before_fit = exported.stdout.cut_text(",\n  \"fit\"").0
+    expect CommandResult { ..exported, stdout: "{before_fit}\n}\n" }
+      == run_command("{chosen} --json")
+    expect json.parse(exported.stdout).at("fit").at("is_incomplete").bool() == is_incomplete
+  })
+}
+
+test "--fit fails as the rest does, if nothing can be measured" with scenarios {
+  with_processes(two_workers(), () => {
+    chosen = each("--name no-such-worker", "4194305")
+    expect run_command("{chosen} --fit") == run_command(chosen)
+  })
+}

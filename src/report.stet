@@ -1,5 +1,6 @@
 // Adds up the processes. Each is counted by itself, since none can use another's tables.
 import ./cost { Balance, Cost, RegionCost }
+import ./fit { Fit, Planner, Room }
 import ./geometry { Geometry, Level }
 import ./memory { Region, Source }
 import ./processes { Snapshot, Unreadable }
@@ -42,6 +43,7 @@ pub type Report {
   pub readonly projection: Projection,
   pub readonly unsized_regions: Int = 0,  // filled whole, since their files' sizes are unknown
   sources: Map<Source, SourceRow> = Map(),
+  planner: Planner?,  // if it's to say how many more workers fit
 }
   // The rows add up to what was counted, so none of them holds any of what's unexplained.
   claim @sources.values().sum(row => row.own_bytes) + @shared_bytes == @balance.counted_bytes
@@ -54,13 +56,19 @@ pub type Report {
   // Projections start from what was counted in each process, and not from the kernel's figure.
   claim @projection.starts_from(@geometry, @processes.map(process => process.balance.counted_bytes))
 
-pub fn Report.new(take geometry: Geometry, keeps_regions: Bool, passed_over: Size) -> Report {
+pub fn Report.new(
+  take geometry: Geometry,
+  keeps_regions: Bool,
+  passed_over: Size,
+  has_plans: Bool = false,
+) -> Report {
   claim result.processes.is_empty() and result.unread.is_empty() and result.sources.is_empty()
   claim result.balance.counted_bytes == 0 and result.balance.kernel_bytes == 0
   claim result.shared_tables == 0 and result.unsized_regions == 0
   claim result.passed_over == passed_over
 
-  Report { geometry, keeps_regions, passed_over, projection: Projection(geometry) }
+  planner: Planner? = if has_plans { Planner(geometry) } else { none }
+  Report { geometry, keeps_regions, passed_over, projection: Projection(geometry), planner }
 }
 
 pub fn Report.add(edit self, snapshot: Snapshot) {
@@ -114,6 +122,7 @@ pub fn Report.add(edit self, snapshot: Snapshot) {
   counted = cost.cost_of(snapshot.memory.runs, regions.size, @geometry)
   add_rows(edit @sources, rows_by_source(regions, counted))
   @projection.add(snapshot.memory, @geometry)
+  if edit @planner is some(planner) { planner.add(snapshot.id, snapshot.memory, @geometry) }
   @unsized_regions += regions.count(region => region.file_size is :unknown)
   balance = Balance(counted.bytes(), snapshot.kernel_bytes)
   @shared_tables += counted.shared_tables
@@ -137,6 +146,16 @@ pub fn Report.add_unread(edit self, id: Int, take reason: Unreadable) {
   claim @unread == old @unread + [Unread { id, reason }]
 
   @unread.push(Unread { id, reason })
+}
+
+// Returns none if the report has no plans. At least one process has to have been measured.
+pub fn Report.fit(self, room: Room) -> Fit? {
+  planner = try @planner
+  Fit {
+    room_bytes: room,
+    is_incomplete: not @unread.is_empty() or @passed_over > 0,
+    plans: planner.plans(room, @balance.counted_bytes, @geometry),
+  }
 }
 
 pub fn Report.sources_by_cost(self) -> List<SourceRow> {

@@ -1,7 +1,9 @@
 // Writes a report for a person to read. Figures that should add up are exact, and in KiB.
 import printf
 import unicode
-import ./geometry { Geometry }
+import ./caches { HugePages }
+import ./fit { Fit }
+import ./geometry { Geometry, Span }
 import ./proc_text { MachineMemory }
 import ./projection { Forecast }
 import ./report { ProcessRow, Report }
@@ -11,7 +13,13 @@ const unexplained_label = "Unexplained"
 const kernel_label = "The kernel's figure (VmPTE)"
 
 // Each table lists its `top` costliest rows, and adds up the rest in one more.
-pub fn render(report: Report, forecasts: [Forecast], machine: MachineMemory, top: Size) -> Text {
+pub fn render(
+  report: Report,
+  forecasts: [Forecast],
+  machine: MachineMemory,
+  top: Size,
+  fit: Fit? = none,
+) -> Text {
   var parts: List<Text> = [
     overview(report, machine),
     by_region(report, top),
@@ -22,6 +30,7 @@ pub fn render(report: Report, forecasts: [Forecast], machine: MachineMemory, top
     for process in report.processes { parts.push(regions_of(process, report.geometry)) }
   }
 
+  if fit is some(found) { parts.push(planned(found, report.geometry)) }
   parts.join("\n")
 }
 
@@ -137,9 +146,8 @@ fn projected(report: Report, forecasts: [Forecast]) -> Text {
     ["PAGES", "SHARED MEMORY", "THESE", "NEW WORKER", more, "PAGES TO RESERVE"],
   ]
   for forecast in forecasts {
-    is_as_now = forecast.page_limit == report.geometry.page_bytes
     rows.push([
-      if is_as_now { "as now" } else { "up to {rounded(forecast.page_limit)}" },
+      limit_label(forecast.page_limit, report.geometry),
       if forecast.is_all_touched { "all touched" } else { "as touched" },
       rounded(forecast.total_bytes),
       rounded(forecast.worker_bytes),
@@ -152,10 +160,49 @@ fn projected(report: Report, forecasts: [Forecast]) -> Text {
   "What the tables would cost\n{table_text}{unsized_warning(report.unsized_regions)}{projection_notes}"
 }
 
+fn limit_label(page_limit: Span, geometry: Geometry) -> Text {
+  if page_limit == geometry.page_bytes { "as now" } else { "up to {rounded(page_limit)}" }
+}
+
 fn unsized_warning(count: Int) -> Text {
   if count == 0 { return "" }
   regions = count.with_noun("region was", "regions were")
   "{regions} filled whole, as a file's size couldn't be learned, so \"all touched\" may be too high.\n"
+}
+
+const incomplete_warning = "Fewer may fit, since some processes were unread or passed over.\n"
+
+const plan_notes = """
+    Every plan assumes "all touched", and moves only caches to larger pages.
+    GROWTH is what the measured processes still need. A new worker is taken to be like process PID.
+
+    """
+
+fn planned(fit: Fit, geometry: Geometry) -> Text {
+  var rows: List<List<Text>> = [
+    ["PAGES", "HUGE PAGES", "GROWTH", "WORKER'S TABLES", "OWN MEMORY", "PID", "MORE WORKERS"],
+  ]
+  for plan in fit.plans {
+    shortage = if plan.short_bytes > 0 { ", short by {rounded(plan.short_bytes)}" } else { "" }
+    rows.push([
+      limit_label(plan.page_limit, geometry),
+      listed(plan.huge_pages),
+      rounded(plan.growth_bytes),
+      rounded(plan.worker_table_bytes),
+      rounded(plan.worker_memory_bytes),
+      "{plan.worker_pid}",
+      "{plan.more_workers.with_commas()}{shortage}",
+    ])
+  }
+
+  table_text = unicode.format_table(rows, [:left, :left, :right, :right, :right, :right, :right])
+  warning = if fit.is_incomplete { incomplete_warning } else { "" }
+  "How many more workers fit\nRoom: {rounded(fit.room_bytes)}\n{table_text}{warning}{plan_notes}"
+}
+
+fn listed(huge_pages: [HugePages]) -> Text {
+  if huge_pages.is_empty() { return "none" }
+  huge_pages.map(pages => "{pages.count.with_commas()} x {rounded(pages.page_bytes)}").join(" + ")
 }
 
 // The levels' columns have all the tables that a region needs, so neighbors' may overlap. COST has

@@ -1,4 +1,4 @@
-import ./samples { machine, report_of, small_snapshot }
+import ./samples { machine, report_of, small_snapshot, x86 }
 
 // The rows of the table of processes, for processes 1, 2 and so on, costliest first.
 fn process_rows(has_changed: [Bool], top: Size) -> List<Text> {
@@ -30,4 +30,24 @@ test "no --top hides that a process changed" {
   has_changed = [each(false, true), each(false, true), each(false, true)]
   rows = process_rows(has_changed, each(0..=4))
   expect rows.any(row => row.contains("changed")) == has_changed.has(true)
+}
+
+test "a plan can have two sizes of page, and negative growth" {
+  plan = fit.Plan {
+    page_limit: 1 << 30,
+    huge_pages: [
+      HugePages { page_bytes: 1 << 30, count: 4 },
+      HugePages { page_bytes: 2 << 20, count: 32 },
+    ],
+    growth_bytes: -(3 << 19),
+    worker_pid: 4000,
+    worker_table_bytes: 4096,
+    worker_memory_bytes: 0,
+    more_workers: 1000,
+    short_bytes: 0,
+  }
+
+  lines = planned(Fit { room_bytes: 0, is_incomplete: false, plans: [plan] }, x86()).lines()
+  expect lines[3].words().list().join(" ")
+    == "up to 1 GiB 4 x 1 GiB + 32 x 2 MiB -1.5 MiB 4 KiB 0 B 4000 1,000"
 }
