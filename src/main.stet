@@ -3,6 +3,7 @@ import io
 import system
 import unix { Process }
 import ./export
+import ./fit { Room }
 import ./geometry { Geometry }
 import ./kernel { Kernel }
 import ./proc_text { ProcessId }
@@ -12,6 +13,7 @@ import ./selection
 import ./text
 
 data NoneNamed { name: Text }
+data BadRoom {}
 data Choice { ids: Set<Int>, passed_over: Size = 0 }
 
 // Works out which regions of memory cost these processes their page tables.
@@ -21,6 +23,7 @@ data Options {
   children: Bool,  // also measure their children, and theirs
   more_workers: Size = 100,  // how many new workers to project
   fit: Bool,  // also say how many more workers fit in the available memory
+  room: Text?,  // the same, but in this much memory, as in 512M or 4G
   regions: Bool,  // also list each process's regions, with their tables at each level
   json: Bool,  // print JSON, with every row, in bytes
   top: Size = 10,  // how many rows to list in each table
@@ -29,7 +32,7 @@ data Options {
 } where not ids.is_empty() or not name.is_empty(), "give a PID or a --name"
 
 Options is cli.Cli {
-  ids as "PID", name as "--name NAME", entries as "--entries N,N..."
+  ids as "PID", name as "--name NAME", room as "--room SIZE", entries as "--entries N,N..."
 }
 
 fn geometry_of(options: Options) -> Geometry {
@@ -40,6 +43,21 @@ fn geometry_of(options: Options) -> Geometry {
   }
 
   Geometry(Kernel.paging(), options.entry_size, entries)
+}
+
+fn room_of(options: Options) -> Room? {
+  size = try options.room
+  parse_room(size) else fail BadRoom {}
+}
+
+// std's parse_size would also take 1.5G, 4g and 2 GiB.
+fn parse_room(size: Str) -> Room? {
+  for at, unit in ["K", "M", "G", "T"] {
+    digits = size.strip_suffix(unit) else continue
+    return Room.of(try digits.parse_digits(10)?.checked_mul(1024.pow(at + 1)))
+  }
+
+  Room.of(try size.parse_digits(10))
 }
 
 // `given` are the processes whose ids are on the command line.
@@ -114,6 +132,13 @@ fn complain(exit_code: u8, message: Str) -> ignorable u8 {
 fn main() -> u8 {
   options = cli.read<Options>("pagetables") catch e { return cli.report(e) }
   geometry = geometry_of(options) catch problem { return complain(2, problem.message) }
+  room = room_of(options) catch _ {
+    return complain(
+      2,
+      "--room has to be a whole number, perhaps followed by K, M, G or T, and less than 2^63 bytes",
+    )
+  }
+
   machine = proc_text.parse_meminfo(io.read("/proc/meminfo")) catch e {
     return match e {
       io.Error(error) => complain(1, "{error}")
@@ -129,7 +154,8 @@ fn main() -> u8 {
     }
   }
 
-  var report = Report(geometry, options.regions, chosen.passed_over, has_plans: options.fit)
+  has_plans = options.fit or room is not none
+  var report = Report(geometry, options.regions, chosen.passed_over, has_plans)
   measure(chosen.ids, edit report)
   for unread in report.unread {
     complain(1, "process {unread.id}: {unread.reason.message()}")
@@ -141,7 +167,7 @@ fn main() -> u8 {
     return complain(2, "--more-workers is too large to project")
   }
 
-  fit = report.fit(machine.available_bytes)
+  fit = report.fit(room else machine.available_bytes)
   output = if options.json {
     export.render(report, forecasts, machine, fit)
   } else {

@@ -485,6 +485,102 @@ test "--fit changes nothing else, and says if a process was left out" with scena
 test "--fit fails as the rest does, if nothing can be measured" with scenarios {
   with_processes(two_workers(), () => {
     chosen = each("--name no-such-worker", "4194305")
-    expect run_command("{chosen} --fit") == run_command(chosen)
+    expect run_command("{chosen} {each("--fit", "--room 8388607T --json")}") == run_command(chosen)
+  })
+}
+
+test parse_room {
+  "0"                   => 0
+  "007"                 => 7
+  "3K"                  => 3072
+  "3M"                  => 3_145_728
+  "3G"                  => 3_221_225_472
+  "8388607T"            => 0x7fff_ff00_0000_0000
+  "9223372036854775807" => 0x7fff_ffff_ffff_ffff
+}
+
+test "a room that's too large, or isn't a size, is refused before any process is read"
+    with scenarios {
+  size = each(
+    "12X",
+    "",
+    "G",
+    "4g",
+    "4GB",
+    "4KG",
+    "1.5G",
+    "4 G",
+    " 4",
+    "+4",
+    "-4",
+    "1e9",
+    "1_000",
+    "1P",
+    "8388608T",
+    "9223372036854775808",
+    "99999999999999999999K",
+  )
+  with_processes([], () => {
+    expect run_command("4194305 --room '{size}'") == CommandResult {
+      exit_code: 2,
+      stderr: "pagetables: --room has to be a whole number, perhaps followed by K, M, G or T, and less than 2^63 bytes\n",
+    }
+  })
+}
+
+fn column(result: CommandResult, key: Str) -> List<Int> {
+  json.parse(result.stdout).at("fit").at("plans").items().map(plan => plan.at(key).int())
+}
+
+fn compact(text: Str) -> Text { text.words().list().join("") }
+
+test "a cache's memory is paid for once, and its tables in every worker" with scenarios {
+  (chosen, is_incomplete) =
+    each(("10 11", false), ("11 10 --fit --top 0 --more-workers 7", false), ("10 11 12", true))
+  with_processes(two_workers() + [FakeProcess { id: 12, refusal: :denied }], () => {
+    result = run_command("{chosen} --room 4G --json")
+    expect result.exit_code == u8(is_incomplete)
+    expect compact(json.parse(result.stdout).at("fit").json()) == compact("""
+        \{"room_bytes": 4294967296, "is_incomplete": {is_incomplete}, "plans": [
+          \{"page_limit": 4096, "huge_pages": [],
+           "growth_bytes": 3235938304, "worker_pid": 10, "worker_table_bytes": 8433664,
+           "worker_memory_bytes": 8388608, "more_workers": 62, "short_bytes": 0},
+          \{"page_limit": 2097152, "huge_pages": [\{"page_bytes": 2097152, "count": 2048}],
+           "growth_bytes": 3219161088, "worker_pid": 10, "worker_table_bytes": 45056,
+           "worker_memory_bytes": 8388608, "more_workers": 127, "short_bytes": 0},
+          \{"page_limit": 1073741824, "huge_pages": [\{"page_bytes": 1073741824, "count": 4}],
+           "growth_bytes": 3219128320, "worker_pid": 10, "worker_table_bytes": 28672,
+           "worker_memory_bytes": 8388608, "more_workers": 127, "short_bytes": 0}]}
+        """)
+
+    text = run_command("{chosen} --room 4G")
+    expect has_row(text, "Room: 4 GiB") and has_row(text, "as now none 3 GiB 8 MiB 8 MiB 10 62")
+    expect has_row(text, "Fewer may fit, since some processes were unread or passed over.")
+      == is_incomplete
+  })
+}
+
+test "a worker fits only if all of it does, and a plan is short only if its growth doesn't"
+    with scenarios {
+  (room, more_workers, short_bytes) = each(
+    ("3252760576", [1, 3, 3], 0),
+    ("3252760575", [0, 3, 3], 0),
+    ("3235938304", [0, 1, 1], 0),
+    ("3235938303", [0, 1, 1], 1),
+    ("3G", [0, 0, 0], 14_712_832),
+  )
+  with_processes(two_workers(), () => {
+    result = run_command("10 11 --json --room {room}")
+    expect result.exit_code == 0 and column(result, "more_workers") == more_workers
+    expect column(result, "short_bytes") == [short_bytes, 0, 0]
+  })
+}
+
+test "a shared file on a disk costs only tables" with scenarios {
+  with_processes(two_workers(Source { kind: :shared, name: "/data/table", inode: "5" }), () => {
+    result = run_command("10 11 --json --room 4G")
+    expect compact(result.stdout).count(`"huge_pages":[]`) == 3
+    expect column(result, "growth_bytes") == [14_712_832; 3]
+    expect column(result, "more_workers") == [254; 3]
   })
 }
