@@ -410,6 +410,28 @@ test "the report agrees with a plain list of every table" (plans: ProcessPlans, 
   })
 }
 
+test "the plans agree with a plain list of every table, and change nothing else" (
+  plans: ProcessPlans,
+  room_mib: u16,
+) with scenarios {
+  all = List.filled_by(plans.size, at => plans[at].process(10 + at)) + [FakeProcess { id: 99 }]
+  readable = all.filter(process => process.refusal is none)
+  ids = all.reversed().map(process => "{process.id}").join(" ")
+  with_processes(all, () => {
+    result = run_command("{ids} --json --room {room_mib}M")
+    expect without_fit(result) == run_command("{ids} --json")
+    document = json.parse(result.stdout)
+    expect document.at("fit").at("is_incomplete").bool() == (readable.size < all.size)
+    expect document.at("fit").at("plans").decode<List<plain_count.Plan>>()
+      == [page, 2 * mib, gib].map(limit => plain_count.plan(readable, limit, Int(room_mib) * mib))
+  })
+}
+
+fn without_fit(exported: CommandResult) -> CommandResult {
+  before = exported.stdout.cut_text(",\n  \"fit\"").0
+  CommandResult { ..exported, stdout: "{before}\n}\n" }
+}
+
 const anonymous_cache = Source { kind: :shared, name: "/dev/zero (deleted)", inode: "6" }
 
 // Process 10 has written a quarter of 4 GiB that's shared, and 11 none. Each has 8 MiB of its own.
@@ -475,9 +497,7 @@ test "--fit changes nothing else, and says if a process was left out" with scena
     expect table?.contains("\nFewer may fit") == is_incomplete
 
     exported = run_command("{chosen} --fit --json")
-    before_fit = exported.stdout.cut_text(",\n  \"fit\"").0
-    expect CommandResult { ..exported, stdout: "{before_fit}\n}\n" }
-      == run_command("{chosen} --json")
+    expect without_fit(exported) == run_command("{chosen} --json")
     expect json.parse(exported.stdout).at("fit").at("is_incomplete").bool() == is_incomplete
   })
 }

@@ -9,6 +9,8 @@ import ./samples { gib, mib, page }
 table Backing | source: Source                                         | page_bytes: Int {
   cache       | Source { kind: :shared, name: "/dev/shm/cache", inode: "1" } | page
   same_name   | Source { kind: :shared, name: "/dev/shm/cache", inode: "2" } | page
+  hard_link   | Source { kind: :shared, name: "/dev/shm/link", inode: "1" } | page
+  segment     | Source { kind: :shared, name: "/SYSV00000000 (deleted)", inode: "6" } | page
   reserved    | Source { kind: :shared, name: "/huge/cache", inode: "3" } | 2 * mib
   data_file   | Source { kind: :shared, name: "/data/table", inode: "4" } | page
   zeroes      | Source { kind: :shared, name: "/dev/zero (deleted)", inode: "6" } | page
@@ -52,6 +54,9 @@ data RegionPlan {
   is_accessible: Bool,
   is_resident: Bool,
   is_touched: [Bool; 4],
+  pss_kib: u16,
+  dirty_kib: u8,
+  swap_kib: u8,
 }
 
 type RegionPlans = List<RegionPlan> where it.size <= 5
@@ -64,7 +69,7 @@ pub fn ProcessPlan.process(self, id: Int) -> FakeProcess {
     start = (end + plan.gap.bytes).round_up(page_bytes)
     size = plan.length.bytes.round_up(page_bytes)
     end = start + size
-    is_file = plan.backing is :cache | :same_name | :reserved | :data_file
+    is_file = plan.backing is :cache | :same_name | :hard_link | :reserved | :data_file
     regions.push(Region {
       start,
       end,
@@ -73,6 +78,9 @@ pub fn ProcessPlan.process(self, id: Int) -> FakeProcess {
       page_bytes,
       is_accessible: plan.is_accessible,
       resident_bytes: if plan.is_resident { size } else { 0 },
+      proportional_bytes: 1024 * Int(plan.pss_kib),
+      private_dirty_bytes: 1024 * Int(plan.dirty_kib),
+      proportional_swap_bytes: 1024 * Int(plan.swap_kib),
       file_size: if is_file { plan.file_length.size } else { :endless },
     })
 
@@ -92,11 +100,23 @@ pub fn ProcessPlan.process(self, id: Int) -> FakeProcess {
   FakeProcess { id, regions, present, table_kib: @table_kib, refusal }
 }
 
+// The cache that a region maps, if it maps one.
+fn cache_of(region: Region) -> Backing? {
+  if not region.is_accessible { return none }
+  match try Backing.all.first_where(backing => backing.source == region.source) {
+    :cache | :hard_link => :cache
+    :same_name => :same_name
+    :segment => :segment
+    :zeroes => :zeroes
+    :reserved | :data_file | :device | :library | :heap | :unnamed => none
+  }
+}
+
 fn page_with(region: Region, limit: Int) -> Int {
   can_move = match region.source.name {
-    "/dev/shm/cache" | "/huge/cache" | "/dev/zero (deleted)" => true
+    "/huge/cache" => true
     "[anonymous]" => region.resident_bytes > 0
-    else => false
+    else => cache_of(region) is not none
   }
 
   for size in [gib, 2 * mib] {
@@ -123,6 +143,7 @@ fn tables(
   process: FakeProcess,
   limit: Int = page,
   is_all_touched: Bool = false,
+  moves_only_caches: Bool = false,
 ) -> Map<(Int, Int), Set<Int>> {
   var users = Map<(Int, Int), Set<Int>>()
   for at, region in process.regions {
@@ -132,7 +153,8 @@ fn tables(
       addresses.extend(readable_bytes(region))
     }
 
-    page_bytes = page_with(region, limit)
+    stays = moves_only_caches and cache_of(region) is none
+    page_bytes = if stays { region.page_bytes } else { page_with(region, limit) }
     for span in [2 * mib, gib, 512 * gib] {
       if span <= page_bytes { continue }
       for address in addresses {
@@ -250,4 +272,75 @@ fn reserve(processes: [FakeProcess], source: Source, limit: Int) -> Int {
   }
 
   pieces.size * 2 * mib
+}
+
+data HugePages { page_bytes: Int, count: Int }
+
+pub data Plan is Json {
+  page_limit: Int,
+  huge_pages: List<HugePages>,
+  growth_bytes: Int,
+  worker_pid: Int,
+  worker_table_bytes: Int,
+  worker_memory_bytes: Int,
+  more_workers: Int,
+  short_bytes: Int,
+}
+
+pub fn plan(processes: [FakeProcess], page_limit: Int, room: Int) -> Plan {
+  workers = processes.map(process => {
+    private = process.regions.filter(region => region.source.kind != :shared)
+    (
+      process.id,
+      4096 * tables(process, page_limit, is_all_touched: true, moves_only_caches: true).size,
+      private.sum(region => region.private_dirty_bytes + region.proportional_swap_bytes),
+    )
+  })
+
+  var growth_bytes = workers.sum(worker => worker.1) - totals(processes).counted_bytes
+  var by_page = Map.of_pairs([(gib, 0), (2 * mib, 0), (page, 0)])
+  for cache in Backing.all {
+    regions = processes.flat_map(process => process.regions.filter(each => cache_of(each) == cache))
+    pieces = pieces_of(regions, page_limit)
+    for (bytes, page_bytes) in pieces { by_page.get_or_insert(page_bytes, 0) += bytes }
+    full_bytes = pieces.sum(piece => piece.0)
+    growth_bytes += max(full_bytes - regions.sum(region => region.proportional_bytes), 0)
+  }
+
+  (worker_pid, worker_table_bytes, worker_memory_bytes) =
+    workers.sorted_by(worker => (-worker.1 - worker.2, worker.0))[0]
+  worker_bytes = max(worker_table_bytes + worker_memory_bytes, page)
+  Plan {
+    page_limit,
+    huge_pages: by_page
+      .map((page_bytes, bytes) => HugePages { page_bytes, count: bytes / page_bytes })
+      .filter(pages => pages.page_bytes > page and pages.count > 0),
+    growth_bytes,
+    worker_pid,
+    worker_table_bytes,
+    worker_memory_bytes,
+    more_workers: if growth_bytes > room { 0 } else { (room - growth_bytes) / worker_bytes },
+    short_bytes: if growth_bytes > room { growth_bytes - room } else { 0 },
+  }
+}
+
+// Cuts a cache wherever a region's pages start or end. For each piece that's in any page, it gives
+// the piece's size and the largest of those pages.
+fn pieces_of(regions: [Region], limit: Int) -> List<(Int, Int)> {
+  spans = regions.filter_map(region => {
+    size = page_with(region, limit)
+    last = (try readable_bytes(region).max()) - region.start + Int(region.offset)
+    (Int(region.offset) / size * size, (last + 1).round_up(size), size)
+  })
+
+  cuts = (spans.map(span => span.0) + spans.map(span => span.1)).sorted()
+  var pieces = List<(Int, Int)>()
+  for at in 1..cuts.size {
+    around = spans.filter(span => span.0 <= cuts[at - 1] and cuts[at] <= span.1)
+    if around.map(span => span.2).max() is some(size) {
+      pieces.push((cuts[at] - cuts[at - 1], size))
+    }
+  }
+
+  pieces
 }
