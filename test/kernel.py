@@ -244,6 +244,53 @@ def test_a_cache_in_several_regions_is_reserved_once(subject):
     assert reserves == [0, 0] + [4 * GIB] * 4, reserves
 
 
+def cache_growth(found):
+    """The caches' part of the growth in the plan "as now"."""
+    tables = found["projections"][1]["total_bytes"] - found["totals"]["counted_bytes"]
+    return found["fit"]["plans"][0]["growth_bytes"] - tables
+
+
+def test_a_servers_cache_is_planned_once_and_to_the_end_of_its_file(subject):
+    subject.map("private", 0, 256 * MIB)
+    subject.do("write", 0, 256 * MIB)
+    with tempfile.NamedTemporaryFile(dir="/dev/shm") as file:
+        file.truncate(3 * MIB)
+        for at in [GIB, 2 * GIB]:
+            subject.map_file(file, 64 * MIB, at=at)
+        assert report(subject.pid, "--fit")["fit"]["plans"][0]["worker_memory_bytes"] >= 256 * MIB
+        for _ in range(10):
+            subject.do("worker", 0, 0)
+        found = report(subject.pid, "--children", "--fit")
+        text = subprocess.check_output([os.environ["PROGRAM"], str(subject.pid), "--children", "--fit"], text=True)
+    assert re.search(r"^Room: (.*)", text, re.M)[1] == re.search(r"with (.*) available", text)[1], text
+    plans = found["fit"]["plans"]
+    assert all(plan["worker_memory_bytes"] < 16 * MIB for plan in plans), plans
+    assert [plan["huge_pages"] for plan in plans] == [[]] + [[{"page_bytes": BLOCK, "count": 2}]] * 2, plans
+    assert cache_growth(found) == 3 * MIB
+    # With larger pages, each of the two regions needs one table, in each of the 11 processes.
+    assert [plan["growth_bytes"] - 22 * PAGE for plan in plans[1:]] == [4 * MIB] * 2, plans
+
+
+def test_what_is_written_in_a_cache_is_no_longer_to_come_and_is_not_a_workers_own(subject):
+    subject.map("shared", 0, 64 * MIB)
+    subject.do("write", 0, 48 * MIB)
+    found = report(subject.pid, "--fit")
+    assert cache_growth(found) == 16 * MIB and found["fit"]["plans"][0]["worker_memory_bytes"] < 16 * MIB
+
+
+def test_a_cache_with_two_names_is_planned_once(subject):
+    with tempfile.TemporaryDirectory(dir="/dev/shm") as folder, open(f"{folder}/cache", "wb") as file:
+        file.truncate(GIB)
+        os.link(file.name, f"{folder}/link")
+        subject.map_file(file, GIB)
+        with open(f"{folder}/link", "rb") as link:
+            subject.map_file(link, GIB, at=TIB)
+        found = report(subject.pid, "--fit")
+    assert sum(row["name"].startswith(folder) for row in found["sources"]) == 2
+    assert cache_growth(found) == GIB
+    assert found["fit"]["plans"][2]["huge_pages"] == [{"page_bytes": GIB, "count": 1}]
+
+
 def test_random_layouts_leave_nothing_unexplained(subject):
     chance = random.Random(1)
     at = 0
@@ -474,7 +521,7 @@ def test_every_system_call_only_looks(subject):
         subject.map_file(file, at=TIB)
     for name, options in [("scan", []), ("entries", ["-E", "LD_PRELOAD=./old_kernel.so"])]:
         subprocess.check_output(["strace", "-ff", "-y", "-qq", "-e", "signal=none", "-o", name, *options,
-                                 os.environ["PROGRAM"], str(subject.pid), "--children", "--regions"])
+                                 os.environ["PROGRAM"], str(subject.pid), "--children", "--regions", "--fit"])
         calls = [line for trace in glob.glob(f"{name}.*") for line in open(trace)]
         assert any(f"/proc/{subject.pid}/pagemap" in call for call in calls)
         assert [call[:6] for call in calls if "never_opened" in call.split(", {")[0] or "map_files" in call] == ["statx("]
