@@ -42,6 +42,8 @@ fn id_of(source: Source) -> CacheId {
 
 // What the caches need to be full, beyond what the measured processes have of them.
 pub fn Caches.bytes_to_come(self) -> Int {
+  claim result == @bytes_missing()
+
   var total = 0
   for _, cache in @by_id {
     total += max(bytes_covered(cache.filled.keys()) - cache.proportional_bytes, 0)
@@ -71,4 +73,11 @@ fn Caches.bytes_in_pages_of_at_least(self, page_bytes: Span) -> Int {
   }
 
   total
+}
+
+// What the figures mean.
+
+pub spec fn Caches.bytes_missing(self) -> Int {
+  @by_id.values()
+    .sum(cache => max(extents.count_covered(cache.filled.keys()) - cache.proportional_bytes, 0))
 }

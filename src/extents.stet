@@ -1,8 +1,12 @@
 // Measures the parts of a shared source that regions map, which may overlap.
 import ./geometry { Span }
+import ./tally
+
+// An offset has 64 bits, and neither a region nor a page is nearly that large.
+const offset_limit: i128 = 1 << 65
 
 // Whole pages of a shared source, by their offsets in it.
-pub data Extent { start: i128, end: i128, page_bytes: Span }
+pub data Extent { start: i128, end: i128, page_bytes: Span } where 0 <= start < end <= offset_limit
 
 // The pages that hold `size` bytes from `offset`.
 pub fn Extent.new(offset: u64, size: Span, page_bytes: Span) -> Extent {
@@ -16,12 +20,53 @@ pub fn Extent.new(offset: u64, size: Span, page_bytes: Span) -> Extent {
 }
 
 pub fn bytes_covered(extents: [Extent]) -> Int {
+  // Each byte counts once, however many extents have it.
+  claim result == count_covered(extents)
+
+  in_order = extents.sorted_by(extent => extent.start)
   var total = 0, reached: i128 = 0
-  for extent in extents.sorted_by(extent => extent.start) {
+  for at, extent in in_order {
+    invariant total == count_covered(in_order[..at])
+
+    // From where the next extent starts, what's covered has no gaps, and ends at `reached`.
+    invariant reached >= 0 and (at > 0 or reached == 0)
+    invariant every offset in 0..offset_limit {
+      if at > 0 and offset >= in_order[at - 1].start {
+        is_covered(in_order[..at], offset) == (offset < reached)
+      }
+    }
+
+    prove in_order[..at + 1] == in_order[..at] + [extent]
+    proof add_extent(in_order[..at], extent, reached)
     if extent.end <= reached { continue }
     total += Int(extent.end - max(extent.start, reached))
     reached = extent.end
   }
 
   total
+}
+
+pub spec fn is_covered(extents: [Extent], offset: Int) -> Bool {
+  any extent in extents { extent.start <= offset < extent.end }
+}
+
+pub spec fn count_covered(extents: [Extent]) -> Int {
+  range_list(0, offset_limit).count(offset => is_covered(extents, offset))
+}
+
+proof fn add_extent(done: [Extent], extent: Extent, reached: Int) {
+  require every offset in 0..offset_limit {
+    if offset >= extent.start { is_covered(done, offset) == (offset < reached) }
+  }
+
+  spec all = done + [extent]
+  spec from = max(extent.start, reached)
+  spec to = max(extent.end, reached)
+  claim count_covered(all) == count_covered(done) + to - from
+
+  prove every offset in 0..offset_limit {
+    is_covered(all, offset) == (is_covered(done, offset) or from <= offset < to)
+  }
+
+  tally.count_changes(offset_limit, n => is_covered(done, n), n => is_covered(all, n), from, to, -1)
 }

@@ -34,6 +34,21 @@ type Draft {
   table_bytes: Int = 0,
   costliest: Worker? = none,
   caches: Caches = Caches(),
+  workers: ProofOnly<List<Worker>> = proof_only([]),  // one for each process
+}
+  claim @table_bytes == @workers.sum(worker => worker.table_bytes)
+  claim if @costliest is some(worker) {
+    is_costliest(worker, @workers)
+  } else {
+    @workers.is_empty()
+  }
+
+spec fn is_costliest(worker: Worker, workers: [Worker]) -> Bool {
+  bytes = worker.table_bytes + worker.memory_bytes
+  workers.has(worker) and every other in workers {
+    other_bytes = other.table_bytes + other.memory_bytes
+    other_bytes < bytes or (other_bytes == bytes and worker.id <= other.id)
+  }
 }
 
 pub type Planner { drafts: List<Draft> }
@@ -68,6 +83,10 @@ fn own_memory(regions: [Region]) -> Int {
 }
 
 fn Draft.add_worker(edit self, worker: Worker) {
+  claim @workers == old @workers + [worker]
+  claim @page_limit == old @page_limit and identical(@caches, old @caches)
+
+  @workers = proof_only(@workers + [worker])
   @table_bytes += worker.table_bytes
   if @costliest is not some(other) or worker.outranks(other) { @costliest = worker }
 }
@@ -80,10 +99,22 @@ fn Worker.outranks(self, other: Worker) -> Bool {
 
 // `counted_bytes` is what the processes' tables cost now. At least one has to have been added.
 pub fn Planner.plans(self, room: Room, counted_bytes: Int, geometry: Geometry) -> List<Plan> {
+  claim @has_plans(result, counted_bytes)
+  claim every plan in result { fills(plan, room, geometry.page_bytes) }
+
   @drafts.map(draft => draft.plan(room, counted_bytes, geometry))
 }
 
 fn Draft.plan(self, room: Room, counted_bytes: Int, geometry: Geometry) -> Plan {
+  claim is_plan_of(result, self, counted_bytes) and fills(result, room, geometry.page_bytes)
+
+  // No measured process is so large that this many more of it would overfill the room.
+  claim every worker in @workers {
+    result.more_workers == 0
+      or result.growth_bytes + result.more_workers * (worker.table_bytes + worker.memory_bytes)
+        <= room
+  }
+
   worker = @costliest else panic("a plan needs a measured process")
   growth_bytes = @table_bytes - counted_bytes + @caches.bytes_to_come()
 
@@ -99,4 +130,37 @@ fn Draft.plan(self, room: Room, counted_bytes: Int, geometry: Geometry) -> Plan 
     more_workers: Int(max(left, 0) / max(worker.bytes(), geometry.page_bytes)),
     short_bytes: Int(max(-left, 0)),
   }
+}
+
+// What the plans mean.
+
+// The growth and the workers fit in the room, unless the plan is short, and one more never does.
+pub spec fn fills(plan: Plan, room: Int, page_bytes: Int) -> Bool {
+  each_bytes = max(plan.worker_table_bytes + plan.worker_memory_bytes, page_bytes)
+  used = plan.growth_bytes + plan.more_workers * each_bytes
+  plan.more_workers >= 0
+    and used + each_bytes > room
+    and if plan.growth_bytes > room {
+      plan.more_workers == 0 and plan.short_bytes == plan.growth_bytes - room
+    } else {
+      used <= room and plan.short_bytes == 0
+    }
+}
+
+pub spec fn Planner.has_plans(self, plans: [Plan], counted_bytes: Int) -> Bool {
+  plans.size == @drafts.size
+    and every at, draft in @drafts { is_plan_of(plans[at], draft, counted_bytes) }
+}
+
+spec fn is_plan_of(plan: Plan, draft: Draft, counted_bytes: Int) -> Bool {
+  worker = Worker {
+    id: plan.worker_pid,
+    table_bytes: plan.worker_table_bytes,
+    memory_bytes: plan.worker_memory_bytes,
+  }
+
+  plan.page_limit == draft.page_limit
+    and is_costliest(worker, draft.workers)
+    and plan.growth_bytes
+      == draft.workers.sum(each => each.table_bytes) - counted_bytes + draft.caches.bytes_missing()
 }

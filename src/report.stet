@@ -150,6 +150,14 @@ pub fn Report.add_unread(edit self, id: Int, take reason: Unreadable) {
 
 // Returns none if the report has no plans. At least one process has to have been measured.
 pub fn Report.fit(self, room: Room) -> Fit? {
+  claim (result is none) == (@planner is none)
+  claim if result is some(found) and @planner is some(planner) {
+    found.room_bytes == room
+      and found.is_incomplete == (@unread.size + @passed_over > 0)
+      and planner.has_plans(found.plans, @processes.sum(process => process.balance.counted_bytes))
+      and every plan in found.plans { fit.fills(plan, room, @geometry.page_bytes) }
+  }
+
   planner = try @planner
   Fit {
     room_bytes: room,

@@ -295,7 +295,7 @@ proof fn owned_step(
 }
 
 // A count of numbers goes up by a range that starts to pass the test, and down by one that stops.
-proof fn count_changes(
+pub proof fn count_changes(
   limit: Int,
   before: fn(Int) -> Bool,
   after: fn(Int) -> Bool,
