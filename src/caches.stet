@@ -18,12 +18,30 @@ pub fn Caches.new() -> Caches { Caches {} }
 
 // `sizes` has the size of page that each region moves to, if it does.
 pub fn Caches.add(edit self, regions: [Region], sizes: [Span?], geometry: Geometry) {
+  claim @has_gained(old self, regions, sizes, geometry)
+
   for at, region in regions {
+    invariant @has_gained(old self, regions[..at], sizes, geometry)
+
     if what_if.is_cache(region, geometry) { @add_region(region, sizes[at] else region.page_bytes) }
   }
 }
 
 fn Caches.add_region(edit self, region: Region, page_bytes: Span) {
+  claim every id: CacheId {
+    was = (old self).cache(id)
+    now = @cache(id)
+    if id == id_of(region.source) {
+      now.proportional_bytes == was.proportional_bytes + region.proportional_bytes
+        and every extent: Extent {
+          now.filled.has(extent)
+            == (was.filled.has(extent) or is_filled_by(extent, region, page_bytes))
+        }
+    } else {
+      identical(now, was)
+    }
+  }
+
   edit cache = @by_id.get_or_insert(id_of(region.source), Cache {})
   cache.proportional_bytes += region.proportional_bytes
   filled_bytes = what_if.end_of_filling(region) - region.start
@@ -80,4 +98,43 @@ fn Caches.bytes_in_pages_of_at_least(self, page_bytes: Span) -> Int {
 pub spec fn Caches.bytes_missing(self) -> Int {
   @by_id.values()
     .sum(cache => max(extents.count_covered(cache.filled.keys()) - cache.proportional_bytes, 0))
+}
+
+// Each cache has gained the PSS and the filled pages of its own regions, and nothing else.
+pub spec fn Caches.has_gained(
+  self,
+  before: Caches,
+  regions: [Region],
+  sizes: [Span?],
+  geometry: Geometry,
+) -> Bool {
+  every id: CacheId {
+    was = before.cache(id)
+    now = @cache(id)
+    now.proportional_bytes
+        == was.proportional_bytes + regions.sum(region => if maps(region, id, geometry) {
+          region.proportional_bytes
+        } else {
+          0
+        })
+      and every extent: Extent {
+        now.filled.has(extent)
+          == (was.filled.has(extent) or any at, region in regions {
+            maps(region, id, geometry)
+              and at < sizes.size
+              and is_filled_by(extent, region, sizes[at] else region.page_bytes)
+          })
+      }
+  }
+}
+
+spec fn Caches.cache(self, id: CacheId) -> Cache { @by_id.get(id) else Cache {} }
+
+spec fn maps(region: Region, id: CacheId, geometry: Geometry) -> Bool {
+  what_if.is_cache(region, geometry) and id_of(region.source) == id
+}
+
+spec fn is_filled_by(extent: Extent, region: Region, page_bytes: Span) -> Bool {
+  size = what_if.end_of_filling(region) - region.start
+  size > 0 and extents.is_rounded_out(extent, region.offset, region.offset + size, page_bytes)
 }

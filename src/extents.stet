@@ -10,6 +10,8 @@ pub data Extent { start: i128, end: i128, page_bytes: Span } where 0 <= start < 
 
 // The pages that hold `size` bytes from `offset`.
 pub fn Extent.new(offset: u64, size: Span, page_bytes: Span) -> Extent {
+  claim is_rounded_out(result, offset, offset + size, page_bytes)
+
   first = i128(offset)
   last = first + size - 1
   Extent {
@@ -44,6 +46,15 @@ pub fn bytes_covered(extents: [Extent]) -> Int {
   }
 
   total
+}
+
+// Whether it's the fewest whole pages that hold the bytes from `start` up to `end`.
+pub spec fn is_rounded_out(extent: Extent, start: Int, end: Int, page_bytes: Span) -> Bool {
+  extent.page_bytes == page_bytes
+    and extent.start % page_bytes == 0
+    and extent.end % page_bytes == 0
+    and 0 <= start - extent.start < page_bytes
+    and 0 <= extent.end - end < page_bytes
 }
 
 pub spec fn is_covered(extents: [Extent], offset: Int) -> Bool {

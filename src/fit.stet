@@ -1,5 +1,6 @@
 // Works out how many more workers fit in a given amount of memory, for each limit on a page's size.
 import ./caches { Caches, HugePages }
+import ./cost
 import ./geometry { Geometry, Span }
 import ./memory { Memory, Region }
 import ./projection
@@ -60,11 +61,21 @@ pub fn Planner.new(geometry: Geometry) -> Planner {
 }
 
 pub fn Planner.add(edit self, id: Int, memory: Memory, geometry: Geometry) {
+  claim @has_gained(
+    old self,
+    id,
+    memory.regions,
+    what_if.with_shared_memory_touched(memory),
+    geometry,
+  )
+
   touched = what_if.with_shared_memory_touched(memory)
   for edit draft in @drafts { draft.add(id, memory.regions, touched, geometry) }
 }
 
 fn Draft.add(edit self, id: Int, regions: [Region], touched: [Run], geometry: Geometry) {
+  claim @has_gained(old self, id, regions, touched, geometry)
+
   sizes = what_if.larger_pages_for_caches(regions, geometry, @page_limit)
   @caches.add(regions, sizes, geometry)
   @add_worker(Worker {
@@ -145,6 +156,41 @@ pub spec fn fills(plan: Plan, room: Int, page_bytes: Int) -> Bool {
     } else {
       used <= room and plan.short_bytes == 0
     }
+}
+
+pub spec fn Planner.has_gained(
+  self,
+  was: Planner,
+  id: Int,
+  regions: [Region],
+  touched: [Run],
+  geometry: Geometry,
+) -> Bool {
+  @drafts.size == was.drafts.size and every at, draft in @drafts {
+    draft.has_gained(was.drafts[at], id, regions, touched, geometry)
+  }
+}
+
+// A process pays for all of its tables, and for what's in its private regions. What's in its caches
+// is added to theirs.
+spec fn Draft.has_gained(
+  self,
+  was: Draft,
+  id: Int,
+  regions: [Region],
+  touched: [Run],
+  geometry: Geometry,
+) -> Bool {
+  sizes = what_if.larger_pages_for_caches(regions, geometry, was.page_limit)
+  private = regions.filter(region => region.source.kind is :anonymous | :file)
+  @page_limit == was.page_limit
+    and @caches.has_gained(was.caches, regions, sizes, geometry)
+    and @workers.last() is some(worker)
+    and @workers == was.workers + [worker]
+    and worker.id == id
+    and worker.table_bytes == cost.bytes_needed(what_if.resized(touched, sizes), geometry.levels)
+    and worker.memory_bytes
+      == private.sum(region => region.private_dirty_bytes + region.proportional_swap_bytes)
 }
 
 pub spec fn Planner.has_plans(self, plans: [Plan], counted_bytes: Int) -> Bool {

@@ -6,6 +6,7 @@ import ./memory { Region, Source }
 import ./processes { Snapshot, Unreadable }
 import ./projection { Projection }
 import ./tally { Run }
+import ./what_if
 
 // The regions that map one source, in all of the processes.
 pub data SourceRow {
@@ -107,6 +108,18 @@ pub fn Report.add(edit self, snapshot: Snapshot) {
   // Each region that "all touched" may fill past the end of its file is counted.
   claim @unsized_regions
     == old @unsized_regions + memory.regions.count(region => region.file_size is :unknown)
+
+  // Every plan takes the process in.
+  claim (@planner is none) == (old @planner is none)
+  claim if @planner is some(now) and old @planner is some(was) {
+    now.has_gained(
+      was,
+      snapshot.id,
+      memory.regions,
+      what_if.with_shared_memory_touched(memory),
+      @geometry,
+    )
+  }
 
   // The process gets one row, with its own figures and its mark.
   claim @processes.size == old @processes.size + 1

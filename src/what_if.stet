@@ -140,6 +140,12 @@ pub fn larger_pages(regions: [Region], geometry: Geometry, limit: Span) -> List<
 
 // The same, but any region that isn't a cache keeps its pages.
 pub fn larger_pages_for_caches(regions: [Region], geometry: Geometry, limit: Span) -> List<Span?> {
+  claim result.size == regions.size
+  claim every at, region in regions {
+    result[at]
+      == if is_cache(region, geometry) { larger_pages(regions, geometry, limit)[at] } else { none }
+  }
+
   var sizes = larger_pages(regions, geometry, limit)
   for at, region in regions {
     if not is_cache(region, geometry) { sizes[at] = none }
@@ -149,6 +155,11 @@ pub fn larger_pages_for_caches(regions: [Region], geometry: Geometry, limit: Spa
 }
 
 pub fn is_cache(region: Region, geometry: Geometry) -> Bool {
+  // Only shared memory is a cache, so none of one is counted as a worker's own.
+  claim if result {
+    is_usable_shared(region) and region.page_bytes <= geometry.page_bytes
+  }
+
   region.is_usable_shared()
     and is_shared_memory(region.source)
     and region.page_bytes <= geometry.page_bytes
