@@ -21,8 +21,6 @@ pub fn Caches.add(edit self, regions: [Region], sizes: [Span?], geometry: Geomet
   claim @has_gained(old self, regions, sizes, geometry)
 
   for at, region in regions {
-    invariant @has_gained(old self, regions[..at], sizes, geometry)
-
     if what_if.is_cache(region, geometry) { @add_region(region, sizes[at] else region.page_bytes) }
   }
 }

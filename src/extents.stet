@@ -38,7 +38,6 @@ pub fn bytes_covered(extents: [Extent]) -> Int {
       }
     }
 
-    prove in_order[..at + 1] == in_order[..at] + [extent]
     proof add_extent(in_order[..at], extent, reached)
     if extent.end <= reached { continue }
     total += Int(extent.end - max(extent.start, reached))
@@ -74,10 +73,6 @@ proof fn add_extent(done: [Extent], extent: Extent, reached: Int) {
   spec from = max(extent.start, reached)
   spec to = max(extent.end, reached)
   claim count_covered(all) == count_covered(done) + to - from
-
-  prove every offset in 0..offset_limit {
-    is_covered(all, offset) == (is_covered(done, offset) or from <= offset < to)
-  }
 
   tally.count_changes(offset_limit, n => is_covered(done, n), n => is_covered(all, n), from, to, -1)
 }
