@@ -55,6 +55,13 @@ spec fn is_costliest(worker: Worker, workers: [Worker]) -> Bool {
 pub type Planner { drafts: List<Draft> }
 
 pub fn Planner.new(geometry: Geometry) -> Planner {
+  claim result.drafts.size == 1 + min(geometry.levels.size, 2)
+  claim every at, draft in result.drafts {
+    draft.page_limit == (if at == 0 { geometry.page_bytes } else { geometry.levels[at - 1].span })
+      and draft.workers.is_empty()
+      and draft.caches.bytes_missing() == 0
+  }
+
   var drafts: List<Draft> = [Draft { page_limit: geometry.page_bytes }]
   for page_limit in geometry.larger_pages() { drafts.push(Draft { page_limit }) }
   Planner { drafts }
