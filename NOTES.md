@@ -1,7 +1,7 @@
 # Notes
 
 ## Open questions
-- Should a private mapping of a cache's file add to a worker's own memory? If a worker has only read a page there, and no other region maps that page, the kernel shows it as Private_Dirty. For now `--fit` takes the kernel's figure as it is, so such a page is paid for in every worker, and more may fit than it says.
+- What should `--like` do if a named process can't be read? To divide by all of those named would pass it off as costing nothing, against rule 5. For now the average is of those that were read, and the plans say that fewer may fit. If none was, there are no plans, not even their growth and huge pages, and standard error says why. Either way, the rest is still reported, and the exit code is 1.
 
 ## Rules that must always hold
 1. A region is charged for exactly the tables that its present pages need, however large it is and however few pages are present.
@@ -16,6 +16,8 @@
 10. A plan's growth plus its number of workers never exceeds the room, unless the plan says that it's short, and one more worker always would.
 11. A plan pays for a cache's memory once, however many processes or regions map it, and never as a worker's own. It pays for a cache's tables in every worker.
 12. The rest of the report and the exit code are the same with and without `--fit`, which needs no more access.
+13. With `--like`, a measured process that wasn't named never changes the new worker's figures, however the tool came to measure it.
+14. With `--like`, growth, huge pages and the projections are the same as when those PIDs are given in the ordinary way.
 
 ## Other rules
 - A table that serves neighboring regions is charged to none of them, and has a line of its own.
@@ -46,6 +48,10 @@
 - A plan tells caches apart by device and inode, so a file with two names is one cache. A System V segment is told by its id and key, so two that have the same in different IPC namespaces are taken for one.
 - A cache's full size is what "all touched" fills, rounded out, by offset, to whole pages of the plan. Each byte counts once, at the largest page that any region gives it.
 - A plan's growth is the measured processes' tables in that plan less their counted tables now, plus each cache's full size less its regions' PSS (never below 0 for a cache). It can be negative, and what's unexplained plays no part. A region that can't be accessed adds to neither a cache's size nor its PSS.
-- A plan's worker is the measured process whose tables in that plan and own memory add up to most, or on a tie the one with the lowest PID. Own memory is Private_Dirty plus SwapPss, over private regions. The sum is then taken as at least one page, but its parts are shown as they are.
+- Without `--like`, a plan's worker is the measured process whose tables in that plan and own memory add up to most, or on a tie the one with the lowest PID.
+- `--like PID` names a typical worker, can be repeated, and implies `--fit`. Each named process is measured and reported as if its PID came after the ordinary ones, so `--children` finds its descendants, but they aren't named. A value that's no valid PID exits with 2.
+- With `--like`, a plan's worker is the average of the named processes, each taken once. Its tables in that plan and its own memory are averaged separately, and each is rounded up to a whole byte. The plans then have no PID column or `worker_pid`. The line under them lists the PIDs that were averaged, lowest first, as `like_pids` does in JSON's `fit`, which otherwise doesn't have it.
+- Own memory is Private_Dirty plus SwapPss, over private regions. In a private mapping of any file, Private_Dirty counts only up to the region's Anonymous figure, since pages that were only read there aren't the worker's own. Just after a fork, that figure includes pages that are still shared, so some that were only read can count, as an exception to rule 11.
+- A worker's tables plus its own memory are taken as at least one page, but the two are shown as they are.
 - If growth alone exceeds the room, no workers fit, and the plan says by how much it's short. That's no error.
 - If a process was passed over, or is unread for any reason, a line under the plans says that fewer may fit, as `is_incomplete` does in JSON.
