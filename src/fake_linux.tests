@@ -83,6 +83,7 @@ fn smaps_entry(region: Region) -> Text {
       Rss: {region.resident_bytes / 1024} kB
       Pss: {region.proportional_bytes / 1024} kB
       Private_Dirty: {region.private_dirty_bytes / 1024} kB
+      Anonymous: {region.anonymous_bytes / 1024} kB
       Swap: {region.swapped_bytes / 1024} kB
       SwapPss: {region.proportional_swap_bytes / 1024} kB
       ShmemPmdMapped: {region.file_huge_bytes / 1024} kB

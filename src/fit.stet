@@ -92,11 +92,14 @@ fn Draft.add(edit self, id: Int, regions: [Region], touched: [Run], geometry: Ge
   })
 }
 
-// The kernel calls a shared page private too, while only one process maps it.
+// The kernel calls a shared page private too, while only one process maps it. So it does with a
+// file's dirty page that a private mapping has only read, but that one isn't anonymous.
 fn own_memory(regions: [Region]) -> Int {
-  regions.sum(region => {
-    if region.source.kind == :shared { return 0 }
-    region.private_dirty_bytes + region.proportional_swap_bytes
+  regions.sum(region => match region.source.kind {
+    :shared => 0
+    :anonymous => region.private_dirty_bytes + region.proportional_swap_bytes
+    :file =>
+      min(region.private_dirty_bytes, region.anonymous_bytes) + region.proportional_swap_bytes
   })
 }
 
@@ -197,7 +200,13 @@ spec fn Draft.has_gained(
     and worker.id == id
     and worker.table_bytes == cost.bytes_needed(what_if.resized(touched, sizes), geometry.levels)
     and worker.memory_bytes
-      == private.sum(region => region.private_dirty_bytes + region.proportional_swap_bytes)
+      == private.sum(region => bytes_written(region) + region.proportional_swap_bytes)
+}
+
+spec fn bytes_written(region: Region) -> Int {
+  is_partly_read =
+    region.source.kind == :file and region.private_dirty_bytes > region.anonymous_bytes
+  if is_partly_read { region.anonymous_bytes } else { region.private_dirty_bytes }
 }
 
 pub spec fn Planner.has_plans(self, plans: [Plan], counted_bytes: Int) -> Bool {

@@ -58,10 +58,25 @@ test "own memory is what's written or swapped in private regions" {
     proportional_bytes: 2,
     swapped_bytes: 4,
     private_dirty_bytes: 8,
+    anonymous_bytes: each(8, 32),
     proportional_swap_bytes: 16,
   }
 
   expect own_memory([used]) == if kind == :shared { 0 } else { 24 }
+}
+
+test "what was only read in a private mapping of a file isn't own memory" {
+  (anonymous_bytes, own_bytes) = each((0, 16), (7, 23))
+  mapped = Region {
+    ..region(:file, 0, gib),
+    private_dirty_bytes: 8,
+    anonymous_bytes,
+    proportional_swap_bytes: 16,
+  }
+
+  // Another region's anonymous pages don't make up the difference.
+  forked = Region { ..region(:file, gib, gib), anonymous_bytes: 32 }
+  expect own_memory([mapped, forked]) == own_bytes
 }
 
 test "a worker that costs nothing is taken to cost a page" {

@@ -33,6 +33,7 @@ pub data Region {
   swapped_bytes: Size = 0,
   proportional_bytes: Size = 0,  // PSS, which divides each page among the processes that map it
   private_dirty_bytes: Size = 0,  // written, and mapped nowhere else, even in a shared region
+  anonymous_bytes: Size = 0,  // in no file, as a page of a private mapping is once it's written
   proportional_swap_bytes: Size = 0,  // SwapPss
   file_huge_bytes: Size = 0,  // in transparent huge pages of a file or of shared memory
   file_size: FileSize = :endless,

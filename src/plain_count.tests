@@ -56,6 +56,7 @@ data RegionPlan {
   is_touched: [Bool; 4],
   pss_kib: u16,
   dirty_kib: u8,
+  anonymous_kib: u8,
   swap_kib: u8,
 }
 
@@ -80,6 +81,7 @@ pub fn ProcessPlan.process(self, id: Int) -> FakeProcess {
       resident_bytes: if plan.is_resident { size } else { 0 },
       proportional_bytes: 1024 * Int(plan.pss_kib),
       private_dirty_bytes: 1024 * Int(plan.dirty_kib),
+      anonymous_bytes: 1024 * Int(plan.anonymous_kib),
       proportional_swap_bytes: 1024 * Int(plan.swap_kib),
       file_size: if is_file { plan.file_length.size } else { :endless },
     })
@@ -290,10 +292,13 @@ pub data Plan is Json {
 pub fn plan(processes: [FakeProcess], page_limit: Int, room: Int) -> Plan {
   workers = processes.map(process => {
     private = process.regions.filter(region => region.source.kind != :shared)
+    files = private.filter(region => region.source.kind == :file)
+    only_read = files.sum(region => max(region.private_dirty_bytes - region.anonymous_bytes, 0))
     (
       process.id,
       4096 * tables(process, page_limit, is_all_touched: true, moves_only_caches: true).size,
-      private.sum(region => region.private_dirty_bytes + region.proportional_swap_bytes),
+      private.sum(region => region.private_dirty_bytes + region.proportional_swap_bytes)
+        - only_read,
     )
   })
 

@@ -125,6 +125,7 @@ fn set_field(edit region: Region, key: [u8], value: [u8]) {
     "Swap" => add_size(edit region.swapped_bytes, value)
     "Pss" => add_size(edit region.proportional_bytes, value)
     "Private_Dirty" => add_size(edit region.private_dirty_bytes, value)
+    "Anonymous" => add_size(edit region.anonymous_bytes, value)
     "SwapPss" => add_size(edit region.proportional_swap_bytes, value)
     "ShmemPmdMapped" | "FilePmdMapped" => add_size(edit region.file_huge_bytes, value)
 

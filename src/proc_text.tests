@@ -8,6 +8,7 @@ const smaps = """
     Shared_Dirty:          1 kB
     Private_Clean:         2 kB
     Private_Dirty:         5 kB
+    Anonymous:             6 kB
     Swap:                  4 kB
     SwapPss:               3 kB
     THPeligible:           0
@@ -40,6 +41,7 @@ test "reads each region of smaps, and leaves out the kernel's" {
       swapped_bytes: 4096,
       proportional_bytes: 2048,
       private_dirty_bytes: 5120,
+      anonymous_bytes: 6144,
       proportional_swap_bytes: 3072,
     },
     Region {

@@ -45,9 +45,9 @@ class Subject:
         self.do(kind, offset, size)
         self.can("small", offset, size)
 
-    def map_file(self, file, size=TIB, start=0, at=0):
-        """Maps an open file, shared, from the file's byte `start`."""
-        self.do(f"/proc/{os.getpid()}/fd/{file.fileno()}", at, size, start)
+    def map_file(self, file, size=TIB, start=0, at=0, is_private=False):
+        """Maps an open file, from the file's byte `start`."""
+        self.do(f"{'private:' if is_private else ''}/proc/{os.getpid()}/fd/{file.fileno()}", at, size, start)
         self.can("small", at, size)
 
     def tables(self, unexplained=0):
@@ -276,6 +276,22 @@ def test_what_is_written_in_a_cache_is_no_longer_to_come_and_is_not_a_workers_ow
     subject.do("write", 0, 48 * MIB)
     found = report(subject.pid, "--fit")
     assert cache_growth(found) == 16 * MIB and found["fit"]["plans"][0]["worker_memory_bytes"] < 16 * MIB
+
+
+def test_only_what_is_written_in_a_private_mapping_of_a_file_is_a_workers_own(subject):
+    def own_memory(*arguments):
+        return report(*arguments)["fit"]["plans"][0]["worker_memory_bytes"]
+
+    with open(os.memfd_create("cache"), "wb", 0) as file:
+        file.write(b"x" * 64 * MIB)
+        subject.map_file(file, 64 * MIB, is_private=True)
+    before = own_memory(subject.pid, "--fit")
+    subject.do("read", 0, 64 * MIB)
+    assert own_memory(subject.pid, "--fit") == before
+    subject.do("write", 0, 8 * MIB)
+    shown = re.search(r"/memfd:cache.*?Private_Dirty: +(\d+).*?Anonymous: +(\d+)", read_proc(subject.pid, "smaps"), re.S)
+    assert shown.groups() == ("65536", "8192"), shown.groups()
+    assert own_memory(subject.pid, "--fit") == before + 8 * MIB
 
 
 def test_a_cache_with_two_names_is_planned_once(subject):

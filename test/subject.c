@@ -27,9 +27,9 @@ static int map(char *at, size_t size, int flags) {
   return mmap(at, size, PROT_READ | PROT_WRITE, flags, -1, 0) == at;
 }
 
-static int map_file(const char *path, char *at, size_t size, size_t from) {
+static int map_file(const char *path, char *at, size_t size, size_t from, int access, int flags) {
   int file = open(path, O_RDONLY);
-  return mmap(at, size, PROT_READ, MAP_SHARED | MAP_FIXED_NOREPLACE, file, from) == at && !close(file);
+  return mmap(at, size, access, flags | MAP_FIXED_NOREPLACE, file, from) == at && !close(file);
 }
 
 // Starts a worker, which reads a byte at each `step`, and then waits for this process to end.
@@ -60,7 +60,8 @@ static int borrow_memory(void *unused) {
 }
 
 static int obey(const char *command, char *at, size_t size, size_t step) {
-  if (command[0] == '/') return map_file(command, at, size, step);
+  if (command[0] == '/') return map_file(command, at, size, step, PROT_READ, MAP_SHARED);
+  if (!strncmp(command, "private:", 8)) return map_file(command + 8, at, size, step, PROT_READ | PROT_WRITE, MAP_PRIVATE);
   if (!strcmp(command, "shared")) return map(at, size, MAP_SHARED | MAP_NORESERVE);
   if (!strcmp(command, "hugetlb")) return map(at, size, MAP_SHARED | MAP_HUGETLB);
   if (!strcmp(command, "private")) return map(at, size, MAP_PRIVATE | MAP_NORESERVE);
