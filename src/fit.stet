@@ -19,7 +19,7 @@ pub data Plan {
   page_limit: Span,  // the machine's own page size stands for leaving the pages as they are
   huge_pages: List<HugePages>,
   growth_bytes: Int,  // what the measured processes still need, which can be negative
-  worker_pid: Int,
+  worker_pid: Int?,   // none if the new worker is an average
   worker_table_bytes: Int,
   worker_memory_bytes: Int,
   more_workers: Int,
@@ -29,13 +29,16 @@ pub data Plan {
 // What one more process like this one would cost.
 data Worker { id: Int, table_bytes: Int, memory_bytes: Int }
 
+// What a plan takes each new worker to cost. An average has no id.
+data NewWorker { id: Int?, table_bytes: Int, memory_bytes: Int }
+
 // What's been added up for one plan.
 type Draft {
   page_limit: Span,
   table_bytes: Int = 0,
   costliest: Worker? = none,
   caches: Caches = Caches(),
-  workers: ProofOnly<List<Worker>> = proof_only([]),  // one for each process
+  workers: List<Worker> = [],  // one for each process
 }
   claim @table_bytes == @workers.sum(worker => worker.table_bytes)
   claim if @costliest is some(worker) {
@@ -107,7 +110,7 @@ fn Draft.add_worker(edit self, worker: Worker) {
   claim @workers == old @workers + [worker]
   claim @page_limit == old @page_limit and identical(@caches, old @caches)
 
-  @workers = proof_only(@workers + [worker])
+  @workers.push(worker)
   @table_bytes += worker.table_bytes
   if @costliest is not some(other) or worker.outranks(other) { @costliest = worker }
 }
@@ -118,25 +121,34 @@ fn Worker.outranks(self, other: Worker) -> Bool {
   @bytes() > other.bytes() or (@bytes() == other.bytes() and @id < other.id)
 }
 
-// `counted_bytes` is what the processes' tables cost now. At least one has to have been added.
-pub fn Planner.plans(self, room: Room, counted_bytes: Int, geometry: Geometry) -> List<Plan> {
-  claim @has_plans(result, counted_bytes)
+// `counted_bytes` is what the processes' tables cost now. `like` has the ids of the typical
+// workers, if any were named. At least one process has to have been added, and one of those if so.
+pub fn Planner.plans(
+  self,
+  room: Room,
+  counted_bytes: Int,
+  geometry: Geometry,
+  like: Set<Int>,
+) -> List<Plan> {
+  claim @has_plans(result, counted_bytes, like)
   claim every plan in result { fills(plan, room, geometry.page_bytes) }
 
-  @drafts.map(draft => draft.plan(room, counted_bytes, geometry))
+  @drafts.map(draft => draft.plan(room, counted_bytes, geometry, like))
 }
 
-fn Draft.plan(self, room: Room, counted_bytes: Int, geometry: Geometry) -> Plan {
-  claim is_plan_of(result, self, counted_bytes) and fills(result, room, geometry.page_bytes)
+fn Draft.plan(self, room: Room, counted_bytes: Int, geometry: Geometry, like: Set<Int>) -> Plan {
+  claim is_plan_of(result, self, counted_bytes, like) and fills(result, room, geometry.page_bytes)
 
-  // No measured process is so large that this many more of it would overfill the room.
-  claim every worker in @workers {
-    result.more_workers == 0
-      or result.growth_bytes + result.more_workers * (worker.table_bytes + worker.memory_bytes)
-        <= room
+  // Unless some are named, no process is so large that this many more would overfill the room.
+  claim if like.is_empty() {
+    every worker in @workers {
+      result.more_workers == 0
+        or result.growth_bytes + result.more_workers * (worker.table_bytes + worker.memory_bytes)
+          <= room
+    }
   }
 
-  worker = @costliest else panic("a plan needs a measured process")
+  worker = @new_worker(like)
   growth_bytes = @table_bytes - counted_bytes + @caches.bytes_to_come()
 
   // Growth can be negative, so this can be too large for an Int.
@@ -148,8 +160,29 @@ fn Draft.plan(self, room: Room, counted_bytes: Int, geometry: Geometry) -> Plan 
     worker_pid: worker.id,
     worker_table_bytes: worker.table_bytes,
     worker_memory_bytes: worker.memory_bytes,
-    more_workers: Int(max(left, 0) / max(worker.bytes(), geometry.page_bytes)),
+    more_workers: Int(
+      max(left, 0) / max(worker.table_bytes + worker.memory_bytes, geometry.page_bytes)
+    ),
     short_bytes: Int(max(-left, 0)),
+  }
+}
+
+fn Draft.new_worker(self, like: Set<Int>) -> NewWorker {
+  if not like.is_empty() {
+    return average(@workers.filter(worker => like.has(worker.id)))
+  }
+
+  worker = @costliest else panic("a plan needs a measured process")
+  NewWorker { id: worker.id, table_bytes: worker.table_bytes, memory_bytes: worker.memory_bytes }
+}
+
+fn average(workers: [Worker]) -> NewWorker {
+  require not workers.is_empty()
+
+  NewWorker {
+    id: none,
+    table_bytes: workers.sum(worker => worker.table_bytes).ceil_div(workers.size),
+    memory_bytes: workers.sum(worker => worker.memory_bytes).ceil_div(workers.size),
   }
 }
 
@@ -209,20 +242,41 @@ spec fn bytes_written(region: Region) -> Int {
   if is_partly_read { region.anonymous_bytes } else { region.private_dirty_bytes }
 }
 
-pub spec fn Planner.has_plans(self, plans: [Plan], counted_bytes: Int) -> Bool {
+pub spec fn Planner.has_plans(self, plans: [Plan], counted_bytes: Int, like: Set<Int>) -> Bool {
   plans.size == @drafts.size
-    and every at, draft in @drafts { is_plan_of(plans[at], draft, counted_bytes) }
+    and every at, draft in @drafts { is_plan_of(plans[at], draft, counted_bytes, like) }
 }
 
-spec fn is_plan_of(plan: Plan, draft: Draft, counted_bytes: Int) -> Bool {
-  worker = Worker {
-    id: plan.worker_pid,
-    table_bytes: plan.worker_table_bytes,
-    memory_bytes: plan.worker_memory_bytes,
-  }
-
+spec fn is_plan_of(plan: Plan, draft: Draft, counted_bytes: Int, like: Set<Int>) -> Bool {
   plan.page_limit == draft.page_limit
-    and is_costliest(worker, draft.workers)
+    and if like.is_empty() {
+      is_for_the_costliest(plan, draft.workers)
+    } else {
+      is_for_the_average(plan, draft.workers.filter(worker => like.has(worker.id)))
+    }
     and plan.growth_bytes
       == draft.workers.sum(each => each.table_bytes) - counted_bytes + draft.caches.bytes_missing()
+}
+
+spec fn is_for_the_costliest(plan: Plan, workers: [Worker]) -> Bool {
+  plan.worker_pid is some(id)
+    and is_costliest(
+      Worker { id, table_bytes: plan.worker_table_bytes, memory_bytes: plan.worker_memory_bytes },
+      workers,
+    )
+}
+
+spec fn is_for_the_average(plan: Plan, named: [Worker]) -> Bool {
+  plan.worker_pid is none
+    and is_rounded_up(plan.worker_table_bytes, named.sum(worker => worker.table_bytes), named.size)
+    and is_rounded_up(
+      plan.worker_memory_bytes,
+      named.sum(worker => worker.memory_bytes),
+      named.size,
+    )
+}
+
+// Whether this is the least that each of `count` can have, for them to have the total between them.
+spec fn is_rounded_up(each_bytes: Int, total_bytes: Int, count: Int) -> Bool {
+  (each_bytes - 1) * count < total_bytes <= each_bytes * count
 }

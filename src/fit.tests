@@ -2,14 +2,14 @@ import ./cost
 import ./memory { Kind }
 import ./samples { gib, memory_of, mib, page, pages, region, x86 }
 
-fn plans_for(processes: [(Int, Memory)], room: Room) -> List<Plan> {
+fn plans_for(processes: [(Int, Memory)], room: Room, like: [Int] = []) -> List<Plan> {
   var planner = Planner(x86()), counted_bytes = 0
   for (id, memory) in processes {
     planner.add(id, memory, x86())
     counted_bytes += cost.cost_of(memory.runs, memory.regions.size, x86()).bytes()
   }
 
-  planner.plans(room, counted_bytes, x86())
+  planner.plans(room, counted_bytes, x86(), Set.of(like))
 }
 
 // It has a page in each of its first `blocks`, which need two tables more than that.
@@ -26,7 +26,7 @@ fn full_cache() -> Memory {
   memory_of([cache], [pages(0, gib)])
 }
 
-fn worker_of(plan: Plan) -> (Int, Int, Int) {
+fn worker_of(plan: Plan) -> (Int?, Int, Int) {
   (plan.worker_pid, plan.worker_table_bytes / page, plan.worker_memory_bytes / page)
 }
 
@@ -47,6 +47,29 @@ test "a tie goes to the lowest PID, in whatever order they come" {
 test "each plan has a worker of its own" {
   plans = plans_for([(1, full_cache()), (2, private(1, page))], gib)
   expect plans.map(plan => worker_of(plan)) == [(1, 514, 0), (2, 3, 1), (2, 3, 1)]
+}
+
+test "the named workers' tables and memory are averaged apart, and each is rounded up" {
+  processes: List<(Int, Memory)> = [
+    (1, private(1, 0)),
+    (2, private(1, 0)),
+    (3, private(2, 1)),
+    (4, private(9, mib)),
+  ]
+  plan = plans_for(each(processes, processes.reversed()), 90 * page, like: [1, 2, 3])[0]
+  expect plan.worker_pid is none
+  expect (plan.worker_table_bytes, plan.worker_memory_bytes, plan.more_workers) == (13_654, 1, 26)
+}
+
+test "each plan has an average of its own" {
+  plans = plans_for([(1, full_cache()), (2, private(2, 2 * page))], gib, like: [1, 2])
+  expect plans.map(plan => worker_of(plan)) == [(none, 259, 1), (none, 3, 1), (none, 2, 1)]
+}
+
+test "it's the average that's taken to cost a page, and not each of those in it" {
+  processes: List<(Int, Memory)> = [(1, memory_of([], [])), (2, private(0, page))]
+  plan = plans_for(processes, 10 * page - 1, like: [1, 2])[0]
+  expect (plan.worker_table_bytes, plan.worker_memory_bytes, plan.more_workers) == (0, 2048, 9)
 }
 
 test "own memory is what's written or swapped in private regions" {

@@ -167,7 +167,11 @@ pub fn Report.fit(self, room: Room) -> Fit? {
   claim if result is some(found) and @planner is some(planner) {
     found.room_bytes == room
       and found.is_incomplete == (@unread.size + @passed_over > 0)
-      and planner.has_plans(found.plans, @processes.sum(process => process.balance.counted_bytes))
+      and planner.has_plans(
+        found.plans,
+        @processes.sum(process => process.balance.counted_bytes),
+        Set(),
+      )
       and every plan in found.plans { fit.fills(plan, room, @geometry.page_bytes) }
   }
 
@@ -175,7 +179,7 @@ pub fn Report.fit(self, room: Room) -> Fit? {
   Fit {
     room_bytes: room,
     is_incomplete: not @unread.is_empty() or @passed_over > 0,
-    plans: planner.plans(room, @balance.counted_bytes, @geometry),
+    plans: planner.plans(room, @balance.counted_bytes, @geometry, like: Set()),
   }
 }
 

@@ -190,7 +190,7 @@ fn planned(fit: Fit, geometry: Geometry) -> Text {
       rounded(plan.growth_bytes),
       rounded(plan.worker_table_bytes),
       rounded(plan.worker_memory_bytes),
-      "{plan.worker_pid}",
+      if plan.worker_pid is some(id) { "{id}" } else { "" },
       "{plan.more_workers.with_commas()}{shortage}",
     ])
   }
