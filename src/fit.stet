@@ -11,7 +11,8 @@ pub type Room = Int where it >= 0
 
 pub data Fit {
   room_bytes: Room,
-  is_incomplete: Bool,  // whether a process was left out, so that fewer may fit
+  is_incomplete: Bool,    // whether a process was left out, so that fewer may fit
+  like_pids: List<Int>?,  // the processes that were averaged, lowest first, if any were named
   plans: List<Plan>,
 }
 

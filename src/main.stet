@@ -24,15 +24,20 @@ data Options {
   more_workers: Size = 100,  // how many new workers to project
   fit: Bool,  // also say how many more workers fit in the available memory
   room: Text?,  // the same, but in this much memory, as in 512M or 4G
+  like: List<ProcessId>,  // also measure this typical worker, and say how many more like it fit
   regions: Bool,  // also list each process's regions, with their tables at each level
   json: Bool,  // print JSON, with every row, in bytes
   top: Size = 10,  // how many rows to list in each table
   entries: Text?,  // the entries in a table of each level, lowest first, as in 512,512,512,512
   entry_size: Int = 8,  // the bytes in an entry
-} where not ids.is_empty() or not name.is_empty(), "give a PID or a --name"
+} where not ids.is_empty() or not name.is_empty() or not like.is_empty(), "give a PID or a --name"
 
 Options is cli.Cli {
-  ids as "PID", name as "--name NAME", room as "--room SIZE", entries as "--entries N,N..."
+  ids as "PID",
+  name as "--name NAME",
+  room as "--room SIZE",
+  like as "--like PID",
+  entries as "--entries N,N..."
 }
 
 fn geometry_of(options: Options) -> Geometry {
@@ -146,7 +151,8 @@ fn main() -> u8 {
     }
   }
 
-  given = options.ids.map(id => processes.process_of(id))
+  like = options.like.map(id => processes.process_of(id))
+  given = options.ids.map(id => processes.process_of(id)) + like
   chosen = choose(options, given) catch e {
     return match e {
       NoneNamed(missing) => complain(1, "no process is named {missing.name}")
@@ -154,7 +160,7 @@ fn main() -> u8 {
     }
   }
 
-  has_plans = options.fit or room is not none
+  has_plans = options.fit or room is not none or not like.is_empty()
   var report = Report(geometry, options.regions, chosen.passed_over, has_plans)
   measure(chosen.ids, edit report)
   for unread in report.unread {
@@ -167,7 +173,11 @@ fn main() -> u8 {
     return complain(2, "--more-workers is too large to project")
   }
 
-  fit = report.fit(room else machine.available_bytes)
+  fit = report.fit(room else machine.available_bytes, Set.of(like))
+  if has_plans and fit is none {
+    complain(1, "there are no plans, since no process that --like names could be read")
+  }
+
   output = if options.json {
     export.render(report, forecasts, machine, fit)
   } else {

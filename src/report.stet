@@ -161,25 +161,31 @@ pub fn Report.add_unread(edit self, id: Int, take reason: Unreadable) {
   @unread.push(Unread { id, reason })
 }
 
-// Returns none if the report has no plans. At least one process has to have been measured.
-pub fn Report.fit(self, room: Room) -> Fit? {
-  claim (result is none) == (@planner is none)
+// Returns none if the report has no plans, or if `like` names typical workers and none of them was
+// measured. At least one process has to have been.
+pub fn Report.fit(self, room: Room, like: Set<Int>) -> Fit? {
+  claim (result is none)
+    == (@planner is none
+      or (not like.is_empty() and not @processes.any(process => like.has(process.id))))
   claim if result is some(found) and @planner is some(planner) {
     found.room_bytes == room
       and found.is_incomplete == (@unread.size + @passed_over > 0)
       and planner.has_plans(
         found.plans,
         @processes.sum(process => process.balance.counted_bytes),
-        Set(),
+        like,
       )
       and every plan in found.plans { fit.fills(plan, room, @geometry.page_bytes) }
   }
 
   planner = try @planner
+  averaged = @processes.map(process => process.id).filter(id => like.has(id))
+  if not like.is_empty() and averaged.is_empty() { return none }
   Fit {
     room_bytes: room,
     is_incomplete: not @unread.is_empty() or @passed_over > 0,
-    plans: planner.plans(room, @balance.counted_bytes, @geometry, like: Set()),
+    like_pids: if like.is_empty() { none } else { averaged.sorted() },
+    plans: planner.plans(room, @balance.counted_bytes, @geometry, like),
   }
 }
 

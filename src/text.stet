@@ -172,32 +172,41 @@ fn unsized_warning(count: Int) -> Text {
 
 const incomplete_warning = "Fewer may fit, since some processes were unread or passed over.\n"
 
-const plan_notes = """
-    Every plan assumes "all touched", and moves only caches to larger pages.
-    GROWTH is what the measured processes still need. A new worker is taken to be like process PID.
+fn plan_notes(like_pids: List<Int>?) -> Text {
+  worker = match like_pids {
+    none => "like process PID"
+    some([id]) => "like process {id}"
+    some(ids) => "the average of processes {ids.map(id => "{id}").join(", ")}"
+  }
 
-    """
+  """
+      Every plan assumes "all touched", and moves only caches to larger pages.
+      GROWTH is what the measured processes still need. A new worker is taken to be {worker}.
+
+      """
+}
 
 fn planned(fit: Fit, geometry: Geometry) -> Text {
-  var rows: List<List<Text>> = [
-    ["PAGES", "HUGE PAGES", "GROWTH", "WORKER'S TABLES", "OWN MEMORY", "PID", "MORE WORKERS"],
-  ]
+  var headings: List<Text> = ["PAGES", "HUGE PAGES", "GROWTH", "WORKER'S TABLES", "OWN MEMORY"]
+  if fit.like_pids is none { headings.push("PID") }
+  var rows: List<List<Text>> = [headings + ["MORE WORKERS"]]
   for plan in fit.plans {
     shortage = if plan.short_bytes > 0 { ", short by {rounded(plan.short_bytes)}" } else { "" }
-    rows.push([
+    var cells: List<Text> = [
       limit_label(plan.page_limit, geometry),
       listed(plan.huge_pages),
       rounded(plan.growth_bytes),
       rounded(plan.worker_table_bytes),
       rounded(plan.worker_memory_bytes),
-      if plan.worker_pid is some(id) { "{id}" } else { "" },
-      "{plan.more_workers.with_commas()}{shortage}",
-    ])
+    ]
+    if plan.worker_pid is some(id) { cells.push("{id}") }
+    rows.push(cells + ["{plan.more_workers.with_commas()}{shortage}"])
   }
 
   table_text = unicode.format_table(rows, [:left, :left, :right, :right, :right, :right, :right])
   warning = if fit.is_incomplete { incomplete_warning } else { "" }
-  "How many more workers fit\nRoom: {rounded(fit.room_bytes)}\n{table_text}{warning}{plan_notes}"
+  notes = plan_notes(fit.like_pids)
+  "How many more workers fit\nRoom: {rounded(fit.room_bytes)}\n{table_text}{warning}{notes}"
 }
 
 fn listed(huge_pages: [HugePages]) -> Text {

@@ -47,7 +47,10 @@ test "a plan can have two sizes of page, and negative growth" {
     short_bytes: 0,
   }
 
-  lines = planned(Fit { room_bytes: 0, is_incomplete: false, plans: [plan] }, x86()).lines()
+  lines = planned(
+    Fit { room_bytes: 0, is_incomplete: false, like_pids: none, plans: [plan] },
+    x86(),
+  ).lines()
   expect lines[3].words().list().join(" ")
     == "up to 1 GiB 4 x 1 GiB + 32 x 2 MiB -1.5 MiB 4 KiB 0 B 4000 1,000"
 }

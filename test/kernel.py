@@ -291,7 +291,7 @@ def test_only_what_is_written_in_a_private_mapping_of_a_file_is_a_workers_own(su
     subject.do("write", 0, 8 * MIB)
     shown = re.search(r"/memfd:cache.*?Private_Dirty: +(\d+).*?Anonymous: +(\d+)", read_proc(subject.pid, "smaps"), re.S)
     assert shown.groups() == ("65536", "8192"), shown.groups()
-    assert own_memory(subject.pid, "--fit") == before + 8 * MIB
+    assert own_memory(subject.pid, "--fit") == own_memory("--like", subject.pid) == before + 8 * MIB
 
 
 def test_a_cache_with_two_names_is_planned_once(subject):
