@@ -427,6 +427,48 @@ test "the plans agree with a plain list of every table, and change nothing else"
   })
 }
 
+type Position = Int where 0 <= it <= 3
+type Positions = List<Position> where 1 <= it.size <= 5
+
+test "the plans for named workers agree with the plain list, and only the worker differs" (
+  plans: [plain_count.ProcessPlan; 3],
+  named: Positions,
+  room_mib: u16,
+) with scenarios {
+  all = List.filled_by(3, at => plans[at].process(10 + at)) + [FakeProcess { id: 13 }]
+  readable = all.filter(process => process.refusal is none)
+  like = named.map(at => all[at].id)
+  averaged = readable.map(process => process.id).filter(id => like.has(id))
+  others = all.map(process => process.id).filter(id => not like.has(id))
+  options = "--json --room {room_mib}M {others.map(id => "{id}").join(" ")}"
+  with_processes(all, () => {
+    result = run_command("{options} {like.map(id => "--like {id}").join(" ")}")
+    ordinary = run_command("{options} {like.map(id => "{id}").join(" ")}")
+    if averaged.is_empty() {
+      expect result.exit_code == 1 and result.stdout == without_fit(ordinary).stdout
+      return
+    }
+
+    expect without_fit(result) == without_fit(ordinary) and like_pids(result) == averaged
+    found = plans_of(result)
+    expect found == [page, 2 * mib, gib].map(
+      limit => plain_count.plan(readable, limit, Int(room_mib) * mib, like)
+    )
+    expect found.map(plan => (plan.growth_bytes, plan.huge_pages))
+      == plans_of(ordinary).map(plan => (plan.growth_bytes, plan.huge_pages))
+
+    // The worker is the same if no other process is measured at all.
+    alone = run_command("--json {averaged.map(id => "--like {id}").join(" ")}")
+    for key in ["worker_table_bytes", "worker_memory_bytes"] {
+      expect column(result, key) == column(alone, key)
+    }
+  })
+}
+
+fn plans_of(exported: CommandResult) -> List<plain_count.Plan> {
+  json.parse(exported.stdout).at("fit").at("plans").decode<List<plain_count.Plan>>()
+}
+
 fn without_fit(exported: CommandResult) -> CommandResult {
   before = exported.stdout.cut_text(",\n  \"fit\"").0
   CommandResult { ..exported, stdout: "{before}\n}\n" }

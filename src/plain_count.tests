@@ -282,14 +282,14 @@ pub data Plan is Json {
   page_limit: Int,
   huge_pages: List<HugePages>,
   growth_bytes: Int,
-  worker_pid: Int,
+  worker_pid: Int?,
   worker_table_bytes: Int,
   worker_memory_bytes: Int,
   more_workers: Int,
   short_bytes: Int,
 }
 
-pub fn plan(processes: [FakeProcess], page_limit: Int, room: Int) -> Plan {
+pub fn plan(processes: [FakeProcess], page_limit: Int, room: Int, like: [Int] = []) -> Plan {
   workers = processes.map(process => {
     private = process.regions.filter(region => region.source.kind != :shared)
     files = private.filter(region => region.source.kind == :file)
@@ -312,8 +312,11 @@ pub fn plan(processes: [FakeProcess], page_limit: Int, room: Int) -> Plan {
     growth_bytes += max(full_bytes - regions.sum(region => region.proportional_bytes), 0)
   }
 
-  (worker_pid, worker_table_bytes, worker_memory_bytes) =
-    workers.sorted_by(worker => (-worker.1 - worker.2, worker.0))[0]
+  by_cost = workers.sorted_by(worker => (-worker.1 - worker.2, worker.0))
+  typical =
+    by_cost.filter(worker => like.has(worker.0) or (like.is_empty() and worker == by_cost[0]))
+  worker_table_bytes = (typical.sum(worker => worker.1) + typical.size - 1) / typical.size
+  worker_memory_bytes = (typical.sum(worker => worker.2) + typical.size - 1) / typical.size
   worker_bytes = max(worker_table_bytes + worker_memory_bytes, page)
   Plan {
     page_limit,
@@ -321,7 +324,7 @@ pub fn plan(processes: [FakeProcess], page_limit: Int, room: Int) -> Plan {
       .map((page_bytes, bytes) => HugePages { page_bytes, count: bytes / page_bytes })
       .filter(pages => pages.page_bytes > page and pages.count > 0),
     growth_bytes,
-    worker_pid,
+    worker_pid: if like.is_empty() { by_cost[0].0 } else { none },
     worker_table_bytes,
     worker_memory_bytes,
     more_workers: if growth_bytes > room { 0 } else { (room - growth_bytes) / worker_bytes },

@@ -294,6 +294,23 @@ def test_only_what_is_written_in_a_private_mapping_of_a_file_is_a_workers_own(su
     assert own_memory(subject.pid, "--fit") == own_memory("--like", subject.pid) == before + 8 * MIB
 
 
+def test_a_named_worker_is_found_by_its_thread_and_a_large_helper_does_not_change_it(subject):
+    print("leave 0 0 0", file=subject.process.stdin)
+    subject.do("read", 0, 0)
+    while "VmPTE" in read_proc(subject.pid, "status"):
+        time.sleep(0.01)
+    [thread] = set(os.listdir(f"/proc/{subject.pid}/task")) - {str(subject.pid)}
+    with Subject() as helper:
+        helper.map("private", 0, 256 * MIB)
+        helper.do("write", 0, 256 * MIB)
+        found = report(helper.pid, "--like", thread, "--like", subject.pid)
+        alone = report(subject.pid, "--fit")
+    assert [process["pid"] for process in found["processes"]] == [helper.pid, subject.pid]
+    assert found["fit"]["like_pids"] == [subject.pid]
+    for key in ["worker_table_bytes", "worker_memory_bytes"]:
+        assert [plan[key] for plan in found["fit"]["plans"]] == [plan[key] for plan in alone["fit"]["plans"]]
+
+
 def test_a_cache_with_two_names_is_planned_once(subject):
     with tempfile.TemporaryDirectory(dir="/dev/shm") as folder, open(f"{folder}/cache", "wb") as file:
         file.truncate(GIB)
