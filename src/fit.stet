@@ -243,6 +243,10 @@ spec fn bytes_written(region: Region) -> Int {
   if is_partly_read { region.anonymous_bytes } else { region.private_dirty_bytes }
 }
 
+pub spec fn Planner.has_workers(self, ids: [Int]) -> Bool {
+  every draft in @drafts { draft.workers.map(worker => worker.id) == ids }
+}
+
 pub spec fn Planner.has_plans(self, plans: [Plan], counted_bytes: Int, like: Set<Int>) -> Bool {
   plans.size == @drafts.size
     and every at, draft in @drafts { is_plan_of(plans[at], draft, counted_bytes, like) }
@@ -280,4 +284,19 @@ spec fn is_for_the_average(plan: Plan, named: [Worker]) -> Bool {
 // Whether this is the least that each of `count` can have, for them to have the total between them.
 spec fn is_rounded_up(each_bytes: Int, total_bytes: Int, count: Int) -> Bool {
   (each_bytes - 1) * count < total_bytes <= each_bytes * count
+}
+
+// Rounding never lets in more than would fit, if the new workers were an even mix of those named.
+pub proof fn an_even_mix_fits(plan: Plan, named: [Worker], room: Int, page_bytes: Span) {
+  require fills(plan, room, page_bytes), is_for_the_average(plan, named), plan.more_workers > 0
+  claim plan.more_workers
+      * (named.sum(worker => worker.table_bytes) + named.sum(worker => worker.memory_bytes))
+    <= named.size * (room - plan.growth_bytes)
+
+  each_bytes = plan.worker_table_bytes + plan.worker_memory_bytes
+  named_bytes = named.sum(worker => worker.table_bytes) + named.sum(worker => worker.memory_bytes)
+  prove plan.more_workers * each_bytes <= room - plan.growth_bytes
+  prove named_bytes <= named.size * each_bytes
+  prove plan.more_workers * named_bytes <= plan.more_workers * (named.size * each_bytes)
+  prove named.size * (plan.more_workers * each_bytes) <= named.size * (room - plan.growth_bytes)
 }

@@ -57,6 +57,9 @@ pub type Report {
   // Projections start from what was counted in each process, and not from the kernel's figure.
   claim @projection.starts_from(@geometry, @processes.map(process => process.balance.counted_bytes))
 
+  // Each plan has a worker for each measured process, and none for one that's unread.
+  claim if @planner is some(planner) { planner.has_workers(@processes.map(process => process.id)) }
+
 pub fn Report.new(
   take geometry: Geometry,
   keeps_regions: Bool,
@@ -176,6 +179,17 @@ pub fn Report.fit(self, room: Room, like: Set<Int>) -> Fit? {
         like,
       )
       and every plan in found.plans { fit.fills(plan, room, @geometry.page_bytes) }
+  }
+
+  // It lists just the named processes that were measured, which are those in the average.
+  claim if result is some(found) {
+    if found.like_pids is some(ids) {
+      not like.is_empty()
+        and ids.is_sorted()
+        and is_permutation(ids, @processes.map(process => process.id).filter(id => like.has(id)))
+    } else {
+      like.is_empty()
+    }
   }
 
   planner = try @planner
