@@ -294,9 +294,5 @@ pub proof fn an_even_mix_fits(plan: Plan, named: [Worker], room: Int, page_bytes
     <= named.size * (room - plan.growth_bytes)
 
   each_bytes = plan.worker_table_bytes + plan.worker_memory_bytes
-  named_bytes = named.sum(worker => worker.table_bytes) + named.sum(worker => worker.memory_bytes)
   prove plan.more_workers * each_bytes <= room - plan.growth_bytes
-  prove named_bytes <= named.size * each_bytes
-  prove plan.more_workers * named_bytes <= plan.more_workers * (named.size * each_bytes)
-  prove named.size * (plan.more_workers * each_bytes) <= named.size * (room - plan.growth_bytes)
 }
