@@ -24,7 +24,7 @@ data Options {
   more_workers: Size = 100,  // how many new workers to project
   fit: Bool,  // also say how many more workers fit in the available memory
   room: Text?,  // the same, but in this much memory, as in 512M or 4G
-  like: List<ProcessId>,  // also measure this typical worker, and say how many more like it fit
+  like: List<ProcessId>,  // as --fit, but for workers like the one with this PID
   regions: Bool,  // also list each process's regions, with their tables at each level
   json: Bool,  // print JSON, with every row, in bytes
   top: Size = 10,  // how many rows to list in each table
