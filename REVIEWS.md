@@ -73,3 +73,76 @@ These follow the rules as written, but could hurt a user. The report warns of no
 5. **A running process can be said to have ended.** If its first thread has exited and its others are
    short-lived (0.5 ms here), half of the readings say that it isn't running or has no memory. By
    NOTES.md, a search that meets such a process names it on standard error, and still exits with 0.
+
+## 2027-01-09, second review, of commit 6180c7f
+
+I looked where the first review didn't, again on real processes, as root on x86-64. I found two bugs,
+both in a plan's growth, and none in the count.
+
+- **Predictions.** 150 random sets of up to four workers, which map windows of up to four caches, some past
+  the end. Once they had touched everything, the kernel's figure was "all touched" to the byte, and the
+  real growth was within 32 KiB of the plan's. Five other geometries matched a separate count from pagemap.
+- **Unusual memory.** userfaultfd's markers, secret, droppable and lazily freed memory, the huge zero page,
+  collapsed shared memory, remapped pages, AIO, io_uring, packet and perf rings, an offset near 2^63, a
+  100 KB path and a 32-bit process. Only the perf ring's tables were unexplained, as a device's may be.
+  Reserved huge pages of both sizes were tried only untouched. Two JVMs, one with ZGC, matched the kernel.
+- **Change.** 49,000 readings, three at a time, of processes that fork, spawn, or remap from two threads.
+  None panicked or failed. One had an empty, unmarked row, which is the first review's bug 1.
+- **Running it.** The release build through a link, with closed or full streams, under low limits and on
+  itself, and `--like` with odd numbers and with a process that's denied. All was right, except that a
+  stack limit of 256 KiB ends it with SIGSEGV and no message.
+- **Size.** 160,000 caches took 2.3 s and 311 MB. 3,000 of `--like`, and 50 caches of 60 TiB, took under 1 s.
+
+Not tried: swap, pages from the pool of reserved huge pages, a tmpfs other than /dev/shm, containers and
+other users.
+
+### Bugs
+Each agrees with NOTES.md's formula, "less its regions' PSS", but not with rule 11, that a plan pays for
+a cache's memory once, however many processes or regions map it.
+
+**1. A full cache is taken as mostly still to come if its workers read it through private mappings, even
+when all of them are measured.**
+
+- Input: fill a 2 GiB memfd. A server maps it with MAP_SHARED, and eight workers with MAP_PRIVATE and
+  PROT_READ. Each of the nine reads all of it. Run with all nine PIDs and `--room 1G`.
+- Right: growth of about 0, and about 200 more workers as now. Nothing is left to touch. README.md says,
+  as proved, that the rest of a cache is its full size less the measured processes' share of it (PSS), and
+  their PSS of it adds up to 2 GiB. Its advice, to measure all that use the cache, was followed.
+  With MAP_SHARED in the workers, the tool gives 8 KiB and 204.
+- Got: 1.8 GiB of growth and "0, short by 796.4 MiB", and no workers in the other plans either. There was
+  no warning, and the exit code was 0. It's the same with `--like`.
+
+**2. The unfilled part of a cache costs nothing while a child of vfork shares the server's memory.** It takes
+a child that stays that way for a while. A server that kept calling `system` didn't show it in 3,789 readings.
+
+    #include <string.h>
+    #include <sys/mman.h>
+    #include <unistd.h>
+    int main() { char *cache = mmap(0, 2L << 30, 3, MAP_SHARED | MAP_ANONYMOUS, -1, 0); memset(cache, 1, 1L << 30);
+      sleep(3); if (!vfork()) { sleep(3); _exit(0); } }
+
+- Input: `PID --children --room 512M`, four seconds after that starts.
+- Right: 1 GiB of growth and no more workers, since half of the cache is still to come. Before the vfork,
+  the tool says "0, short by 514 MiB". README.md warns only that such a child's tables are charged twice.
+- Got: 4 MiB of growth, and 122, 3,774 and 4,003 more workers, with no mark or warning. "Their sizes" was
+  2 GiB, for 1 GiB of memory.
+
+### For the owner to decide
+These follow the rules as written, but could hurt a user. The first three say that too many fit.
+
+1. **"All touched" doesn't fill a private mapping of a cache.** A new worker maps a server's empty 64 GiB
+   memfd with MAP_PRIVATE and PROT_READ. `SERVER --like WORKER --room 68G` gives it 80 KiB of tables, and says
+   that 4,180 more fit as now. With MAP_SHARED it's 128.3 MiB and 29, and reading it all takes the same
+   tables either way. README.md's limits don't name this. Should such a mapping be filled too?
+2. **A plan leaves out a worker's unexplained tables.** A worker writes and discards one page in each 2 MiB
+   of a 16 GiB private region, and the kernel keeps 32 MiB of empty tables. `--room 4G` says that 2,421 more
+   fit, where 121 would. The projections say that they leave this out, but the plans and README.md's list
+   of their limits don't. Should a new worker pay for them, or the plans warn?
+3. **The kernel's other costs are a quarter of a small worker's.** `--like` on a `sleep` gives 148 KiB, so
+   7,084 fit in 1 GiB. Each of 5,000 real ones took 198 KiB of available memory, so about 5,280 would.
+4. **PAGES TO RESERVE has memory that's shared after a fork once for each process.** A parent writes 1 GiB
+   of private memory, and forks 20 idle workers. They use 1 GiB in all, and it says to reserve 21.1 GiB.
+   That's needed only if every worker writes all of it. README.md says "each shared page taken once".
+5. **A cache that's in memory but untouched, or made inaccessible, counts as growth.** A server that maps a
+   full 2 GiB memfd and hasn't read it, as after a restart, is "short by 1 GiB" with `--room 1G`. If it has
+   read it, but three measured workers have too and then made it PROT_NONE, it's short by 512 MiB.
