@@ -1,7 +1,7 @@
 # Notes
 
 ## Open questions
-- What should `--like` do if a named process can't be read? To divide by all of those named would pass it off as costing nothing, against rule 5. For now the average is of those that were read, and the plans say that fewer may fit. If none was, there are no plans, not even their growth and huge pages, and standard error says why. Either way, the rest is still reported, and the exit code is 1.
+None.
 
 ## Rules that must always hold
 1. A region is charged for exactly the tables that its present pages need, however large it is and however few pages are present.
@@ -18,6 +18,7 @@
 12. The rest of the report and the exit code are the same with and without `--fit`, which needs no more access.
 13. With `--like`, a measured process that wasn't named never changes the new worker's figures, however the tool came to measure it.
 14. With `--like`, growth, huge pages and the projections are the same as when those PIDs are given in the ordinary way.
+15. If a process that `--like` names can't be read, the average is of those that were, there are no plans if none was, and the exit code is 1.
 
 ## Other rules
 - A table that serves neighboring regions is charged to none of them, and has a line of its own.
@@ -51,6 +52,7 @@
 - Without `--like`, a plan's worker is the measured process whose tables in that plan and own memory add up to most, or on a tie the one with the lowest PID.
 - `--like PID` names a typical worker, can be repeated, and implies `--fit`. Each named process is measured and reported as if its PID came after the ordinary ones, so `--children` finds its descendants, but they aren't named. A value that's no valid PID exits with 2.
 - With `--like`, a plan's worker is the average of the named processes, each taken once. Its tables in that plan and its own memory are averaged separately, and each is rounded up to a whole byte. The plans then have no PID column or `worker_pid`. The line under them lists the PIDs that were averaged, lowest first, as `like_pids` does in JSON's `fit`, which otherwise doesn't have it.
+- If no process that `--like` names can be read, standard error says why there are no plans, and any other process is still reported.
 - Own memory is Private_Dirty plus SwapPss, over private regions. In a private mapping of any file, Private_Dirty counts only up to the region's Anonymous figure, since pages that were only read there aren't the worker's own. Just after a fork, that figure includes pages that are still shared, so some that were only read can count, as an exception to rule 11.
 - A worker's tables plus its own memory are taken as at least one page, but the two are shown as they are.
 - If growth alone exceeds the room, no workers fit, and the plan says by how much it's short. That's no error.

@@ -771,6 +771,18 @@ test "if no named process can be read, no other stands in for them" with scenari
   })
 }
 
+test "if nothing can be read, each process that --like names is said to be unread" with scenarios {
+  (arguments, mention) = each(
+    ("--like 4194305 --room 1G --regions --json", "process 4194305:"),
+    ("--like 4194305 --like 4194306", "process 4194305:"),
+    ("--like 4194305 --like 4194306", "process 4194306:"),
+  )
+  with_processes(workers_and_a_helper(), () => {
+    result = run_command(arguments)
+    expect result.exit_code == 1 and result.stdout == "" and result.stderr.contains(mention)
+  })
+}
+
 test "--like has to be given a PID, and excuses no other mistake" with scenarios {
   (arguments, exit_code, mention) = each(
     ("10 --like worker", 2, "--like"),
