@@ -311,7 +311,7 @@ def test_a_named_worker_is_found_by_its_thread_and_a_large_helper_does_not_chang
         assert [plan[key] for plan in found["fit"]["plans"]] == [plan[key] for plan in alone["fit"]["plans"]]
 
 
-def test_a_cache_with_two_names_is_planned_once(subject):
+def test_a_cache_with_two_names_is_planned_and_reserved_once(subject):
     with tempfile.TemporaryDirectory(dir="/dev/shm") as folder, open(f"{folder}/cache", "wb") as file:
         file.truncate(GIB)
         os.link(file.name, f"{folder}/link")
@@ -322,6 +322,8 @@ def test_a_cache_with_two_names_is_planned_once(subject):
     assert sum(row["name"].startswith(folder) for row in found["sources"]) == 2
     assert cache_growth(found) == GIB
     assert found["fit"]["plans"][2]["huge_pages"] == [{"page_bytes": GIB, "count": 1}]
+    reserves = [row["reserve_bytes"] for row in found["projections"]]
+    assert reserves == [0, 0] + [GIB] * 4, reserves
 
 
 def test_random_layouts_leave_nothing_unexplained(subject):
