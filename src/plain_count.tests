@@ -12,6 +12,7 @@ table Backing | source: Source                                         | page_by
   hard_link   | Source { kind: :shared, name: "/dev/shm/link", inode: "1" } | page
   segment     | Source { kind: :shared, name: "/SYSV00000000 (deleted)", inode: "6" } | page
   reserved    | Source { kind: :shared, name: "/huge/cache", inode: "3" } | 2 * mib
+  huge_link   | Source { kind: :shared, name: "/huge/link", inode: "3" } | 2 * mib
   data_file   | Source { kind: :shared, name: "/data/table", inode: "4" } | page
   zeroes      | Source { kind: :shared, name: "/dev/zero (deleted)", inode: "6" } | page
   device      | Source { kind: :shared, name: "/dev/fb0", inode: "7" } | page
@@ -70,7 +71,7 @@ pub fn ProcessPlan.process(self, id: Int) -> FakeProcess {
     start = (end + plan.gap.bytes).round_up(page_bytes)
     size = plan.length.bytes.round_up(page_bytes)
     end = start + size
-    is_file = plan.backing is :cache | :same_name | :hard_link | :reserved | :data_file
+    is_file = plan.backing is :cache | :same_name | :hard_link | :reserved | :huge_link | :data_file
     regions.push(Region {
       start,
       end,
@@ -102,21 +103,25 @@ pub fn ProcessPlan.process(self, id: Int) -> FakeProcess {
   FakeProcess { id, regions, present, table_kib: @table_kib, refusal }
 }
 
+// What a region maps, by whichever name.
+fn backing_of(region: Region) -> Backing {
+  match Backing.all.first_where(backing => backing.source == region.source) else panic("unknown") {
+    :hard_link => :cache
+    :huge_link => :reserved
+    other => other
+  }
+}
+
 // The cache that a region maps, if it maps one.
 fn cache_of(region: Region) -> Backing? {
-  if not region.is_accessible { return none }
-  match try Backing.all.first_where(backing => backing.source == region.source) {
-    :cache | :hard_link => :cache
-    :same_name => :same_name
-    :segment => :segment
-    :zeroes => :zeroes
-    :reserved | :data_file | :device | :library | :heap | :unnamed => none
-  }
+  backing = backing_of(region)
+  is_cache = backing is :cache | :same_name | :segment | :zeroes
+  if is_cache and region.is_accessible { backing } else { none }
 }
 
 fn page_with(region: Region, limit: Int) -> Int {
   can_move = match region.source.name {
-    "/huge/cache" => true
+    "/huge/cache" | "/huge/link" => true
     "[anonymous]" => region.resident_bytes > 0
     else => cache_of(region) is not none
   }
@@ -238,7 +243,7 @@ pub fn projections(processes: [FakeProcess], more_workers: Int) -> List<Projecte
         total_bytes: costs.sum(),
         worker_bytes,
         with_more_bytes: costs.sum() + more_workers * worker_bytes,
-        reserve_bytes: Backing.all.sum(backing => reserve(processes, backing.source, page_limit)),
+        reserve_bytes: Backing.all.sum(backing => reserve(processes, backing, page_limit)),
       })
     }
   }
@@ -254,13 +259,13 @@ pub fn unsized_regions(processes: [FakeProcess]) -> Int {
 
 // Lists each 2 MiB that would be in a larger page. Shared memory is the same whoever maps it, and
 // each private region is memory of its own.
-fn reserve(processes: [FakeProcess], source: Source, limit: Int) -> Int {
+fn reserve(processes: [FakeProcess], backing: Backing, limit: Int) -> Int {
   var pieces = Set<(Int, Int, Int)>()
   for process in processes {
     for region in process.regions {
       size = page_with(region, limit)
-      if region.source != source or size == region.page_bytes { continue }
-      (owner, place, first) = if source.kind == :shared {
+      if backing_of(region) != backing or size == region.page_bytes { continue }
+      (owner, place, first) = if region.source.kind == :shared {
         (0, 0, Int(region.offset))
       } else {
         (process.id, Int(region.start), 0)
