@@ -28,7 +28,7 @@ None.
 - Tables that processes really share are charged to each of them, as in the kernel's figure.
 - The levels counted are those in the kernel's figure, VmPTE: the lowest three, but never the top one. The machine's total includes the others.
 - A page counts as present if it has an entry, so swapped pages, guard pages and the shared zero page do.
-- Regions are added up by the file or shared object that they map, or else by name, so all unnamed private memory is one row. A file that's mapped by two names, as with a hard link, has two rows, and PAGES TO RESERVE has its pages twice.
+- Regions are added up by the file or shared object that they map, or else by name, so all unnamed private memory is one row. A file that's mapped by two names, as with a hard link, has two rows.
 - A private mapping of /dev/zero by another path, as in a chroot, is taken for a file unless it has transparent huge pages of its own.
 - A thread's id stands for its process, and no process is measured twice.
 - `--name` compares the first 15 bytes, which is all that the kernel keeps. It's an error if no process has the name. A search never finds the tool itself.
@@ -46,7 +46,7 @@ None.
 - `--fit` adds the last table, after those of `--regions`, and only then does JSON have `fit`. The room is the available memory in the report's heading, or `--room SIZE`, which implies `--fit`. SIZE is digits, perhaps followed by a capital K, M, G or T (powers of 1024). Anything else, or 2^63 bytes or more, exits with 2.
 - There's a plan for each page limit of the projections, and each assumes "all touched". `--more-workers` and `--top` don't affect them.
 - A cache is accessible shared memory that's named as such and isn't in reserved huge pages already. In a plan only caches move, each region to the page that the projections give it. Other shared files, devices and reserved huge pages cost only tables.
-- A plan tells caches apart by device and inode, so a file with two names is one cache. A System V segment is told by its id and key, so two that have the same in different IPC namespaces are taken for one.
+- The plans and PAGES TO RESERVE tell shared memory apart by device and inode, so a file with two names is one cache, and is reserved once. A System V segment is told by its id and key, so two that have the same in different IPC namespaces are taken for one.
 - A cache's full size is what "all touched" fills, rounded out, by offset, to whole pages of the plan. Each byte counts once, at the largest page that any region gives it.
 - A plan's growth is the measured processes' tables in that plan less their counted tables now, plus each cache's full size less its regions' PSS (never below 0 for a cache). It can be negative, and what's unexplained plays no part. A region that can't be accessed adds to neither a cache's size nor its PSS.
 - Without `--like`, a plan's worker is the measured process whose tables in that plan and own memory add up to most, or on a tie the one with the lowest PID.

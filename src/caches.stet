@@ -1,16 +1,12 @@
 // Adds up the caches' memory. Unlike their tables, it's needed once, however many regions map it.
 import ./extents { Extent, bytes_covered }
 import ./geometry { Geometry, Span }
-import ./memory { Region, Source }
+import ./memory { FileId, Region }
 import ./what_if
-
-// The name is left out, since one cache can have several, as with a hard link. But System V memory
-// shows its id as its inode, which a memfd or anonymous memory on the same device may have too.
-data CacheId { device: Text, inode: Text, system_v_name: Text? }
 
 data Cache { filled: Set<Extent> = Set(), proportional_bytes: Int = 0 }
 
-pub type Caches { by_id: Map<CacheId, Cache> = Map() }
+pub type Caches { by_id: Map<FileId, Cache> = Map() }
 
 pub data HugePages { page_bytes: Span, count: Int }
 
@@ -26,10 +22,10 @@ pub fn Caches.add(edit self, regions: [Region], sizes: [Span?], geometry: Geomet
 }
 
 fn Caches.add_region(edit self, region: Region, page_bytes: Span) {
-  claim every id: CacheId {
+  claim every id: FileId {
     was = (old self).cache(id)
     now = @cache(id)
-    if id == id_of(region.source) {
+    if id == region.source.file_id() {
       now.proportional_bytes == was.proportional_bytes + region.proportional_bytes
         and every extent: Extent {
           now.filled.has(extent)
@@ -40,19 +36,11 @@ fn Caches.add_region(edit self, region: Region, page_bytes: Span) {
     }
   }
 
-  edit cache = @by_id.get_or_insert(id_of(region.source), Cache {})
+  edit cache = @by_id.get_or_insert(region.source.file_id(), Cache {})
   cache.proportional_bytes += region.proportional_bytes
   filled_bytes = what_if.end_of_filling(region) - region.start
   if filled_bytes > 0 {
     _ = cache.filled.add(Extent(region.offset, filled_bytes, page_bytes))
-  }
-}
-
-fn id_of(source: Source) -> CacheId {
-  CacheId {
-    device: source.device,
-    inode: source.inode,
-    system_v_name: if source.is_system_v() { source.name } else { none },
   }
 }
 
@@ -106,7 +94,7 @@ pub spec fn Caches.has_gained(
   sizes: [Span?],
   geometry: Geometry,
 ) -> Bool {
-  every id: CacheId {
+  every id: FileId {
     was = before.cache(id)
     now = @cache(id)
     now.proportional_bytes
@@ -126,10 +114,10 @@ pub spec fn Caches.has_gained(
   }
 }
 
-spec fn Caches.cache(self, id: CacheId) -> Cache { @by_id.get(id) else Cache {} }
+spec fn Caches.cache(self, id: FileId) -> Cache { @by_id.get(id) else Cache {} }
 
-spec fn maps(region: Region, id: CacheId, geometry: Geometry) -> Bool {
-  what_if.is_cache(region, geometry) and id_of(region.source) == id
+spec fn maps(region: Region, id: FileId, geometry: Geometry) -> Bool {
+  what_if.is_cache(region, geometry) and region.source.file_id() == id
 }
 
 spec fn is_filled_by(extent: Extent, region: Region, page_bytes: Span) -> Bool {

@@ -1,3 +1,4 @@
+import ./memory { Source }
 import ./samples { gib, mib, page, region, x86 }
 
 const file = Source { kind: :shared, name: "/dev/shm/cache", device: "00:1a", inode: "5" }

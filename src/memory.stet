@@ -9,13 +9,25 @@ pub table Kind | label: Str {
   file         | "file"  // a private mapping of a file, such as a library
 }
 
-// What a region maps. Regions with the same source are the same memory in every process, unless
-// they're private.
+// What a region maps, by the name that it has there.
 pub data Source { kind: Kind, name: Text, device: Text = "00:00", inode: Text = "0" }
 
 // A segment from shmget is named by its key.
 pub fn Source.is_system_v(self) -> Bool {
   @name.strip_prefix("/SYSV")?.strip_suffix(" (deleted)")?.parse_digits(16) is not none
+}
+
+// Tells one file, or one piece of shared memory, from another, in every process. The name is left
+// out, since there can be several, as with a hard link. But System V memory shows its id as its
+// inode, which a memfd or anonymous memory on the same device may have too.
+pub data FileId { device: Text, inode: Text, system_v_name: Text? }
+
+pub fn Source.file_id(self) -> FileId {
+  FileId {
+    device: @device,
+    inode: @inode,
+    system_v_name: if @is_system_v() { @name } else { none },
+  }
 }
 
 // How long the file is that a shared region maps. Anonymous shared memory, System V memory and

@@ -1,13 +1,13 @@
 // How much memory has to be reserved, for regions to move to larger pages.
 import ./extents { Extent, bytes_covered }
 import ./geometry { Span }
-import ./memory { Region, Source }
+import ./memory { FileId, Region }
 
 pub type Reserve {
   private_bytes: Int = 0,
 
   // Unlike their tables, shared pages are needed once, however many regions map them.
-  shared: Map<Source, Set<Extent>> = Map(),
+  shared: Map<FileId, Set<Extent>> = Map(),
 }
 
 pub fn Reserve.new() -> Reserve { Reserve {} }
@@ -17,7 +17,8 @@ pub fn Reserve.add(edit self, regions: [Region], sizes: [Span?]) {
   for at, region in regions {
     size = sizes[at] else continue
     if region.source.kind == :shared {
-      @shared.get_or_insert(region.source, Set()).add(Extent(region.offset, region.size(), size))
+      edit mapped = @shared.get_or_insert(region.source.file_id(), Set())
+      mapped.add(Extent(region.offset, region.size(), size))
     } else {
       @private_bytes += region.size().round_up(size)
     }

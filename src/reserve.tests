@@ -1,4 +1,5 @@
 import ./caches { Caches }
+import ./memory { Source }
 import ./samples { gib, mib, region, x86 }
 import ./what_if
 
