@@ -1,5 +1,6 @@
 // These tests run the real main on a made-up machine.
 import json
+import system
 import server/scenarios { CommandResult, main_host, run_command, write_file }
 import ./fake_linux { FakeKernel, FakeProcess }
 import ./kernel { Kernel }
@@ -202,6 +203,39 @@ test "a worker is found by a name that Linux escapes" with scenarios {
   with_processes([FakeProcess { ..worker(10, 0, 16), name: `db\main` }], () => {
     result = run_command(`--name 'db\main'`)
     expect result.stderr == "" and has_row(result, `16 16 0 3 MiB 10 db\main`)
+  })
+}
+
+// Gives a process a name that needn't be UTF-8. The kernel keeps 15 bytes of it.
+fn rename(id: Int, name: [u8]) {
+  status = FakeProcess { ..worker(id, 0, 16), name: "NAME" }.status()
+  escaped = name.first_items(15).replace("\\", "\\\\").replace("\n", "\\n")
+  write_file("/proc/{id}/status", status.bytes.replace("NAME", escaped))
+}
+
+fn search_for(name: [u8], options: Str = "") -> CommandResult {
+  run_command("--name '{system.decode_file_name(name)}' {options}")
+}
+
+test "a name isn't taken for another that's shown the same way" with scenarios {
+  (own, other, shown) = each<(List<u8>, List<u8>, Text)>(
+    (copy "рабочийА".bytes, copy "рабочийя".bytes, "рабочий\u{fffd}"),
+    ([0x64, 0x62, 0xfe], [0x64, 0x62, 0xff], "db\u{fffd}"),
+  )
+  with_processes([worker(10, 0, 16)], () => {
+    rename(10, own)
+    expect has_row(search_for(own), "16 16 0 3 MiB 10 {shown}")
+    missed = search_for(other)
+    expect missed.exit_code == 1 and missed.stdout == ""
+    expect missed.stderr.starts_with("pagetables: no process is named ")
+  })
+}
+
+test "a name that no process has is repeated whole" with scenarios {
+  (name, options) = each(("рабочийя", ""), ("рабочийА", "--children --room 512M"))
+  with_processes(database(), () => {
+    expect search_for(name, options)
+      == CommandResult { exit_code: 1, stderr: "pagetables: no process is named {name}\n" }
   })
 }
 

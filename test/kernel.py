@@ -23,9 +23,12 @@ BASE = 1 << 44
 class Subject:
     """Drives a process built from subject.c."""
 
+    def __init__(self, program="./subject"):
+        self.program = program
+
     def __enter__(self):
         self.process = subprocess.Popen(
-            ["./subject"], stdin=subprocess.PIPE, stdout=subprocess.PIPE, text=True)
+            [self.program], stdin=subprocess.PIPE, stdout=subprocess.PIPE, text=True)
         self.pid = self.process.pid
         self.do("read", 0, 0)
         return self
@@ -324,6 +327,19 @@ def test_a_cache_with_two_names_is_planned_and_reserved_once(subject):
     assert found["fit"]["plans"][2]["huge_pages"] == [{"page_bytes": GIB, "count": 1}]
     reserves = [row["reserve_bytes"] for row in found["projections"]]
     assert reserves == [0, 0] + [GIB] * 4, reserves
+
+
+def test_a_process_is_found_by_its_own_name_and_no_other(_):
+    unique = b"%08d" % os.getpid()
+    for own, other in [("рабА".encode(), "рабя".encode()), (b"db\xfe", b"db\xff"),
+                       (b"db\xfe", "db\ufffd".encode()), ("\U0010fefe".encode(), b"\xfe")]:
+        os.symlink("subject", unique + own)
+        with Subject(b"./" + unique + own) as subject:
+            [found] = report("--name", os.fsdecode(unique + own))["processes"]
+            missed = subprocess.run([os.environ["PROGRAM"], "--name", unique + other], capture_output=True)
+        os.remove(unique + own)
+        assert (found["pid"], found["name"]) == (subject.pid, (unique + own)[:15].decode(errors="replace")), found
+        assert (missed.returncode, missed.stdout) == (1, b"") and b"no process is named" in missed.stderr, other
 
 
 def test_random_layouts_leave_nothing_unexplained(subject):
