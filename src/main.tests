@@ -231,6 +231,38 @@ test "a name isn't taken for another that's shown the same way" with scenarios {
   })
 }
 
+// Parts of a name: halves of a character, what's shown for a bad byte, and what the kernel escapes.
+const name_parts: List<List<u8>> = [
+  [0xd0],
+  [0xd1],
+  [0x90],
+  [0xff],
+  [0xef, 0xbf, 0xbd],
+  ['\\'],
+  ['\n'],
+  ['n'],
+]
+
+type NamePart = Int where 0 <= it < 8
+type NameEnd = List<NamePart> where it.size <= 3
+type NameStart = Int where 11 <= it <= 15
+
+test "a name finds just the processes that have its first 15 bytes" (
+  start: NameStart,
+  ends: [NameEnd; 3],
+) with scenarios {
+  names = ends.map(end => concat(["x".repeat(start), end.map(part => name_parts[part]).join([])]))
+  ids = [10, 11, 12]
+  with_processes(database(), () => {
+    for id in ids { rename(id, names[id - 10]) }
+    for name in names {
+      found = json.parse(search_for(name, "--json").stdout).at("processes")
+      expect found.items().map(process => process.at("pid").int())
+        == ids.filter(id => names[id - 10].first_items(15) == name.first_items(15))
+    }
+  })
+}
+
 test "a name that no process has is repeated whole" with scenarios {
   (name, options) = each(("рабочийя", ""), ("рабочийА", "--children --room 512M"))
   with_processes(database(), () => {
