@@ -31,7 +31,7 @@ None.
 - Regions are added up by the file or shared object that they map, or else by name, so all unnamed private memory is one row. A file that's mapped by two names, as with a hard link, has two rows.
 - A private mapping of /dev/zero by another path, as in a chroot, is taken for a file unless it has transparent huge pages of its own.
 - A thread's id stands for its process, and no process is measured twice.
-- `--name` compares the first 15 bytes, which is all that the kernel keeps. It's an error if no process has the name. A search never finds the tool itself.
+- `--name` compares the first 15 bytes, which is all that the kernel keeps, whether or not they're UTF-8. Bytes that aren't are shown as U+FFFD, so two names can look the same. It's an error if no process has the name. A search never finds the tool itself.
 - A process that a search found, and that has since ended or has no memory, is named on standard error but doesn't change the exit code.
 - A search that can measure nothing exits with 1.
 - A search counts each process whose status it's denied, whatever its name or parent may be, unless it was given by PID. If there are any, the "Measured" line and standard error say how many were passed over, and standard error does even if there's no report. JSON always has `passed_over`. They're in no figure, and don't change the exit code. `--children` doesn't find their descendants through them.

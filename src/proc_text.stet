@@ -10,7 +10,7 @@ pub data Reaped {}
 pub type ProcessId = Int where it >= 1
 
 pub data Status {
-  name: Text,
+  name: List<u8>,         // which needn't be UTF-8, since the kernel may cut it inside a character
   process_id: ProcessId,  // for a thread, the id of its process
   parent_id: Int,         // 0 if it has none
   table_bytes: Size?,     // VmPTE, which is missing if it has no memory
@@ -24,7 +24,7 @@ pub fn parse_status(text: [u8]) -> Status {
   process_id = field(text, "Tgid")?.trim().parse_digits(10) else fail malformed
   if process_id == 0 { fail Reaped {} }
   Status {
-    name: unescape(name.utf8_lossy().trim_prefix("\t")),
+    name: unescape(name.strip_prefix("\t") else name),
     process_id,
     parent_id: field(text, "PPid")?.trim().parse_digits(10) else fail malformed,
     table_bytes: if field(text, "VmPTE") is some(size) { parse_size(size, "status") } else { none },
@@ -32,8 +32,8 @@ pub fn parse_status(text: [u8]) -> Status {
 }
 
 // The kernel escapes only backslashes and newlines in a process's name.
-fn unescape(name: Str) -> Text {
-  name.split_text(`\\`).map(part => part.replace(`\n`, "\n")).join(`\`)
+fn unescape(name: [u8]) -> List<u8> {
+  name.split_bytes(`\\`).map(part => part.replace(`\n`, "\n")).join(`\`)
 }
 
 pub fn parse_meminfo(text: [u8]) -> MachineMemory {

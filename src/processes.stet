@@ -33,7 +33,7 @@ pub fn snapshot(id: Int, geometry: Geometry) -> Snapshot {
 
   // Each thread can have a name, and the process's is that of its first.
   claim if succeeds {
-    any status(asked) returned own { asked == id and own.name == result.name }
+    any status(asked) returned own { asked == id and own.name.utf8_lossy() == result.name }
   }
 
   // A read that failed, or that outlasted the process, is never taken for an empty region.
@@ -83,7 +83,7 @@ pub fn snapshot(id: Int, geometry: Geometry) -> Snapshot {
   kernel_bytes = after.table_bytes else fail Unreadable.gone
   Snapshot {
     id,
-    name: if thread == id { after.name } else { status(id).name },
+    name: (if thread == id { after.name } else { status(id).name }).utf8_lossy(),
     memory,
     kernel_bytes,
     has_changed: before.table_bytes != kernel_bytes

@@ -146,7 +146,7 @@ test "a process has the name that it gave itself" (picks: List<u8>) {
   awkward: List<Text> = ["\\", "\n", "n", "\t", " ", ":", "é"]
   name = picks.map(pick => awkward[Int(pick) % awkward.size]).join("")
   start([FakeProcess { ..worker(), name }])
-  expect running().found[0].name == name and snapshot(7, x86()).name == name
+  expect running().found[0].name == name.bytes and snapshot(7, x86()).name == name
 }
 
 test "a process whose first thread has exited is read through another" {

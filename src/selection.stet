@@ -27,5 +27,5 @@ pub fn select(running: [Status], ids: [Int], names: [Text], has_children: Bool) 
 }
 
 pub fn is_named(process: Status, name: Str) -> Bool {
-  process.name == system.raw_name_bytes(name).first_items(max_name_bytes).utf8_lossy()
+  process.name == system.raw_name_bytes(name).first_items(max_name_bytes)
 }

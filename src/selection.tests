@@ -1,6 +1,6 @@
 import system
 
-fn process(process_id: Int, parent_id: Int, name: Str = "db") -> Status {
+fn process(process_id: Int, parent_id: Int, name: [u8] = "db") -> Status {
   Status { name, process_id, parent_id, table_bytes: 0 }
 }
 
@@ -30,7 +30,7 @@ test "a name has to match whole, as far as the kernel keeps it" {
 
 test "a name needn't be UTF-8" {
   bytes: List<u8> = ['d', 0xe9, 'p', 0xf4, 't']
-  expect is_named(process(2, 1, bytes.utf8_lossy()), system.decode_file_name(bytes))
+  expect is_named(process(2, 1, bytes), system.decode_file_name(bytes))
 }
 
 test "reused ids that make a cycle of parents don't loop" {
