@@ -11,6 +11,7 @@ pub data FakeProcess {
   regions: List<Region> = [],
   present: List<Pages> = [],
   table_kib: Int? = 0,
+  code_kib: Int = 4,
   refusal: Refusal? = none,
   scan_refusal: Refusal? = none,
   is_live: Bool = true,
@@ -59,9 +60,15 @@ fn facts_of(region: Region) -> FileFacts? {
 }
 
 pub fn FakeProcess.status(self) -> Text {
-  tables = if @table_kib is some(kib) { "VmPTE:\t{kib} kB\n" } else { "" }
+  mapped_kib = @regions.sum(region => region.size()) / 1024
+  sizes = if @table_kib is some(kib) {
+    "VmSize:\t{mapped_kib} kB\nVmExe:\t{@code_kib} kB\nVmPTE:\t{kib} kB\n"
+  } else {
+    ""
+  }
+
   escaped = @name.replace("\\", "\\\\").replace("\n", "\\n")
-  "Name:\t{escaped}\nTgid:\t{@id}\nPPid:\t{@parent_id}\n{tables}"
+  "Name:\t{escaped}\nTgid:\t{@id}\nPPid:\t{@parent_id}\n{sizes}"
 }
 
 pub fn maps(regions: [Region]) -> Text {

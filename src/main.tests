@@ -300,6 +300,27 @@ test "a worker that ends meanwhile is named, and is an error only if it was aske
   })
 }
 
+test "a reading that finds nothing is like one of a process that has ended" with scenarios {
+  (emptied, has_pages) = each<(List<Text>, Bool)>(
+    (["smaps", "maps"], true),
+    (["smaps"], true),
+    (["maps"], true),
+    ([], false),
+  )
+  var running = database()
+  if not has_pages { running[2].present = [] }
+  with_processes(running, () => {
+    for file in emptied { write_file("/proc/12/{file}", "") }
+    ended = "pagetables: process 12: it isn't running, or it ended or ran another program while it was being read\n"
+    expect run_command("--like 12 --room 1G --regions --json")
+      == CommandResult { exit_code: 1, stderr: ended }
+    searched = run_command("--name db --fit")
+    expect searched.exit_code == 0 and searched.stderr == ended
+    expect has_row(searched, "Measured 2 processes, and 1 that couldn't be read")
+    expect has_row(searched, "Fewer may fit, since some processes were unread or passed over.")
+  })
+}
+
 test "a found process with no memory is no error, but one that can't be understood is"
     with scenarios {
   with_processes(database() + [FakeProcess { id: 13, table_kib: none }], () => {

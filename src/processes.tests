@@ -114,6 +114,11 @@ test "a region isn't marked for what only smaps says of it, but is for another d
   expect snapshot(7, x86()).has_changed == (device != "fe:00")
 }
 
+test "a process whose program is still being loaded is marked" {
+  start([FakeProcess { ..worker(), code_kib: 0 }])
+  expect snapshot(7, x86()).has_changed
+}
+
 test "a process whose regions can't be read again has no snapshot" {
   start([worker()])
   Fs.files["/proc/7/maps"] = copy "nonsense".bytes

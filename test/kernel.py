@@ -388,6 +388,25 @@ def test_a_process_that_keeps_changing(_):
             busy.kill()
 
 
+def test_a_process_that_keeps_running_its_program_again_is_never_free(_):
+    with subprocess.Popen(["./restart"]) as busy:
+        try:
+            for _ in range(2000):
+                command = [os.environ["PROGRAM"], "--like", str(busy.pid), "--room", "1G", "--regions", "--json"]
+                result = subprocess.run(command, capture_output=True)
+                if result.returncode != 0:
+                    assert (result.returncode, result.stdout) == (1, b""), result
+                    continue
+                found = json.loads(result.stdout)
+                [process] = found["processes"]
+                assert process["regions"] and found["fit"]["plans"][0]["worker_table_bytes"] > 0, process
+                names = {os.path.basename(row["name"]) for row in found["sources"]}
+                assert process["has_changed"] or {"restart", "[stack]"} <= names, process
+            assert busy.poll() is None
+        finally:
+            busy.kill()
+
+
 def test_a_process_whose_first_thread_has_exited(subject):
     subject.map("private", 0, GIB)
     subject.do("write", 0, GIB, BLOCK)
@@ -587,7 +606,8 @@ if platform.machine() != "x86_64":
     sys.exit(0)
 
 here = os.path.dirname(os.path.abspath(__file__))
-subprocess.check_call(["cc", "-O1", "-pthread", "-o", "subject", f"{here}/subject.c"])
+for program in ["subject", "restart"]:
+    subprocess.check_call(["cc", "-O1", "-pthread", "-o", program, f"{here}/{program}.c"])
 for library in ["old_kernel", "pause"]:
     subprocess.check_call(["cc", "-shared", "-fPIC", "-o", f"{library}.so", f"{here}/{library}.c"])
 for name, test in list(globals().items()):
