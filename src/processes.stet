@@ -36,6 +36,11 @@ pub fn snapshot(id: Int, geometry: Geometry) -> Snapshot {
     any status(asked) returned own { asked == id and own.name.utf8_lossy() == result.name }
   }
 
+  // A running process always has some pages, so none is measured as having nothing.
+  claim if succeeds {
+    not result.memory.regions.is_empty() and not result.memory.found.is_empty()
+  }
+
   // A read that failed, or that outlasted the process, is never taken for an empty region.
   claim if succeeds {
     last presence.read_memory returned memory and identical(memory, result.memory)

@@ -114,6 +114,24 @@ test "a region isn't marked for what only smaps says of it, but is for another d
   expect snapshot(7, x86()).has_changed == (device != "fe:00")
 }
 
+// Which of its files show a region, and whether pagemap has a page of it.
+type Sighting = whole | missed | only_in_smaps | only_in_maps | without_pages
+
+test "a reading that misses any of the regions is unread or marked" (seen: [Sighting; 3]) {
+  regions = List.filled_by(3, at => region(:anonymous, at * gib, mib))
+  first = regions.filter(each => seen[each.start / gib] is not (:missed | :only_in_maps))
+  later = regions.filter(each => seen[each.start / gib] is not (:missed | :only_in_smaps))
+  touched = regions.filter(each => seen[each.start / gib] != :without_pages)
+  start([FakeProcess { ..worker(), regions, present: touched.map(each => pages(each.start)) }])
+  Fs.files["/proc/7/smaps"] = copy fake_linux.maps(first).bytes
+  Fs.files["/proc/7/maps"] = copy fake_linux.maps(later).bytes
+  if later.is_empty() or not first.any(each => touched.has(each)) {
+    expect snapshot(7, x86()) fails Unreadable.gone
+  } else {
+    expect snapshot(7, x86()).has_changed == (first != regions or later != regions)
+  }
+}
+
 test "a process whose program is still being loaded is marked" {
   start([FakeProcess { ..worker(), code_kib: 0 }])
   expect snapshot(7, x86()).has_changed
