@@ -36,6 +36,8 @@ None.
 - A search that can measure nothing exits with 1.
 - A search counts each process whose status it's denied, whatever its name or parent may be, unless it was given by PID. If there are any, the "Measured" line and standard error say how many were passed over, and standard error does even if there's no report. JSON always has `passed_over`. They're in no figure, and don't change the exit code. `--children` doesn't find their descendants through them.
 - A process is marked as changed if the kernel's figure, its regions' addresses or what they map differed before and after its pages were read. The later figure and the earlier regions are used. What a region maps is its device, inode, name and offset, and whether it's shared. So renaming or deleting a mapped file marks it, and changing a whole region's permissions doesn't.
+- A reading that finds no regions, or no page in any of them, leaves the process unread, like one that has ended.
+- A process is also marked as changed if the regions that were found add up to less than the kernel's VmSize, or if the kernel is still loading its program (VmExe is 0).
 - Before Linux 6.7, a region that can't be accessed and has nothing resident or swapped isn't read, so any tables that it has are unexplained.
 - A projection leaves each region at its address, so aligning it for larger pages could change its count by a table at each level.
 - "All touched" fills a shared file through the page that holds its last byte, allowing for the region's offset, and stops at that same address with larger pages. Pages that are present always count. Anonymous shared memory, System V memory, and devices and whatever else isn't a regular file are filled whole.

@@ -17,6 +17,13 @@ pub data FakeProcess {
   is_live: Bool = true,
 }
 
+// It has one page, which is the least that a running process can have.
+pub fn idle(id: Int) -> FakeProcess {
+  var heap = samples.region(:anonymous, 0, page)
+  heap.source.name = "[heap]"
+  FakeProcess { id, regions: [heap], present: [samples.pages(0)] }
+}
+
 pub shared type FakeKernel {
   processes: List<FakeProcess> = [],
   files: Map<Text, FileFacts> = Map(),

@@ -2,7 +2,7 @@
 import json
 import system
 import server/scenarios { CommandResult, main_host, run_command, write_file }
-import ./fake_linux { FakeKernel, FakeProcess }
+import ./fake_linux { FakeKernel, FakeProcess, idle }
 import ./kernel { Kernel }
 import ./memory { FileSize, Pages, Region, Source }
 import ./plain_count
@@ -413,10 +413,9 @@ test "each new worker adds its own tables, and no more shared pages" (more: u16)
 // A process that maps 1 TiB of a file, and has touched none of it.
 fn with_a_file(id: Int, file_size: FileSize) -> FakeProcess {
   source = Source { kind: :shared, name: "/data/table", inode: "5" }
-  FakeProcess {
-    id,
-    regions: [Region { ..region(:shared, 1 << 44, 1024 * gib), source, file_size }],
-  }
+  var process = idle(id)
+  process.regions.push(Region { ..region(:shared, 1 << 44, 1024 * gib), source, file_size })
+  process
 }
 
 test "the report says how many regions were filled without their file's size" with scenarios {
@@ -431,7 +430,8 @@ test "the report says how many regions were filled without their file's size" wi
         ("10 11 12", 514 + 2 * 525_314, 2, "2 regions were{warning}"),
       )
       document = json.parse(run_command("{ids} --json").stdout)
-      expect document.at("projections").item(1).at("total_bytes").int() == tables * page
+      expect document.at("projections").item(1).at("total_bytes").int()
+        == document.at("totals").at("counted_bytes").int() + tables * page
       expect document.at("unsized_regions").int() == count
       result = run_command(ids)
       expect result.exit_code == 0 and result.stderr == ""
@@ -442,7 +442,7 @@ test "the report says how many regions were filled without their file's size" wi
 
 // A worker's smaps, if it maps each (offset, size) of a cache.
 fn mapping(parts: [(Int, Int)]) -> Text {
-  var smaps = ""
+  var smaps = fake_linux.maps(idle(1).regions)
   for at, (offset, size) in parts {
     start = (at + 1) * 512 * gib
     smaps.add("{start.hex(8)}-{(start + size).hex(8)} rw-s {offset.hex(8)} 00:01 5 /memfd:cache\n")
@@ -454,10 +454,10 @@ fn mapping(parts: [(Int, Int)]) -> Text {
 test "a cache's pages are reserved once, however the workers map it" with scenarios {
   (first, second) = each(
     (mapping([(0, 2 * gib)]), mapping([(2 * gib, 2 * gib)])),
-    (mapping([(0, 4 * gib), (0, 4 * gib)]), ""),
-    (mapping([(0, gib + page), (gib + page, 3 * gib - page)]), ""),
+    (mapping([(0, 4 * gib), (0, 4 * gib)]), mapping([])),
+    (mapping([(0, gib + page), (gib + page, 3 * gib - page)]), mapping([])),
   )
-  with_processes([FakeProcess { id: 10 }, FakeProcess { id: 11 }], () => {
+  with_processes([idle(10), idle(11)], () => {
     write_file("/proc/10/smaps", first)
     write_file("/proc/11/smaps", second)
     projections = json.parse(run_command("10 11 --json").stdout).at("projections")
@@ -479,14 +479,14 @@ type ProcessPlans = List<plain_count.ProcessPlan> where it.size <= 3
 
 test "the report agrees with a plain list of every table" (plans: ProcessPlans, more: u8)
     with scenarios {
-  all = [FakeProcess { id: 9 }] + List.filled_by(plans.size, at => plans[at].process(10 + at))
-  readable = all.filter(process => process.refusal is none)
+  all = [idle(9)] + List.filled_by(plans.size, at => plans[at].process(10 + at))
+  readable = all.filter(process => plain_count.is_readable(process))
   with_processes(all, () => {
     result = run_command("--name db --json --more-workers {more}")
-    expect result.exit_code == if readable.size == all.size { 0 } else { 1 }
+    expect result.exit_code == u8(all.any(process => process.refusal is not none))
     document = json.parse(result.stdout)
     expect document.at("unread").items().map(unread => unread.at("pid").int())
-      == all.filter(process => process.refusal is not none).map(process => process.id)
+      == all.filter(process => not plain_count.is_readable(process)).map(process => process.id)
     expect document.at("totals").decode<plain_count.Totals>() == plain_count.totals(readable)
     expect document.at("sources").decode<List<plain_count.Row>>()
         .sorted_by(row => (row.inode[..], row.name[..]))
@@ -501,8 +501,8 @@ test "the plans agree with a plain list of every table, and change nothing else"
   plans: ProcessPlans,
   room_mib: u16,
 ) with scenarios {
-  all = List.filled_by(plans.size, at => plans[at].process(10 + at)) + [FakeProcess { id: 99 }]
-  readable = all.filter(process => process.refusal is none)
+  all = List.filled_by(plans.size, at => plans[at].process(10 + at)) + [idle(99)]
+  readable = all.filter(process => plain_count.is_readable(process))
   ids = all.reversed().map(process => "{process.id}").join(" ")
   with_processes(all, () => {
     result = run_command("{ids} --json --room {room_mib}M")
@@ -522,8 +522,8 @@ test "the plans for named workers agree with the plain list, and only the worker
   named: Positions,
   room_mib: u16,
 ) with scenarios {
-  all = List.filled_by(3, at => plans[at].process(10 + at)) + [FakeProcess { id: 13 }]
-  readable = all.filter(process => process.refusal is none)
+  all = List.filled_by(3, at => plans[at].process(10 + at)) + [idle(13)]
+  readable = all.filter(process => plain_count.is_readable(process))
   like = named.map(at => all[at].id)
   averaged = readable.map(process => process.id).filter(id => like.has(id))
   others = all.map(process => process.id).filter(id => not like.has(id))
@@ -616,7 +616,7 @@ test "--fit changes nothing else, and says if a process was left out" with scena
   others: List<FakeProcess> = [
     FakeProcess { id: 12, refusal: :denied },
     FakeProcess { id: 13, name: "ended", is_live: false },
-    FakeProcess { id: 14 },
+    idle(14),
   ]
   with_processes(two_workers() + others, () => {
     if chosen.contains("--children") { deny_status([14]) }

@@ -103,6 +103,10 @@ pub fn ProcessPlan.process(self, id: Int) -> FakeProcess {
   FakeProcess { id, regions, present, table_kib: @table_kib, refusal }
 }
 
+pub fn is_readable(process: FakeProcess) -> Bool {
+  process.refusal is none and not process.present.is_empty()
+}
+
 // What a region maps, by whichever name.
 fn backing_of(region: Region) -> Backing {
   match Backing.all.first_where(backing => backing.source == region.source) else panic("unknown") {

@@ -10,10 +10,12 @@ pub data Reaped {}
 pub type ProcessId = Int where it >= 1
 
 pub data Status {
-  name: List<u8>,         // which needn't be UTF-8, since the kernel may cut it inside a character
+  name: List<u8>,  // which needn't be UTF-8, since the kernel may cut it inside a character
   process_id: ProcessId,  // for a thread, the id of its process
-  parent_id: Int,         // 0 if it has none
-  table_bytes: Size?,     // VmPTE, which is missing if it has no memory
+  parent_id: Int,  // 0 if it has none
+  table_bytes: Size?,  // VmPTE, which is missing if it has no memory
+  mapped_bytes: Size? = none,  // VmSize, the size of all its regions
+  code_bytes: Size? = none,  // VmExe, which is 0 until the kernel has loaded its program
 }
 
 pub data MachineMemory { total_bytes: Size, available_bytes: Size, table_bytes: Size }
@@ -27,9 +29,13 @@ pub fn parse_status(text: [u8]) -> Status {
     name: unescape(name.strip_prefix("\t") else name),
     process_id,
     parent_id: field(text, "PPid")?.trim().parse_digits(10) else fail malformed,
-    table_bytes: if field(text, "VmPTE") is some(size) { parse_size(size, "status") } else { none },
+    table_bytes: status_size(text, "VmPTE"),
+    mapped_bytes: status_size(text, "VmSize"),
+    code_bytes: status_size(text, "VmExe"),
   }
 }
+
+fn status_size(text: [u8], key: Str) -> Size? { parse_size(try field(text, key), "status") }
 
 // The kernel escapes only backslashes and newlines in a process's name.
 fn unescape(name: [u8]) -> List<u8> {

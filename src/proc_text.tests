@@ -163,6 +163,8 @@ test "damaged smaps is refused, or gives regions in order" (position: u16, new_b
 test "reads a process's status, whatever it calls itself" {
   expect parse_status("Name:\tVmPTE: 1 kB\nTgid:\t12\nPid:\t13\nPPid:\t1\nVmPTE:\t   44 kB\n")
     == Status { name: "VmPTE: 1 kB".bytes, process_id: 12, parent_id: 1, table_bytes: 44 * 1024 }
+  sized = parse_status("Name:\tdb\nTgid:\t2\nPPid:\t1\nVmSize:\t 8 kB\nVmExe:\t 0 kB\n")
+  expect sized.mapped_bytes == 8192 and sized.code_bytes == 0
   expect parse_status("Name:\tkthreadd\nTgid:\t2\nPPid:\t0\n").table_bytes is none
   expect parse_status("Name:\tx\n") fails Malformed { file: "status" }
 }

@@ -1,5 +1,6 @@
 // Reads a running process, which may change or end at any moment.
 import io
+import ./blocks
 import ./file_sizes
 import ./geometry { Geometry }
 import ./kernel { Kernel, Pagemap, Refusal }
@@ -23,7 +24,7 @@ pub data Snapshot {
   name: Text,
   memory: Memory,
   kernel_bytes: Size,  // the kernel's figure, just after the pages were read
-  has_changed: Bool,   // whether that figure, or the regions, were different just before
+  has_changed: Bool,   // whether that figure or the regions changed, or some regions were missed
 }
 
 pub fn snapshot(id: Int, geometry: Geometry) -> Snapshot {
@@ -78,6 +79,14 @@ pub fn snapshot(id: Int, geometry: Geometry) -> Snapshot {
     fail unreadable(refusal)
   }
 
+  // While the kernel starts another program, it moves the stack, which is then the only region.
+  if memory.runs.is_empty() { fail Unreadable.gone }
+  prove blocks.touches(
+    memory.runs[0],
+    memory.block_bytes,
+    memory.runs[0].start / memory.block_bytes,
+  )
+
   // This has the headings of smaps, without the walk through every page that smaps takes.
   regions_after = read_regions(thread, "maps", geometry)
   after = status(thread)
@@ -92,14 +101,25 @@ pub fn snapshot(id: Int, geometry: Geometry) -> Snapshot {
     memory,
     kernel_bytes,
     has_changed: before.table_bytes != kernel_bytes
-      or not is_same_layout(memory.regions, regions_after),
+      or not is_same_layout(memory.regions, regions_after)
+      or not is_whole(memory.regions, after),
   }
 }
 
 fn read_regions(id: Int, file: Str, geometry: Geometry) -> List<Region> {
-  proc_text.parse_smaps(read(id, file), geometry.page_bytes) catch Malformed(_) {
+  regions = proc_text.parse_smaps(read(id, file), geometry.page_bytes) catch Malformed(_) {
     fail malformed(Malformed { file })
   }
+
+  // When one thread runs another program, the others end first, while the pagemap is still live.
+  if regions.is_empty() { fail Unreadable.gone }
+  regions
+}
+
+// Two readings can agree and still lack some regions, as they do while a program is being loaded.
+fn is_whole(regions: [Region], status: Status) -> Bool {
+  status.code_bytes != 0
+    and (status.mapped_bytes is not some(bytes) or regions.sum(region => region.size()) >= bytes)
 }
 
 fn is_same_layout(before: [Region], after: [Region]) -> Bool {

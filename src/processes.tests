@@ -1,6 +1,6 @@
 import system { FakeDisk }
 import ./cost
-import ./fake_linux { FakeKernel, FakeProcess }
+import ./fake_linux { FakeKernel, FakeProcess, idle }
 import ./kernel { Kernel }
 import ./memory { Pages, Region, Source }
 import ./samples { gib, mib, page, pages, region, x86 }
@@ -17,9 +17,11 @@ fn worker() -> FakeProcess {
 
 test "reads every range, however many scans that takes" {
   count = each(0, 511, 512, 513, 2048)
-  start([FakeProcess { ..worker(), present: List.filled_by(count, i => pages(i * 4 * mib)) }])
+  regions: List<Region> = [region(:shared, 0, 8 * gib), region(:anonymous, 8 * gib, page)]
+  starts = List.filled_by(count, i => i * 4 * mib) + [8 * gib]
+  start([FakeProcess { ..worker(), regions, present: starts.map(address => pages(address)) }])
   found = snapshot(7, x86())
-  expect found.memory.runs.map(run => run.start) == List.filled_by(count, i => i * 4 * mib)
+  expect found.memory.runs.map(run => run.start) == starts
   expect found.kernel_bytes == 12 * 1024 and not found.has_changed
   expect Kernel.open_count == 0
 }
@@ -93,9 +95,9 @@ fn changed(was: Region, change: Change) -> List<Region> {
 test "a process is marked just if a region's place, or what it maps, has changed" (
   changes: [Change?; 3],
 ) {
-  var before = List<Region>(), after = List<Region>()
+  var before = idle(7).regions, after = idle(7).regions
   for at, planned in changes {
-    was = region(:shared, at * 2 * gib, 2 * mib)
+    was = region(:shared, (at + 1) * 2 * gib, 2 * mib)
     before.push(was)
     after.extend(if planned is some(change) { changed(was, change) } else { [was] })
   }
@@ -106,7 +108,7 @@ test "a process is marked just if a region's place, or what it maps, has changed
 }
 
 test "a region isn't marked for what only smaps says of it, but is for another device" {
-  start([FakeProcess { id: 7 }])
+  start([idle(7)])
   heading = "0-4000000 rw-p 0 fe:00 9 /srv/jail/dev/zero\n"
   Fs.files["/proc/7/smaps"] = concat([heading, "AnonHugePages: 65536 kB\n"])
   device = each("fe:00", "fe:01")
@@ -214,7 +216,7 @@ test "reserved pages that are smaller than a table's span still need those table
 }
 
 test "/dev/zero by another path is charged for its transparent huge pages' spare tables" {
-  start([FakeProcess { id: 7, present: [pages(0, 64 * mib, is_huge: true)] }])
+  start([FakeProcess { ..idle(7), present: [pages(0, 64 * mib, is_huge: true)] }])
   smaps = "0-4000000 rw-p 0 fe:00 9 /srv/jail/dev/zero\nAnonHugePages: 65536 kB\n"
   Fs.files["/proc/7/smaps"] = copy smaps.bytes
   expect cost.cost_of(snapshot(7, x86()).memory.runs, 1, x86()).regions[0].required == [32, 1, 1]
@@ -227,7 +229,7 @@ test "an older kernel's entries give the same counts as a scan" (
   blocks: [Block; 40],
   is_shared: Bool,
 ) {
-  var present = List<Pages>()
+  var present = idle(7).present
   for at, block in blocks {
     from = (at + 1) * 2 * mib
     match block {
@@ -238,13 +240,13 @@ test "an older kernel's entries give the same counts as a scan" (
     }
   }
 
-  only = Region {
+  tested = Region {
     ..region(if is_shared { :shared } else { :anonymous }, mib, 81 * mib),
     file_huge_bytes: if is_shared { blocks.count(block => block == :huge) * 2 * mib } else { 0 },
   }
 
-  newer = FakeProcess { id: 7, regions: [only], present }
+  newer = FakeProcess { id: 7, regions: idle(7).regions + [tested], present }
   start([newer, FakeProcess { ..newer, id: 8, scan_refusal: :unsupported }])
-  expect cost.cost_of(snapshot(7, x86()).memory.runs, 1, x86())
-    == cost.cost_of(snapshot(8, x86()).memory.runs, 1, x86())
+  expect cost.cost_of(snapshot(7, x86()).memory.runs, 2, x86())
+    == cost.cost_of(snapshot(8, x86()).memory.runs, 2, x86())
 }

@@ -489,8 +489,8 @@ def test_a_process_that_ends_or_runs_another_program_has_no_figures(_):
             assert (code, output) == (1, "") and "it isn't running, or it ended" in errors, (code, errors)
 
 
-def test_a_child_that_leaves_its_parents_memory_is_marked(subject):
-    # Its open pagemap stays live, since the parent still has that memory.
+def read_as_a_child_leaves(subject):
+    """Measures a child that shares the subject's memory, and runs another program meanwhile."""
     subject.map("private", 0, GIB)
     subject.do("write", 0, GIB, BLOCK)
     subject.do("lend", 0, GIB)
@@ -502,9 +502,29 @@ def test_a_child_that_leaves_its_parents_memory_is_marked(subject):
 
     try:
         wait_for_state(child, "T")
-        assert is_marked(child, "open", run_another)
+        return run_interrupted(child, "open", run_another)
     finally:
         os.kill(child, signal.SIGKILL)
+
+
+def test_a_child_that_leaves_its_parents_memory_is_marked(_):
+    # Its open pagemap stays live, since the parent still has that memory. Unless their addresses
+    # are random, the parent has pages where the new program's regions are.
+    personality, no_random_addresses = ctypes.CDLL(None).personality, 0x40000
+    usual = personality(no_random_addresses)
+    if usual < 0:
+        return "random addresses can't be turned off"
+    with Subject() as subject:
+        personality(usual)
+        code, output, errors = read_as_a_child_leaves(subject)
+    assert (code, errors) == (0, "") and json.loads(output)["processes"][0]["has_changed"], (code, errors)
+
+
+def test_a_child_that_leaves_its_parents_memory_is_unread_if_no_page_is_found(subject):
+    if "7ffffffff000 " in read_proc(subject.pid, "maps"):
+        return "addresses aren't random"
+    code, output, errors = read_as_a_child_leaves(subject)
+    assert (code, output) == (1, "") and "or ran another program" in errors, (code, errors)
 
 
 def state_of(pid):
