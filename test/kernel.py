@@ -1,6 +1,7 @@
 #!/usr/bin/env python3
 """Runs the built program on real processes, whose tables are known, and on the real kernel."""
 import array
+import contextlib
 import ctypes
 import glob
 import json
@@ -48,9 +49,9 @@ class Subject:
         self.do(kind, offset, size)
         self.can("small", offset, size)
 
-    def map_file(self, file, size=TIB, start=0, at=0, is_private=False):
-        """Maps an open file, from the file's byte `start`."""
-        self.do(f"{'private:' if is_private else ''}/proc/{os.getpid()}/fd/{file.fileno()}", at, size, start)
+    def map_file(self, file, size=TIB, start=0, at=0, way=""):
+        """Maps an open file, from the file's byte `start`. `way` can be "private:" or "writable:"."""
+        self.do(f"{way}/proc/{os.getpid()}/fd/{file.fileno()}", at, size, start)
         self.can("small", at, size)
 
     def tables(self, unexplained=0):
@@ -281,13 +282,117 @@ def test_what_is_written_in_a_cache_is_no_longer_to_come_and_is_not_a_workers_ow
     assert cache_growth(found) == 16 * MIB and found["fit"]["plans"][0]["worker_memory_bytes"] < 16 * MIB
 
 
+def still_needed(*subjects):
+    """What the caches need in MiB, which has to be the same in every plan, and on an older kernel."""
+    alone = [report("--like", subject.pid)["fit"]["plans"] for subject in subjects]
+    needed = set()
+    for library in ["", "./old_kernel.so"]:
+        found = report("--fit", *(subject.pid for subject in subjects), LD_PRELOAD=library)
+        for at, plan in enumerate(found["fit"]["plans"]):
+            tables = sum(plans[at]["worker_table_bytes"] for plans in alone)
+            needed.add((plan["growth_bytes"] - tables + found["totals"]["counted_bytes"]) / MIB)
+    assert len(needed) == 1, needed
+    return needed.pop()
+
+
+@contextlib.contextmanager
+def cache_and_users(count, is_full=True):
+    """A memfd of 64 MiB, and some processes that don't map it yet."""
+    with contextlib.ExitStack() as stack:
+        file = stack.enter_context(open(os.memfd_create("cache"), "wb", 0))
+        file.truncate(64 * MIB)
+        if is_full:
+            file.write(b"x" * 64 * MIB)
+        yield file, *(stack.enter_context(Subject()) for _ in range(count))
+
+
+def test_a_caches_page_counts_in_full_whoever_else_maps_it(_):
+    with cache_and_users(3, is_full=False) as (file, a, b, c):
+        for user in [a, b, c]:
+            user.map_file(file, 64 * MIB, way="writable:")
+        a.do("write", 0, 16 * MIB)
+        b.do("read", 8 * MIB, 16 * MIB)
+        c.do("read", 0, 32 * MIB)
+        needed = [still_needed(a), still_needed(a, b), still_needed(a, b, c)]
+        assert needed == [48, 40, 32], needed
+
+
+def test_a_full_cache_needs_nothing_however_its_workers_read_it(_):
+    for way in ["", "private:"]:
+        with cache_and_users(9) as (file, server, *workers):
+            server.map_file(file, 64 * MIB)
+            for worker in workers:
+                worker.map_file(file, 64 * MIB, way=way)
+            for user in [server, *workers]:
+                user.do("read", 0, 64 * MIB)
+            assert still_needed(workers[0]) == still_needed(server, *workers) == 0
+
+
+def test_a_private_mapping_has_the_caches_pages_until_it_copies_them(_):
+    def own_memory(*arguments):
+        return report(*arguments, "--like", b.pid)["fit"]["plans"][0]["worker_memory_bytes"]
+
+    with cache_and_users(2) as (file, a, b):
+        a.map_file(file, 64 * MIB)
+        b.map_file(file, 64 * MIB, way="private:")
+        before = own_memory()
+        b.do("read", 0, 32 * MIB)
+        b.do("write", 0, 8 * MIB)
+        assert still_needed(a, b) == 40 and cache_growth(report(a.pid, "--like", b.pid)) == 40 * MIB
+        assert own_memory(a.pid) == before + 8 * MIB
+
+
+def test_a_private_mapping_adds_nothing_to_a_caches_full_size(_):
+    def huge_pages(*arguments):
+        return report("--fit", *arguments)["fit"]["plans"][1]["huge_pages"]
+
+    with cache_and_users(2) as (file, a, b):
+        a.map_file(file, 16 * MIB)
+        b.map_file(file, 64 * MIB, way="private:")
+        b.do("read", 8 * MIB, 56 * MIB)
+        assert still_needed(a, b) == still_needed(b, a) == 8
+        assert huge_pages(a.pid, b.pid) == [{"page_bytes": BLOCK, "count": 8}]
+        assert still_needed(b) == 0 and huge_pages(b.pid) == []
+
+
+def test_a_region_that_cannot_be_accessed_has_none_of_a_cache(_):
+    with cache_and_users(2) as (file, a, b):
+        for user, size in [(a, 16 * MIB), (b, 64 * MIB)]:
+            user.map_file(file, 64 * MIB)
+            user.do("read", 0, size)
+        b.do("protect", 0, 64 * MIB)
+        assert still_needed(a, b) == 48
+
+
+def test_a_child_of_vfork_does_not_fill_its_parents_cache(subject):
+    subject.map("shared", 0, 64 * MIB)
+    subject.do("write", 0, 32 * MIB)
+    subject.map("private", GIB, MIB)
+    subject.do("lend", GIB, MIB)
+    [child] = [row["pid"] for row in report(subject.pid, "--children")["processes"][1:]]
+    try:
+        wait_for_state(child, "T")
+        assert cache_growth(report(subject.pid, "--children", "--fit")) == 32 * MIB
+    finally:
+        os.kill(child, signal.SIGKILL)
+
+
+def test_a_caches_huge_pages_are_in_memory_and_its_guard_pages_are_not(subject):
+    subject.do("shared", 0, 64 * MIB)
+    subject.do("write", 0, 16 * MIB)
+    if not subject.can("collapse", 0, 8 * MIB) or not subject.can("guard", 32 * MIB, 8 * MIB):
+        return "no huge pages or guard pages for shared memory"
+    subject.do("write", 0, 16 * MIB)
+    assert still_needed(subject) == 48
+
+
 def test_only_what_is_written_in_a_private_mapping_of_a_file_is_a_workers_own(subject):
     def own_memory(*arguments):
         return report(*arguments)["fit"]["plans"][0]["worker_memory_bytes"]
 
     with open(os.memfd_create("cache"), "wb", 0) as file:
         file.write(b"x" * 64 * MIB)
-        subject.map_file(file, 64 * MIB, is_private=True)
+        subject.map_file(file, 64 * MIB, way="private:")
     before = own_memory(subject.pid, "--fit")
     subject.do("read", 0, 64 * MIB)
     assert own_memory(subject.pid, "--fit") == before

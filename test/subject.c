@@ -28,7 +28,7 @@ static int map(char *at, size_t size, int flags) {
 }
 
 static int map_file(const char *path, char *at, size_t size, size_t from, int access, int flags) {
-  int file = open(path, O_RDONLY);
+  int file = open(path, flags == MAP_SHARED && access & PROT_WRITE ? O_RDWR : O_RDONLY);
   return mmap(at, size, access, flags | MAP_FIXED_NOREPLACE, file, from) == at && !close(file);
 }
 
@@ -62,6 +62,7 @@ static int borrow_memory(void *unused) {
 static int obey(const char *command, char *at, size_t size, size_t step) {
   if (command[0] == '/') return map_file(command, at, size, step, PROT_READ, MAP_SHARED);
   if (!strncmp(command, "private:", 8)) return map_file(command + 8, at, size, step, PROT_READ | PROT_WRITE, MAP_PRIVATE);
+  if (!strncmp(command, "writable:", 9)) return map_file(command + 9, at, size, step, PROT_READ | PROT_WRITE, MAP_SHARED);
   if (!strcmp(command, "shared")) return map(at, size, MAP_SHARED | MAP_NORESERVE);
   if (!strcmp(command, "hugetlb")) return map(at, size, MAP_SHARED | MAP_HUGETLB);
   if (!strcmp(command, "private")) return map(at, size, MAP_PRIVATE | MAP_NORESERVE);
@@ -69,6 +70,7 @@ static int obey(const char *command, char *at, size_t size, size_t step) {
   if (!strcmp(command, "huge")) return !madvise(at, size, MADV_HUGEPAGE);
   if (!strcmp(command, "collapse")) return !madvise(at, size, MADV_COLLAPSE_NOW);
   if (!strcmp(command, "guard")) return !madvise(at, size, MADV_GUARD);
+  if (!strcmp(command, "protect")) return !mprotect(at, size, PROT_NONE);
   if (!strcmp(command, "discard")) return !madvise(at, size, MADV_DONTNEED);
   if (!strcmp(command, "move")) return mremap(at, size, size, MREMAP_MAYMOVE | MREMAP_FIXED, at + step) == at + step;
   if (!strcmp(command, "track")) return track_writes(at, size);
