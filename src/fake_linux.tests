@@ -10,6 +10,8 @@ pub data FakeProcess {
   name: Text = "db",
   regions: List<Region> = [],
   present: List<Pages> = [],
+  copies: List<Pages> = [],   // those of `present` that are private copies of a file's pages
+  swapped: List<Pages> = [],  // those that have entries, but aren't in memory
   table_kib: Int? = 0,
   code_kib: Int = 4,
   refusal: Refusal? = none,
@@ -88,7 +90,8 @@ fn smaps_entry(region: Region) -> Text {
   mapping = match region.source.kind {
     :shared => "s {offset} 00:01"
     :anonymous => "p {offset} 00:00"
-    :file => "p {offset} fe:00"
+    :file =>
+      "p {offset} {if region.source.name.starts_with("/dev/shm/") { "00:01" } else { "fe:00" }}"
   }
 
   """

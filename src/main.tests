@@ -514,6 +514,19 @@ test "the plans agree with a plain list of every table, and change nothing else"
   })
 }
 
+test "a cache needs just the pages that no measured process has in memory" (
+  users: [plain_count.CacheUser; 3],
+  missing_kib: u8,
+) with scenarios {
+  file_bytes = u64(4 * mib - 15 * 1024 * Int(missing_kib))
+  all = List.filled_by(3, at => users[at].process(10 + at, file_bytes))
+  with_processes(all, () => {
+    result = run_command("10 11 12 --json --room 1G")
+    expect without_fit(result) == run_command("10 11 12 --json")
+    expect plans_of(result) == [page, 2 * mib, gib].map(limit => plain_count.plan(all, limit, gib))
+  })
+}
+
 type Position = Int where 0 <= it <= 3
 type Positions = List<Position> where 1 <= it.size <= 5
 

@@ -10,6 +10,8 @@ table Backing | source: Source                                         | page_by
   cache       | Source { kind: :shared, name: "/dev/shm/cache", inode: "1" } | page
   same_name   | Source { kind: :shared, name: "/dev/shm/cache", inode: "2" } | page
   hard_link   | Source { kind: :shared, name: "/dev/shm/link", inode: "1" } | page
+  bound       | Source { kind: :shared, name: "/mnt/cache", inode: "1" } | page
+  private_map | Source { kind: :file, name: "/dev/shm/private", inode: "1" } | page
   segment     | Source { kind: :shared, name: "/SYSV00000000 (deleted)", inode: "6" } | page
   reserved    | Source { kind: :shared, name: "/huge/cache", inode: "3" } | 2 * mib
   huge_link   | Source { kind: :shared, name: "/huge/link", inode: "3" } | 2 * mib
@@ -71,7 +73,8 @@ pub fn ProcessPlan.process(self, id: Int) -> FakeProcess {
     start = (end + plan.gap.bytes).round_up(page_bytes)
     size = plan.length.bytes.round_up(page_bytes)
     end = start + size
-    is_file = plan.backing is :cache | :same_name | :hard_link | :reserved | :huge_link | :data_file
+    is_file =
+      plan.backing.source.kind == :shared and plan.backing is not (:segment | :zeroes | :device)
     regions.push(Region {
       start,
       end,
@@ -103,6 +106,64 @@ pub fn ProcessPlan.process(self, id: Int) -> FakeProcess {
   FakeProcess { id, regions, present, table_kib: @table_kib, refusal }
 }
 
+// What a stretch of a window has. A shared window can't have copies, so it has the pages
+// themselves.
+type Contents = nothing | pages | copies | swapped
+data Stretch { contents: Contents, extra_pages: u8 }
+type Stretches = List<Stretch> where 1 <= it.size <= 5
+
+table Way | backing: Backing {
+  shared  | :cache
+  linked  | :hard_link
+  bound   | :bound
+  private | :private_map
+  another | :same_name
+}
+
+data Window { way: Way, offset_pages: u8, is_accessible: Bool, stretches: Stretches }
+type Windows = List<Window> where it.size <= 3
+
+// A process whose windows on a small cache are likely to overlap each other's, and other users'.
+pub data CacheUser { windows: Windows, has_old_kernel: Bool }
+
+pub fn CacheUser.process(self, id: Int, file_bytes: u64) -> FakeProcess {
+  var process = fake_linux.idle(id), end = gib
+  if @has_old_kernel { process.scan_refusal = :unsupported }
+  for window in @windows {
+    source = window.way.backing.source
+    start = end
+    var resident_bytes = 0, anonymous_bytes = 0
+    for stretch in window.stretches {
+      size = (1 + Int(stretch.extra_pages)) * page
+      pages = Pages { start: end, end: end + size }
+      end += size
+      if stretch.contents != :nothing { process.present.push(pages) }
+      if stretch.contents == :swapped { process.swapped.push(pages) }
+      if stretch.contents is :pages | :copies { resident_bytes += size }
+      if stretch.contents == :copies and source.kind == :file {
+        process.copies.push(pages)
+        anonymous_bytes += size
+      }
+    }
+
+    process.regions.push(Region {
+      start,
+      end,
+      source,
+      offset: u64(window.offset_pages) * page,
+      page_bytes: page,
+      is_accessible: window.is_accessible,
+      resident_bytes,
+      swapped_bytes: if process.swapped.any(pages => pages.start >= start) { page } else { 0 },
+      proportional_bytes: resident_bytes,
+      anonymous_bytes,
+      file_size: :bytes(file_bytes),
+    })
+  }
+
+  process
+}
+
 pub fn is_readable(process: FakeProcess) -> Bool {
   process.refusal is none and not process.present.is_empty()
 }
@@ -110,16 +171,18 @@ pub fn is_readable(process: FakeProcess) -> Bool {
 // What a region maps, by whichever name.
 fn backing_of(region: Region) -> Backing {
   match Backing.all.first_where(backing => backing.source == region.source) else panic("unknown") {
-    :hard_link => :cache
+    :hard_link | :bound | :private_map => :cache
     :huge_link => :reserved
     other => other
   }
 }
 
-// The cache that a region maps, if it maps one.
+// The cache whose full size a region adds to, if any.
 fn cache_of(region: Region) -> Backing? {
   backing = backing_of(region)
   is_cache = backing is :cache | :same_name | :segment | :zeroes
+    and region.source != Backing.bound.source
+    and region.source != Backing.private_map.source
   if is_cache and region.is_accessible { backing } else { none }
 }
 
@@ -316,9 +379,11 @@ pub fn plan(processes: [FakeProcess], page_limit: Int, room: Int, like: [Int] = 
   for cache in Backing.all {
     regions = processes.flat_map(process => process.regions.filter(each => cache_of(each) == cache))
     pieces = pieces_of(regions, page_limit)
-    for (bytes, page_bytes) in pieces { by_page.get_or_insert(page_bytes, 0) += bytes }
-    full_bytes = pieces.sum(piece => piece.0)
-    growth_bytes += max(full_bytes - regions.sum(region => region.proportional_bytes), 0)
+    in_memory = offsets_in_memory(processes, cache)
+    for (start, end, page_bytes) in pieces {
+      by_page.get_or_insert(page_bytes, 0) += end - start
+      growth_bytes += end - start - page * in_memory.count(offset => start <= offset < end)
+    }
   }
 
   by_cost = workers.sorted_by(worker => (-worker.1 - worker.2, worker.0))
@@ -341,9 +406,27 @@ pub fn plan(processes: [FakeProcess], page_limit: Int, room: Int, like: [Int] = 
   }
 }
 
+// Lists each page of a cache that any of the processes has in memory.
+fn offsets_in_memory(processes: [FakeProcess], cache: Backing) -> Set<Int> {
+  var offsets = Set<Int>()
+  for process in processes {
+    for region in process.regions {
+      if backing_of(region) != cache or not region.is_accessible { continue }
+      for pages in process.present {
+        if process.copies.has(pages) or process.swapped.has(pages) { continue }
+        for address in max(pages.start, region.start)..min(pages.end, region.end) by page {
+          _ = offsets.add(Int(region.offset) + address - region.start)
+        }
+      }
+    }
+  }
+
+  offsets
+}
+
 // Cuts a cache wherever a region's pages start or end. For each piece that's in any page, it gives
-// the piece's size and the largest of those pages.
-fn pieces_of(regions: [Region], limit: Int) -> List<(Int, Int)> {
+// the piece's start and end, and the largest of those pages.
+fn pieces_of(regions: [Region], limit: Int) -> List<(Int, Int, Int)> {
   spans = regions.filter_map(region => {
     size = page_with(region, limit)
     last = (try readable_bytes(region).max()) - region.start + Int(region.offset)
@@ -351,11 +434,11 @@ fn pieces_of(regions: [Region], limit: Int) -> List<(Int, Int)> {
   })
 
   cuts = (spans.map(span => span.0) + spans.map(span => span.1)).sorted()
-  var pieces = List<(Int, Int)>()
+  var pieces = List<(Int, Int, Int)>()
   for at in 1..cuts.size {
     around = spans.filter(span => span.0 <= cuts[at - 1] and cuts[at] <= span.1)
     if around.map(span => span.2).max() is some(size) {
-      pieces.push((cuts[at] - cuts[at - 1], size))
+      pieces.push((cuts[at - 1], cuts[at], size))
     }
   }
 
