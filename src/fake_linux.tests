@@ -80,6 +80,11 @@ pub fn FakeProcess.status(self) -> Text {
   "Name:\t{escaped}\nTgid:\t{@id}\nPPid:\t{@parent_id}\n{sizes}"
 }
 
+fn FakeProcess.is_of_a_file(self, pages: Pages) -> Bool {
+  region = @regions.first_where(each => each.start <= pages.start < each.end)
+  region?.source.kind != :anonymous and not @copies.has(pages) and not @swapped.has(pages)
+}
+
 pub fn maps(regions: [Region]) -> Text {
   regions.map(region => "{smaps_entry(region).lines()[0]}\n").join("")
 }
@@ -121,13 +126,21 @@ pub FakeKernel is Kernel {
 
   fn close(edit self, _descriptor: Int) { @open_count -= 1 }
 
-  fn scan(self, descriptor: Int, start: Address, end: Address, limit: Size) -> List<u64>
-      fails Refusal {
+  fn scan(
+    self,
+    descriptor: Int,
+    start: Address,
+    end: Address,
+    limit: Size,
+    finds_files: Bool,
+  ) -> List<u64> fails Refusal {
     if @processes[descriptor].scan_refusal is some(refusal) { fail refusal }
     var found = List<u64>()
     for pages in @processes[descriptor].present {
       if pages.end <= start or end <= pages.start or found.size == 3 * limit { continue }
-      found.extend([u64(max(pages.start, start)), u64(min(pages.end, end)), u64(pages.is_huge)])
+      is_file = finds_files and @processes[descriptor].is_of_a_file(pages)
+      flags = u64(pages.is_huge) << 6 | u64(is_file) << 2
+      found.extend([u64(max(pages.start, start)), u64(min(pages.end, end)), flags])
     }
 
     found
@@ -138,8 +151,13 @@ pub FakeKernel is Kernel {
     if not process.is_live { return [] }
     var entries = List.filled(count, u64(0))
     for pages in process.present {
+      // Older kernels don't say whose a huge page is.
+      is_file = process.is_of_a_file(pages) and not pages.is_huge
       for number in max(pages.start / page, first_page)..min(pages.end / page, first_page + count) {
-        entries[number - first_page] = if number % 3 == 0 { 1 << 62 } else { 1 << 63 }
+        // A page that the kernel is moving looks swapped, though it's in memory.
+        is_swapped = process.swapped.has(pages) or (number % 3 == 0 and not pages.is_huge)
+        place: u64 = if is_swapped { 1 << 62 } else { 1 << 63 }
+        entries[number - first_page] = place | (u64(is_file) << 61)
       }
     }
 

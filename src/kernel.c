@@ -16,7 +16,7 @@ struct scan_request {
   uint64_t inverted, needs_all, needs_any, reported;
 };
 struct scan_range { uint64_t start, end, categories; };
-enum { IS_PRESENT = 1 << 3, IS_SWAPPED = 1 << 4, IS_HUGE = 1 << 6 };
+enum { IS_FILE = 1 << 2, IS_PRESENT = 1 << 3, IS_SWAPPED = 1 << 4, IS_HUGE = 1 << 6 };
 #define SCAN _IOWR('f', 16, struct scan_request)
 
 static StetOutcome fail_with_errno(void) {
@@ -44,17 +44,16 @@ static StetOutcome kernel_open(int64_t id, StetOutcome ok(int64_t result)) {
 static void kernel_close(int64_t descriptor) { close(descriptor); }
 
 static StetOutcome kernel_scan(int64_t descriptor, int64_t start, int64_t end, int64_t limit,
-                               StetOutcome ok(U64List result)) {
+                               bool finds_files, StetOutcome ok(U64List result)) {
   struct scan_range *ranges = stet_allocate(limit * sizeof *ranges);
   struct scan_request request = {
     .size = sizeof request,
     .flags = 0,  // The flags would write-protect the pages, so there must be none.
     .start = start, .end = end, .ranges = (uintptr_t)ranges, .max_ranges = limit,
-    .needs_any = IS_PRESENT | IS_SWAPPED, .reported = IS_HUGE,
+    .needs_any = IS_PRESENT | IS_SWAPPED, .reported = IS_HUGE | (finds_files ? IS_FILE : 0),
   };
   int count = ioctl(descriptor, SCAN, &request);
   if (count < 0) return fail_with_errno();
-  for (int i = 0; i < count; i++) ranges[i].categories = ranges[i].categories == IS_HUGE;
   return ok((U64List){.data = (uint64_t *)ranges, .size = 3 * (size_t)count});
 }
 

@@ -5,6 +5,12 @@ pub type Refusal = denied | gone | unsupported | other(Text)
 
 pub data FileFacts { is_regular: Bool, size: u64, major: u32, minor: u32, inode: u64 }
 
+// The flags of a range are the kernel's own.
+pub const huge_flag: u64 = 1 << 6
+
+// the file's own pages, in memory, and not private copies of them
+pub const file_flag: u64 = 1 << 2
+
 pub port Kernel {
   paging() readonly -> Paging
 
@@ -13,9 +19,9 @@ pub port Kernel {
   close(descriptor: Int)
 
   // Finds the first `limit` ranges of pages that have entries, by the ioctl PAGEMAP_SCAN. Each is
-  // three numbers: its start, its end, and 1 if it's made of huge pages.
-  scan(descriptor: Int, start: Address, end: Address, limit: Size) readonly -> List<u64>
-    fails Refusal
+  // three numbers: its start, its end and its flags. It only has `file_flag` if `finds_files`.
+  scan(descriptor: Int, start: Address, end: Address, limit: Size, finds_files: Bool) readonly
+    -> List<u64> fails Refusal
 
   // Reads the entries of `count` pages. It returns none once the process has ended or run another
   // program.

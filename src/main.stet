@@ -116,7 +116,7 @@ fn measure(chosen: Set<Int>, edit report: Report) {
   }
 
   for id in chosen {
-    snapshot = processes.snapshot(id, report.geometry) catch reason {
+    snapshot = processes.snapshot(id, report.geometry, report.has_plans()) catch reason {
       report.add_unread(id, reason)
       continue
     }

@@ -1,6 +1,7 @@
 // A process's regions, and which of their pages are present.
 import ./blocks
 import ./geometry { Address, Span }
+import ./page_set { PageSet }
 import ./tally { Run }
 
 pub table Kind | label: Str {
@@ -65,6 +66,10 @@ pub type Memory {
   pub readonly page_bytes: Span,   // the machine's ordinary page
   pub readonly block_bytes: Span,  // what one table of the lowest level maps
 
+  // For the regions that were asked about, by position, the pages of their files that they have in
+  // memory. Unlike the runs, these have no gaps filled in.
+  pub readonly file_pages: Map<Size, PageSet> = Map(),
+
   // Every range of pages that was added, just as it came. Only claims read it, so it takes no room.
   pub readonly found: ProofOnly<List<Run>> = proof_only([]),
 }
@@ -127,6 +132,18 @@ pub fn Memory.add_pages(edit self, pages: Pages) {
   } else {
     @runs.push(Run { region, start: pages.start, end: pages.end, page_bytes })
   }
+}
+
+// Notes that these pages of the last region are its file's own, and are in memory.
+pub fn Memory.add_file_pages(edit self, pages: Pages) {
+  require @regions.last() is some(region)
+    and region.start <= pages.start
+    and pages.end <= region.end
+
+  at = @regions.size - 1
+  first = Size((i128(@regions[at].offset) + pages.start - @regions[at].start) / @page_bytes)
+  count = (pages.end - pages.start) / @page_bytes
+  @file_pages.get_or_insert(at, PageSet()).add(first, first + count)
 }
 
 // Pages belong to the last region, and are of its size, apart from a file's or shared memory's

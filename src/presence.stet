@@ -2,14 +2,23 @@
 import ./geometry { Address, Geometry, Span }
 import ./kernel { Kernel, Pagemap, Refusal }
 import ./memory { Memory, Pages, Region }
+import ./what_if
 
 const ranges_per_scan = 512
 const entries_per_read = 16_384
 
-// The top bits of an entry say that its page is in memory, or that it's swapped out.
-const present_or_swapped: u64 = 3 << 62
+// The top bits of an entry.
+const present: u64 = 1 << 63
+const swapped: u64 = 1 << 62
+const of_a_file: u64 = 1 << 61  // a file's own page, in memory, and not a private copy of one
 
-pub fn read_memory(pagemap: Pagemap, take regions: List<Region>, geometry: Geometry) -> Memory {
+// It takes the kernel longer to tell which pages are a cache's own, and only the plans need that.
+pub fn read_memory(
+  pagemap: Pagemap,
+  take regions: List<Region>,
+  geometry: Geometry,
+  has_plans: Bool,
+) -> Memory {
   claim if succeeds {
     result.page_bytes == geometry.page_bytes and result.block_bytes == geometry.block_bytes()
   }
@@ -21,8 +30,9 @@ pub fn read_memory(pagemap: Pagemap, take regions: List<Region>, geometry: Geome
   var memory = Memory(geometry.page_bytes, geometry.block_bytes())
   for region in regions {
     memory.add_region(region)
-    scan(pagemap, region, edit memory) catch Refusal.unsupported {
-      read_entries(pagemap, region, geometry.page_bytes, edit memory)
+    finds_files = has_plans and what_if.may_map_a_cache(region, geometry)
+    scan(pagemap, region, finds_files, edit memory) catch Refusal.unsupported {
+      read_entries(pagemap, region, geometry.page_bytes, finds_files, edit memory)
     }
   }
 
@@ -30,13 +40,21 @@ pub fn read_memory(pagemap: Pagemap, take regions: List<Region>, geometry: Geome
 }
 
 // Linux 6.7 and later can list the present ranges, and skip the holes between them.
-fn scan(pagemap: Pagemap, region: Region, edit memory: Memory) {
+fn scan(pagemap: Pagemap, region: Region, finds_files: Bool, edit memory: Memory) {
   var from = region.start
   while from < region.end {
-    found = Kernel.scan(pagemap.descriptor, from, region.end, ranges_per_scan)
+    found = Kernel.scan(pagemap.descriptor, from, region.end, ranges_per_scan, finds_files)
     for at in 0..found.size by 3 {
       from = Address(found[at + 1])
-      memory.add_pages(Pages { start: Address(found[at]), end: from, is_huge: found[at + 2] == 1 })
+      flags = found[at + 2]
+      pages = Pages {
+        start: Address(found[at]),
+        end: from,
+        is_huge: (flags & kernel.huge_flag) != 0,
+      }
+
+      memory.add_pages(pages)
+      if (flags & kernel.file_flag) != 0 { memory.add_file_pages(pages) }
     }
 
     if found.size < 3 * ranges_per_scan { return }
@@ -44,7 +62,13 @@ fn scan(pagemap: Pagemap, region: Region, edit memory: Memory) {
 }
 
 // An older kernel gives an entry for every page, present or not.
-fn read_entries(pagemap: Pagemap, region: Region, page_bytes: Span, edit memory: Memory) {
+fn read_entries(
+  pagemap: Pagemap,
+  region: Region,
+  page_bytes: Span,
+  finds_files: Bool,
+  edit memory: Memory,
+) {
   // Runtimes reserve terabytes that they never use, which would take minutes to read.
   if not region.is_accessible and region.resident_bytes == 0 and region.swapped_bytes == 0 {
     return
@@ -56,8 +80,9 @@ fn read_entries(pagemap: Pagemap, region: Region, page_bytes: Span, edit memory:
     count = min(entries_per_read, (region.end - from) / page_bytes)
     entries = Kernel.entries(pagemap.descriptor, from / page_bytes, count)
     if entries.is_empty() { fail Refusal.gone }
+    if finds_files { add_file_entries(entries, from, region, edit memory) }
     for entry in entries {
-      if (entry & present_or_swapped) != 0 {
+      if (entry & (present | swapped)) != 0 {
         if present_since is none { present_since = from }
       } else if present_since.take() is some(start) {
         add_with_huge_blocks(Pages { start, end: from }, edit huge_blocks, edit memory)
@@ -69,6 +94,20 @@ fn read_entries(pagemap: Pagemap, region: Region, page_bytes: Span, edit memory:
 
   if present_since is some(start) {
     add_with_huge_blocks(Pages { start, end: from }, edit huge_blocks, edit memory)
+  }
+}
+
+// `entries` are those of the region's pages, from `start` on.
+fn add_file_entries(entries: [u64], start: Address, region: Region, edit memory: Memory) {
+  // These kernels may leave `of_a_file` off a file's huge pages. But where there are no copies, any
+  // page that's in memory is the file's.
+  goes_by_presence = region.file_huge_bytes > 0 and region.anonymous_bytes == 0
+  bits = if goes_by_presence { of_a_file | present } else { of_a_file }
+  var from = start
+  for alike in entries.chunks_by(entry => (entry & bits) != 0) {
+    end = from + alike.size * memory.page_bytes
+    if (alike[0] & bits) != 0 { memory.add_file_pages(Pages { start: from, end }) }
+    from = end
   }
 }
 

@@ -27,7 +27,8 @@ pub data Snapshot {
   has_changed: Bool,   // whether that figure or the regions changed, or some regions were missed
 }
 
-pub fn snapshot(id: Int, geometry: Geometry) -> Snapshot {
+// Without `has_plans`, it doesn't find which of a cache's pages are in memory.
+pub fn snapshot(id: Int, geometry: Geometry, has_plans: Bool = true) -> Snapshot {
   claim if succeeds {
     result.id == id and result.memory.block_bytes == geometry.block_bytes()
   }
@@ -48,14 +49,14 @@ pub fn snapshot(id: Int, geometry: Geometry) -> Snapshot {
   }
 
   claim if succeeds { last Pagemap.is_live returned true }
-  claim before presence.read_memory(_, _, _) { Pagemap.is_live never called }
+  claim before presence.read_memory(_, _, _, _) { Pagemap.is_live never called }
   claim if succeeds {
     Kernel.entries never failed and not Kernel.scan failed (:denied | :gone | :other(_))
   }
 
   // It's marked unless its regions were read again after its pages, and were the same.
   claim if succeeds {
-    after presence.read_memory(_, _, _) returned _ { read_regions called }
+    after presence.read_memory(_, _, _, _) returned _ { read_regions called }
   }
 
   claim if succeeds and not result.has_changed {
@@ -75,7 +76,7 @@ pub fn snapshot(id: Int, geometry: Geometry) -> Snapshot {
 
   var regions = read_regions(thread, "smaps", geometry)
   for edit region in regions { region.file_size = file_sizes.size_of(thread, region) }
-  memory = presence.read_memory(pagemap, regions, geometry) catch refusal {
+  memory = presence.read_memory(pagemap, regions, geometry, has_plans) catch refusal {
     fail unreadable(refusal)
   }
 

@@ -1,5 +1,6 @@
 import system { FakeDisk }
 import ./cost
+import ./extents
 import ./fake_linux { FakeKernel, FakeProcess, idle }
 import ./kernel { Kernel }
 import ./memory { Pages, Region, Source }
@@ -249,4 +250,42 @@ test "an older kernel's entries give the same counts as a scan" (
   start([newer, FakeProcess { ..newer, id: 8, scan_refusal: :unsupported }])
   expect cost.cost_of(snapshot(7, x86()).memory.runs, 2, x86())
     == cost.cost_of(snapshot(8, x86()).memory.runs, 2, x86())
+}
+
+// How much of the first 16 MiB of the only region's file the process lacks.
+fn missing_bytes(process: FakeProcess) -> Int {
+  start([FakeProcess { ..process, scan_refusal: each<Refusal?>(none, :unsupported) }])
+  in_memory = snapshot(process.id, x86()).memory.file_pages[0]
+  in_memory.bytes_missing_from([extents.Extent(0, 16 * mib, page)], page)
+}
+
+fn private_mapping() -> Region {
+  source = Source { kind: :file, name: "/dev/shm/cache", inode: "5" }
+  Region { ..region(:file, gib, gib), source, offset: 2 * mib }
+}
+
+test "a region has its file's pages by their offsets, and not its copies or what's swapped" {
+  present = List.filled_by(4, at => pages(gib + at * 4 * mib, 3 * mib))
+  expect missing_bytes(FakeProcess {
+    id: 7,
+    regions: [Region { ..private_mapping(), anonymous_bytes: 3 * mib }],
+    present,
+    copies: [present[1]],
+    swapped: [present[2]],
+  }) == 11 * mib
+}
+
+test "a file's huge pages are found, though an older kernel doesn't say whose they are" {
+  var mapped = Region { ..private_mapping(), file_huge_bytes: 4 * mib }
+  mapped.source.kind = each(:file, :shared)
+  present: List<Pages> = [pages(gib, 4 * mib, is_huge: true), pages(gib + 4 * mib, mib)]
+  expect missing_bytes(FakeProcess { id: 7, regions: [mapped], present, swapped: [present[1]] })
+    == 12 * mib
+}
+
+test "a file's pages are only looked for if there are plans, and it could be a cache" {
+  regions: List<Region> = [region(:file, 0, mib), region(:anonymous, mib, mib), private_mapping()]
+  start([FakeProcess { id: 7, regions, present: regions.map(each => pages(each.start)) }])
+  expect snapshot(7, x86(), has_plans: true).memory.file_pages.keys() == [2]
+  expect snapshot(7, x86(), has_plans: false).memory.file_pages.is_empty()
 }

@@ -75,6 +75,8 @@ pub fn Report.new(
   Report { geometry, keeps_regions, passed_over, projection: Projection(geometry), planner }
 }
 
+pub fn Report.has_plans(self) -> Bool { @planner is not none }
+
 pub fn Report.add(edit self, snapshot: Snapshot) {
   proved require snapshot.memory.block_bytes == @geometry.block_bytes()
 

@@ -165,6 +165,13 @@ pub fn is_cache(region: Region, geometry: Geometry) -> Bool {
     and region.page_bytes <= geometry.page_bytes
 }
 
+// Whether its file could be some region's cache, though this one is private or has another name.
+pub fn may_map_a_cache(region: Region, geometry: Geometry) -> Bool {
+  region.source.kind != :anonymous
+    and region.source.device.starts_with("00:")
+    and region.page_bytes <= geometry.page_bytes
+}
+
 // Which memory gets larger pages, as NOTES.md says. Telling shared memory by its name is only
 // tested.
 pub spec fn could_use(region: Region, size: Span, geometry: Geometry) -> Bool {
