@@ -14,7 +14,7 @@ None.
 8. "All touched" never adds a page past a file's end, unless the report says that it couldn't learn the size.
 9. A search that was denied a process always says so.
 10. A plan's growth plus its number of workers never exceeds the room, unless the plan says that it's short, and one more worker always would.
-11. A plan pays for a cache's memory once, however many processes or regions map it, and never as a worker's own. It pays for a cache's tables in every worker.
+11. A plan pays for a cache's page once, however many processes or regions map it and however they do, and never as a worker's own. It pays for a cache's tables in every worker.
 12. The rest of the report and the exit code are the same with and without `--fit`, which needs no more access.
 13. With `--like`, a measured process that wasn't named never changes the new worker's figures, however the tool came to measure it.
 14. With `--like`, growth, huge pages and the projections are the same as when those PIDs are given in the ordinary way.
@@ -50,7 +50,9 @@ None.
 - A cache is accessible shared memory that's named as such and isn't in reserved huge pages already. In a plan only caches move, each region to the page that the projections give it. Other shared files, devices and reserved huge pages cost only tables.
 - The plans and PAGES TO RESERVE tell shared memory apart by device and inode, so a file with two names is one cache, and is reserved once. A System V segment is told by its id and key, so two that have the same in different IPC namespaces are taken for one.
 - A cache's full size is what "all touched" fills, rounded out, by offset, to whole pages of the plan. Each byte counts once, at the largest page that any region gives it.
-- A plan's growth is the measured processes' tables in that plan less their counted tables now, plus each cache's full size less its regions' PSS (never below 0 for a cache). It can be negative, and what's unexplained plays no part. A region that can't be accessed adds to neither a cache's size nor its PSS.
+- A plan's growth is the measured processes' tables in that plan less their counted tables now, plus each page of a cache's full size that no measured process has in memory. It can be negative, and what's unexplained plays no part.
+- A process has a cache's page in memory if any accessible region of that file has it, shared or private, and by any name. A private copy isn't the cache's page, and nor is a guard page or one that's swapped out. Neither a private mapping nor a region that can't be accessed adds to a cache's full size.
+- Before Linux 6.7, a cache's transparent huge pages may be taken as still to come if they're only reached through a private mapping that has copies too.
 - Without `--like`, a plan's worker is the measured process whose tables in that plan and own memory add up to most, or on a tie the one with the lowest PID.
 - `--like PID` names a typical worker, can be repeated, and implies `--fit`. Each named process is measured and reported as if its PID came after the ordinary ones, so `--children` finds its descendants, but they aren't named. A value that's no valid PID exits with 2.
 - With `--like`, a plan's worker is the average of the named processes, each taken once. Its tables in that plan and its own memory are averaged separately, and each is rounded up to a whole byte. The plans then have no PID column or `worker_pid`. The line under them lists the PIDs that were averaged, lowest first, as `like_pids` does in JSON's `fit`, which otherwise doesn't have it.

@@ -1,12 +1,16 @@
 // Adds up the caches' memory. Unlike their tables, it's needed once, however many regions map it.
 import ./extents { Extent, bytes_covered }
 import ./geometry { Geometry, Span }
-import ./memory { FileId, Region }
+import ./memory { FileId, Memory, Region }
+import ./page_set { PageSet }
 import ./what_if
 
-data Cache { filled: Set<Extent> = Set(), proportional_bytes: Int = 0 }
+// Each cache's full size, in one plan.
+pub type Caches { by_id: Map<FileId, Set<Extent>> = Map() }
 
-pub type Caches { by_id: Map<FileId, Cache> = Map() }
+// The pages that the measured processes have in memory, which are the same in every plan. A file
+// that's here may not be a cache, as when it's only mapped privately.
+pub type InMemory { by_id: Map<FileId, PageSet> = Map() }
 
 pub data HugePages { page_bytes: Span, count: Int }
 
@@ -23,34 +27,42 @@ pub fn Caches.add(edit self, regions: [Region], sizes: [Span?], geometry: Geomet
 
 fn Caches.add_region(edit self, region: Region, page_bytes: Span) {
   claim every id: FileId {
-    was = (old self).cache(id)
-    now = @cache(id)
-    if id == region.source.file_id() {
-      now.proportional_bytes == was.proportional_bytes + region.proportional_bytes
-        and every extent: Extent {
-          now.filled.has(extent)
-            == (was.filled.has(extent) or is_filled_by(extent, region, page_bytes))
-        }
-    } else {
-      identical(now, was)
+    every extent: Extent {
+      @filled(id).has(extent)
+        == ((old self).filled(id).has(extent)
+          or (id == region.source.file_id() and is_filled_by(extent, region, page_bytes)))
     }
   }
 
-  edit cache = @by_id.get_or_insert(region.source.file_id(), Cache {})
-  cache.proportional_bytes += region.proportional_bytes
   filled_bytes = what_if.end_of_filling(region) - region.start
   if filled_bytes > 0 {
-    _ = cache.filled.add(Extent(region.offset, filled_bytes, page_bytes))
+    edit filled = @by_id.get_or_insert(region.source.file_id(), Set())
+    _ = filled.add(Extent(region.offset, filled_bytes, page_bytes))
   }
 }
 
-// What the caches need to be full, beyond what the measured processes have of them.
-pub fn Caches.bytes_to_come(self) -> Int {
-  claim result == @bytes_missing()
+pub fn InMemory.new() -> InMemory { InMemory {} }
+
+pub fn InMemory.add(edit self, memory: Memory) {
+  claim @has_gained(old self, memory)
+
+  for at, region in memory.regions {
+    if region.is_accessible and memory.file_pages.get(at) is some(pages) {
+      @by_id.get_or_insert(region.source.file_id(), PageSet()).add_all(pages)
+    }
+  }
+}
+
+// What the caches need to be full, beyond what's in memory. `page_bytes` is the machine's page.
+pub fn Caches.bytes_to_come(self, in_memory: InMemory, page_bytes: Span) -> Int {
+  claim result == @bytes_missing(in_memory, page_bytes)
 
   var total = 0
-  for _, cache in @by_id {
-    total += max(bytes_covered(cache.filled.keys()) - cache.proportional_bytes, 0)
+  for id, filled in @by_id {
+    total += match in_memory.by_id.get(id) {
+      some(pages) => pages.bytes_missing_from(filled.keys(), page_bytes)
+      none => bytes_covered(filled.keys())
+    }
   }
 
   total
@@ -72,8 +84,8 @@ pub fn Caches.huge_pages(self, geometry: Geometry) -> List<HugePages> {
 
 fn Caches.bytes_in_pages_of_at_least(self, page_bytes: Span) -> Int {
   var total = 0
-  for _, cache in @by_id {
-    total += bytes_covered(cache.filled.keys().filter(extent => extent.page_bytes >= page_bytes))
+  for _, filled in @by_id {
+    total += bytes_covered(filled.keys().filter(extent => extent.page_bytes >= page_bytes))
   }
 
   total
@@ -81,12 +93,19 @@ fn Caches.bytes_in_pages_of_at_least(self, page_bytes: Span) -> Int {
 
 // What the figures mean.
 
-pub spec fn Caches.bytes_missing(self) -> Int {
-  @by_id.values()
-    .sum(cache => max(extents.count_covered(cache.filled.keys()) - cache.proportional_bytes, 0))
+// Each byte of a cache's full size counts once, unless its page is in memory.
+pub spec fn Caches.bytes_missing(self, in_memory: InMemory, page_bytes: Span) -> Int {
+  @by_id.entry_list().sum(cache => {
+    range_list(0, extents.offset_limit).count(offset => {
+      extents.is_covered(cache.value.keys(), offset)
+        and not in_memory.has(cache.key, offset / page_bytes)
+    })
+  })
 }
 
-// Each cache has gained the PSS and the filled pages of its own regions, and nothing else.
+pub spec fn Caches.is_empty(self) -> Bool { @by_id.is_empty() }
+
+// Each cache has gained the filled pages of its own regions, and nothing else.
 pub spec fn Caches.has_gained(
   self,
   before: Caches,
@@ -95,26 +114,39 @@ pub spec fn Caches.has_gained(
   geometry: Geometry,
 ) -> Bool {
   every id: FileId {
-    was = before.cache(id)
-    now = @cache(id)
-    now.proportional_bytes
-        == was.proportional_bytes + regions.sum(region => if maps(region, id, geometry) {
-          region.proportional_bytes
-        } else {
-          0
+    every extent: Extent {
+      @filled(id).has(extent)
+        == (before.filled(id).has(extent) or any at, region in regions {
+          maps(region, id, geometry)
+            and at < sizes.size
+            and is_filled_by(extent, region, sizes[at] else region.page_bytes)
         })
-      and every extent: Extent {
-        now.filled.has(extent)
-          == (was.filled.has(extent) or any at, region in regions {
-            maps(region, id, geometry)
-              and at < sizes.size
-              and is_filled_by(extent, region, sizes[at] else region.page_bytes)
-          })
-      }
+    }
   }
 }
 
-spec fn Caches.cache(self, id: FileId) -> Cache { @by_id.get(id) else Cache {} }
+spec fn Caches.filled(self, id: FileId) -> Set<Extent> { @by_id.get(id) else Set() }
+
+pub spec fn InMemory.is_empty(self) -> Bool { @by_id.is_empty() }
+
+spec fn InMemory.has(self, id: FileId, number: Int) -> Bool {
+  @by_id.get(id) is some(pages) and pages.has(number)
+}
+
+// A page is in memory if any accessible region has it, whether that's shared or private, and
+// however many others do.
+pub spec fn InMemory.has_gained(self, before: InMemory, memory: Memory) -> Bool {
+  every id: FileId {
+    every number: Int {
+      @has(id, number)
+        == (before.has(id, number) or any at, region in memory.regions {
+          region.is_accessible
+            and region.source.file_id() == id
+            and memory.has_file_page(at, number)
+        })
+    }
+  }
+}
 
 spec fn maps(region: Region, id: FileId, geometry: Geometry) -> Bool {
   what_if.is_cache(region, geometry) and region.source.file_id() == id

@@ -1,5 +1,5 @@
 import ./memory { Source }
-import ./samples { gib, mib, page, region, x86 }
+import ./samples { gib, memory_of, mib, page, pages, region, x86 }
 
 const file = Source { kind: :shared, name: "/dev/shm/cache", device: "00:1a", inode: "5" }
 
@@ -11,6 +11,18 @@ fn caches_of(regions: [Region], limit: Span = gib) -> Caches {
   var caches = Caches()
   caches.add(regions, what_if.larger_pages_for_caches(regions, x86(), limit), x86())
   caches
+}
+
+// Each region is in a process of its own, which has all of it in memory.
+fn in_memory(regions: [Region]) -> InMemory {
+  var found = InMemory()
+  for only in regions {
+    var memory = memory_of([only], [])
+    memory.add_file_pages(pages(only.start, only.size()))
+    found.add(memory)
+  }
+
+  found
 }
 
 fn counts(caches: Caches) -> List<(Int, Int)> {
@@ -25,7 +37,7 @@ test "each byte counts once, at the largest page that any region gives it" {
   ]
   caches = caches_of(each(regions, regions.reversed(), regions + regions))
   expect counts(caches) == [(4, gib), (32, 2 * mib)]
-  expect caches.bytes_to_come() == 4 * gib + 65 * mib
+  expect caches.bytes_to_come(InMemory(), page) == 4 * gib + 65 * mib
 }
 
 test "a cache is rounded out by its offsets" {
@@ -35,16 +47,16 @@ test "a cache is rounded out by its offsets" {
     (gib, [(2, gib)], 2 * gib),
   )
   caches = caches_of([mapping(gib, page)], limit)
-  expect counts(caches) == expected and caches.bytes_to_come() == bytes
+  expect counts(caches) == expected and caches.bytes_to_come(InMemory(), page) == bytes
 }
 
 test "a cache ends with its file" {
   small = Region { ..mapping(64 * mib), file_size: :bytes(3 * mib - 1) }
-  expect caches_of([small], page).bytes_to_come() == 3 * mib
+  expect caches_of([small], page).bytes_to_come(InMemory(), page) == 3 * mib
   expect counts(caches_of([small])) == [(2, 2 * mib)]
 
   past_the_end = caches_of([Region { ..small, offset: 3 * mib }])
-  expect counts(past_the_end) == [] and past_the_end.bytes_to_come() == 0
+  expect counts(past_the_end) == [] and past_the_end.bytes_to_come(InMemory(), page) == 0
 }
 
 test "an offset can use all 64 bits" {
@@ -53,24 +65,29 @@ test "an offset can use all 64 bits" {
 }
 
 test "what one cache has to spare doesn't pay for another" {
-  full = Region { ..mapping(2 * mib), proportional_bytes: 3 * mib }
-  half = Region {
-    ..mapping(2 * mib, source: Source { ..file, inode: "6" }),
-    proportional_bytes: mib,
-  }
+  other = Source { ..file, inode: "6" }
+  caches = caches_of([mapping(2 * mib), mapping(2 * mib, source: other)])
+  found = in_memory([mapping(3 * mib), mapping(2 * mib), mapping(mib, source: other)])
+  expect caches.bytes_to_come(found, page) == mib
+}
 
-  expect caches_of([full, half]).bytes_to_come() == mib
+test "a page in memory counts only in a plan whose full size has it" {
+  (limit, bytes) = each<(Span, Int)>((page, 3 * mib), (2 * mib, 4 * mib - page))
+  found = in_memory([mapping(page, 3 * mib, Source { ..file, kind: :file })])
+  expect caches_of([mapping(3 * mib)], limit).bytes_to_come(found, page) == bytes
 }
 
 test "a cache with two names is one cache" {
   other = Source { ..file, name: each("/dev/shm/link", "/dev/shm/cache (deleted)") }
-  expect caches_of([mapping(gib), mapping(gib, source: other)]).bytes_to_come() == gib
+  expect caches_of([mapping(gib), mapping(gib, source: other)]).bytes_to_come(InMemory(), page)
+    == gib
 }
 
 test "caches that only have the same inode are told apart" {
   other =
     each(Source { ..file, device: "00:2b" }, Source { ..file, name: "/SYSV00000000 (deleted)" })
-  expect caches_of([mapping(gib), mapping(gib, source: other)]).bytes_to_come() == 2 * gib
+  expect caches_of([mapping(gib), mapping(gib, source: other)]).bytes_to_come(InMemory(), page)
+    == 2 * gib
 }
 
 test "no other memory is a cache, or moves" {
@@ -83,6 +100,6 @@ test "no other memory is a cache, or moves" {
     Region { ..region(:anonymous, 0, gib), resident_bytes: gib },
   )
   expect what_if.larger_pages_for_caches([other], x86(), gib) == [none]
-  caches = caches_of([mapping(2 * mib), Region { ..other, proportional_bytes: mib }])
-  expect counts(caches) == [(1, 2 * mib)] and caches.bytes_to_come() == 2 * mib
+  caches = caches_of([mapping(2 * mib), other])
+  expect counts(caches) == [(1, 2 * mib)] and caches.bytes_to_come(InMemory(), page) == 2 * mib
 }

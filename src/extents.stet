@@ -3,7 +3,7 @@ import ./geometry { Span }
 import ./tally
 
 // An offset has 64 bits, and neither a region nor a page is nearly that large.
-const offset_limit: i128 = 1 << 65
+pub const offset_limit: i128 = 1 << 65
 
 // Whole pages of a shared source, by their offsets in it.
 pub data Extent { start: i128, end: i128, page_bytes: Span } where 0 <= start < end <= offset_limit

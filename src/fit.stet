@@ -1,5 +1,5 @@
 // Works out how many more workers fit in a given amount of memory, for each limit on a page's size.
-import ./caches { Caches, HugePages }
+import ./caches { Caches, HugePages, InMemory }
 import ./cost
 import ./geometry { Geometry, Span }
 import ./memory { Memory, Region }
@@ -56,15 +56,17 @@ spec fn is_costliest(worker: Worker, workers: [Worker]) -> Bool {
   }
 }
 
-pub type Planner { drafts: List<Draft> }
+pub type Planner { drafts: List<Draft>, in_memory: InMemory = InMemory() }
 
 pub fn Planner.new(geometry: Geometry) -> Planner {
   claim result.drafts.size == 1 + min(geometry.levels.size, 2)
   claim every at, draft in result.drafts {
     draft.page_limit == (if at == 0 { geometry.page_bytes } else { geometry.levels[at - 1].span })
       and draft.workers.is_empty()
-      and draft.caches.bytes_missing() == 0
+      and draft.caches.is_empty()
   }
+
+  claim result.in_memory.is_empty()
 
   var drafts: List<Draft> = [Draft { page_limit: geometry.page_bytes }]
   for page_limit in geometry.larger_pages() { drafts.push(Draft { page_limit }) }
@@ -72,16 +74,11 @@ pub fn Planner.new(geometry: Geometry) -> Planner {
 }
 
 pub fn Planner.add(edit self, id: Int, memory: Memory, geometry: Geometry) {
-  claim @has_gained(
-    old self,
-    id,
-    memory.regions,
-    what_if.with_shared_memory_touched(memory),
-    geometry,
-  )
+  claim @has_gained(old self, id, memory, what_if.with_shared_memory_touched(memory), geometry)
 
   touched = what_if.with_shared_memory_touched(memory)
   for edit draft in @drafts { draft.add(id, memory.regions, touched, geometry) }
+  @in_memory.add(memory)
 }
 
 fn Draft.add(edit self, id: Int, regions: [Region], touched: [Run], geometry: Geometry) {
@@ -131,14 +128,22 @@ pub fn Planner.plans(
   geometry: Geometry,
   like: Set<Int>,
 ) -> List<Plan> {
-  claim @has_plans(result, counted_bytes, like)
+  claim @has_plans(result, counted_bytes, geometry.page_bytes, like)
   claim every plan in result { fills(plan, room, geometry.page_bytes) }
 
-  @drafts.map(draft => draft.plan(room, counted_bytes, geometry, like))
+  @drafts.map(draft => draft.plan(@in_memory, room, counted_bytes, geometry, like))
 }
 
-fn Draft.plan(self, room: Room, counted_bytes: Int, geometry: Geometry, like: Set<Int>) -> Plan {
-  claim is_plan_of(result, self, counted_bytes, like) and fills(result, room, geometry.page_bytes)
+fn Draft.plan(
+  self,
+  in_memory: InMemory,
+  room: Room,
+  counted_bytes: Int,
+  geometry: Geometry,
+  like: Set<Int>,
+) -> Plan {
+  claim is_plan_of(result, self, in_memory, counted_bytes, geometry.page_bytes, like)
+  claim fills(result, room, geometry.page_bytes)
 
   // Unless some are named, no process is so large that this many more would overfill the room.
   claim if like.is_empty() {
@@ -150,7 +155,8 @@ fn Draft.plan(self, room: Room, counted_bytes: Int, geometry: Geometry, like: Se
   }
 
   worker = @new_worker(like)
-  growth_bytes = @table_bytes - counted_bytes + @caches.bytes_to_come()
+  growth_bytes =
+    @table_bytes - counted_bytes + @caches.bytes_to_come(in_memory, geometry.page_bytes)
 
   // Growth can be negative, so this can be too large for an Int.
   left = i128(room) - growth_bytes
@@ -206,17 +212,19 @@ pub spec fn Planner.has_gained(
   self,
   was: Planner,
   id: Int,
-  regions: [Region],
+  memory: Memory,
   touched: [Run],
   geometry: Geometry,
 ) -> Bool {
-  @drafts.size == was.drafts.size and every at, draft in @drafts {
-    draft.has_gained(was.drafts[at], id, regions, touched, geometry)
-  }
+  @in_memory.has_gained(was.in_memory, memory)
+    and @drafts.size == was.drafts.size
+    and every at, draft in @drafts {
+      draft.has_gained(was.drafts[at], id, memory.regions, touched, geometry)
+    }
 }
 
-// A process pays for all of its tables, and for what's in its private regions. What's in its caches
-// is added to theirs.
+// A process pays for all of its tables, and for what's in its private regions. Its caches
+// are added to the others'.
 spec fn Draft.has_gained(
   self,
   was: Draft,
@@ -247,12 +255,26 @@ pub spec fn Planner.has_workers(self, ids: [Int]) -> Bool {
   every draft in @drafts { draft.workers.map(worker => worker.id) == ids }
 }
 
-pub spec fn Planner.has_plans(self, plans: [Plan], counted_bytes: Int, like: Set<Int>) -> Bool {
-  plans.size == @drafts.size
-    and every at, draft in @drafts { is_plan_of(plans[at], draft, counted_bytes, like) }
+pub spec fn Planner.has_plans(
+  self,
+  plans: [Plan],
+  counted_bytes: Int,
+  page_bytes: Span,
+  like: Set<Int>,
+) -> Bool {
+  plans.size == @drafts.size and every at, draft in @drafts {
+    is_plan_of(plans[at], draft, @in_memory, counted_bytes, page_bytes, like)
+  }
 }
 
-spec fn is_plan_of(plan: Plan, draft: Draft, counted_bytes: Int, like: Set<Int>) -> Bool {
+spec fn is_plan_of(
+  plan: Plan,
+  draft: Draft,
+  in_memory: InMemory,
+  counted_bytes: Int,
+  page_bytes: Span,
+  like: Set<Int>,
+) -> Bool {
   plan.page_limit == draft.page_limit
     and if like.is_empty() {
       is_for_the_costliest(plan, draft.workers)
@@ -260,7 +282,9 @@ spec fn is_plan_of(plan: Plan, draft: Draft, counted_bytes: Int, like: Set<Int>)
       is_for_the_average(plan, draft.workers.filter(worker => like.has(worker.id)))
     }
     and plan.growth_bytes
-      == draft.workers.sum(each => each.table_bytes) - counted_bytes + draft.caches.bytes_missing()
+      == draft.workers.sum(each => each.table_bytes)
+        - counted_bytes
+        + draft.caches.bytes_missing(in_memory, page_bytes)
 }
 
 spec fn is_for_the_costliest(plan: Plan, workers: [Worker]) -> Bool {

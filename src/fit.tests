@@ -21,9 +21,11 @@ fn private(blocks: Size, private_dirty_bytes: Size) -> Memory {
 }
 
 fn full_cache() -> Memory {
-  var cache = Region { ..region(:shared, 0, gib), proportional_bytes: gib }
+  var cache = region(:shared, 0, gib)
   cache.source.name = "/dev/shm/cache"
-  memory_of([cache], [pages(0, gib)])
+  var memory = memory_of([cache], [pages(0, gib)])
+  memory.add_file_pages(pages(0, gib))
+  memory
 }
 
 fn worker_of(plan: Plan) -> (Int?, Int, Int) {

@@ -96,6 +96,10 @@ pub spec fn is_inside(run: Run, region: Region) -> Bool {
   region.start <= run.start and run.end <= region.end
 }
 
+pub spec fn Memory.has_file_page(self, region: Size, number: Int) -> Bool {
+  @file_pages.get(region) is some(pages) and pages.has(number)
+}
+
 pub fn Memory.new(page_bytes: Span, block_bytes: Span) -> Memory {
   claim result.page_bytes == page_bytes and result.block_bytes == block_bytes
   claim result.regions.is_empty() and result.found.is_empty()

@@ -10,6 +10,11 @@ pub type PageSet { words: Map<Size, u64> = Map() }
 
 pub fn PageSet.new() -> PageSet { PageSet {} }
 
+pub spec fn PageSet.has(self, number: Int) -> Bool {
+  0 <= number < word_bits * (1 << 56)
+    and has_bit(@words.get(number / word_bits) else 0, number % word_bits)
+}
+
 // Adds the pages from `first` up to `end`.
 pub fn PageSet.add(edit self, first: Size, end: Size) {
   var from = first

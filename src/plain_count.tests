@@ -221,7 +221,8 @@ fn tables(
 ) -> Map<(Int, Int), Set<Int>> {
   var users = Map<(Int, Int), Set<Int>>()
   for at, region in process.regions {
-    var addresses = process.present.map(pages => Int(pages.start))
+    // No range of pages is long enough to need a table that neither of its ends does.
+    var addresses = process.present.flat_map(pages => [Int(pages.start), pages.end - 1])
     addresses.retain(address => region.start <= address < region.end)
     if is_all_touched and region.source.kind == :shared and region.is_accessible {
       addresses.extend(readable_bytes(region))

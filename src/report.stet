@@ -117,13 +117,7 @@ pub fn Report.add(edit self, snapshot: Snapshot) {
   // Every plan takes the process in.
   claim (@planner is none) == (old @planner is none)
   claim if @planner is some(now) and old @planner is some(was) {
-    now.has_gained(
-      was,
-      snapshot.id,
-      memory.regions,
-      what_if.with_shared_memory_touched(memory),
-      @geometry,
-    )
+    now.has_gained(was, snapshot.id, memory, what_if.with_shared_memory_touched(memory), @geometry)
   }
 
   // The process gets one row, with its own figures and its mark.
@@ -178,6 +172,7 @@ pub fn Report.fit(self, room: Room, like: Set<Int>) -> Fit? {
       and planner.has_plans(
         found.plans,
         @processes.sum(process => process.balance.counted_bytes),
+        @geometry.page_bytes,
         like,
       )
       and every plan in found.plans { fit.fills(plan, room, @geometry.page_bytes) }
