@@ -47,6 +47,13 @@ pub fn InMemory.add(edit self, memory: Memory) {
   claim @has_gained(old self, memory)
 
   for at, region in memory.regions {
+    invariant every id: FileId {
+      every number: Int {
+        @has(id, number)
+          == ((old self).has(id, number) or any done in 0..at { gives(memory, done, id, number) })
+      }
+    }
+
     if region.is_accessible and memory.file_pages.get(at) is some(pages) {
       @by_id.get_or_insert(region.source.file_id(), PageSet()).add_all(pages)
     }
@@ -139,13 +146,17 @@ pub spec fn InMemory.has_gained(self, before: InMemory, memory: Memory) -> Bool 
   every id: FileId {
     every number: Int {
       @has(id, number)
-        == (before.has(id, number) or any at, region in memory.regions {
-          region.is_accessible
-            and region.source.file_id() == id
-            and memory.has_file_page(at, number)
-        })
+        == (before.has(id, number)
+          or any at in 0..memory.regions.size { gives(memory, at, id, number) })
     }
   }
+}
+
+spec fn gives(memory: Memory, at: Size, id: FileId, number: Int) -> Bool {
+  memory.regions.get(at) is some(region)
+    and region.is_accessible
+    and region.source.file_id() == id
+    and memory.has_file_page(at, number)
 }
 
 spec fn maps(region: Region, id: FileId, geometry: Geometry) -> Bool {

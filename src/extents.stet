@@ -47,6 +47,46 @@ pub fn bytes_covered(extents: [Extent]) -> Int {
   total
 }
 
+// Tells whether some extents cover each of many offsets, which have to come in order.
+pub type Sweep {
+  in_order: List<Extent>,
+  pub readonly offset: i128 = 0,  // the last one that was asked about
+  next: Size = 0,                 // the extents before this one start at or before that offset
+  reached: i128 = 0,              // where the last of them to end does
+}
+  claim every later in 0..@in_order.size {
+    every earlier in 0..later { @in_order[earlier].start <= @in_order[later].start }
+  }
+  claim @next <= @in_order.size and @offset >= 0
+  claim every at in 0..@next {
+    @in_order[at].start <= @offset and @in_order[at].end <= @reached
+  }
+  claim @reached == 0 or any at in 0..@next { @in_order[at].end == @reached }
+
+pub fn Sweep.new(extents: [Extent]) -> Sweep {
+  claim result.is_over(extents) and result.offset == 0
+
+  Sweep { in_order: extents.sorted_by(extent => extent.start) }
+}
+
+pub fn Sweep.covers(edit self, offset: i128) -> Bool {
+  require offset >= @offset
+  claim result == is_covered(@in_order, offset)
+  claim @in_order == old @in_order and @offset == offset
+
+  @offset = offset
+  while @in_order.get(@next) is some(extent) and extent.start <= offset {
+    @reached = max(@reached, extent.end)
+    @next += 1
+  }
+
+  offset < @reached
+}
+
+pub spec fn Sweep.is_over(self, extents: [Extent]) -> Bool {
+  every offset: Int { is_covered(@in_order, offset) == is_covered(extents, offset) }
+}
+
 // Whether it's the fewest whole pages that hold the bytes from `start` up to `end`.
 pub spec fn is_rounded_out(extent: Extent, start: Int, end: Int, page_bytes: Span) -> Bool {
   extent.page_bytes == page_bytes

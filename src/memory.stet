@@ -144,6 +144,20 @@ pub fn Memory.add_file_pages(edit self, pages: Pages) {
     and region.start <= pages.start
     and pages.end <= region.end
 
+  // The region gains just those pages, numbered by their offsets, and nothing else changes.
+  spec last = (old @regions).size - 1
+  spec mapped = (old @regions)[last]
+  spec first_page = (mapped.offset + pages.start - mapped.start) / old @page_bytes
+  spec end_page = first_page + (pages.end - pages.start) / old @page_bytes
+  claim identical(self, Memory { ..old self, file_pages: @file_pages })
+  claim every position: Size {
+    every number: Int {
+      @has_file_page(position, number)
+        == ((old self).has_file_page(position, number)
+          or (position == last and first_page <= number < end_page))
+    }
+  }
+
   at = @regions.size - 1
   first = Size((i128(@regions[at].offset) + pages.start - @regions[at].start) / @page_bytes)
   count = (pages.end - pages.start) / @page_bytes

@@ -1,61 +1,168 @@
 // Some of a file's pages, by their numbers in it. Each takes a bit, so that a hundred million
 // scattered pages take little room, and so do a few that are terabytes apart.
-import ./extents { Extent, bytes_covered }
+import ./extents { Extent, Sweep, bytes_covered, is_covered, offset_limit }
 import ./geometry { Span }
-
-const word_bits = 64
+import ./tally
 
 // Bit b of word w stands for page w * 64 + b.
-pub type PageSet { words: Map<Size, u64> = Map() }
-
-pub fn PageSet.new() -> PageSet { PageSet {} }
+pub type PageSet { words: Map<Int, u64> = Map() }
+  claim every at, _ in @words { at >= 0 }
 
 pub spec fn PageSet.has(self, number: Int) -> Bool {
-  0 <= number < word_bits * (1 << 56)
-    and has_bit(@words.get(number / word_bits) else 0, number % word_bits)
+  number >= 0
+    and number / 64 <= Int.max_value()
+    and @words.get(number / 64) is some(word)
+    and has_bit(word, number % 64)
+}
+
+fn has_bit(word: u64, bit: Int) -> Bool { ((word >> bit) & 1) == 1 }
+
+pub fn PageSet.new() -> PageSet {
+  claim every number: Int { not result.has(number) }
+
+  PageSet {}
 }
 
 // Adds the pages from `first` up to `end`.
 pub fn PageSet.add(edit self, first: Size, end: Size) {
+  claim every number: Int {
+    @has(number) == ((old self).has(number) or first <= number < end)
+  }
+
   var from = first
   while from < end {
-    bit = from % word_bits
-    count = min(end - from, word_bits - bit)
-    @add_word(from / word_bits, u64.max_value() >> (word_bits - count) << bit)
+    invariant first <= from and (from == first or from <= end)
+    invariant every number: Int {
+      @has(number) == ((old self).has(number) or first <= number < from)
+    }
+
+    count = min(end - from, 64 - from % 64)
+    @add_word(from / 64, bits(from % 64, count))
     from += count
   }
 }
 
-pub fn PageSet.add_all(edit self, other: PageSet) {
-  for at, word in other.words { @add_word(at, word) }
+fn bits(first: Int, count: Int) -> u64 {
+  require first >= 0, count >= 1, count <= 64 - first
+  claim every bit in 0..64 { has_bit(result, bit) == (first <= bit < first + count) }
+
+  u64.max_value() >> (64 - count) << first
 }
 
-fn PageSet.add_word(edit self, at: Size, word: u64) { @words.get_or_insert(at, 0) |= word }
+pub fn PageSet.add_all(edit self, other: PageSet) {
+  claim every number: Int {
+    @has(number) == ((old self).has(number) or other.has(number))
+  }
+
+  for at, word in other.words {
+    invariant every number: Int {
+      @has(number) == ((old self).has(number) or (other.has(number) and not _rest.has(number / 64)))
+    }
+
+    @add_word(at, word)
+  }
+}
+
+fn PageSet.add_word(edit self, at: Int, word: u64) {
+  require at >= 0
+  claim every number: Int {
+    @has(number)
+      == ((old self).has(number)
+        or (number >= 0 and number / 64 == at and has_bit(word, number % 64)))
+  }
+
+  @words.get_or_insert(at, 0) |= word
+}
 
 // How many bytes of the extents are in none of these pages.
 pub fn PageSet.bytes_missing_from(self, extents: [Extent], page_bytes: Span) -> Int {
   require extents.all(extent => extent.start % page_bytes == 0 and extent.end % page_bytes == 0)
+  claim result == @count_missing(extents, page_bytes, offset_limit)
 
-  in_order = extents.sorted_by(extent => extent.start)
+  var missing = bytes_covered(extents), sweep = Sweep(extents)
+  in_order = @words.keys().sorted()
+  for done, at in in_order {
+    invariant sweep.is_over(extents)
+    invariant sweep.offset <= end_of(in_order[..done]) * page_bytes
+    invariant missing == @count_missing(extents, page_bytes, end_of(in_order[..done]))
 
-  // The extents before `next` start at or before the page, and the last of them to end does so at
-  // `reached`.
-  var missing = bytes_covered(extents), next = 0, reached: i128 = 0
-  for at in @words.keys().sorted() {
+    prove every later in 0..in_order.size {
+      in_order[later] >= at or (done > 0 and in_order[later] <= in_order[done - 1])
+    }
+
+    prove end_of(in_order[..done]) <= at * 64
+    prove every number in end_of(in_order[..done])..at * 64 { not @has(number) }
+    proof pass_gap(self, extents, page_bytes, end_of(in_order[..done]), at * 64)
     word = @words[at]
-    for bit in 0..word_bits {
-      if not has_bit(word, bit) { continue }
-      offset = i128(at * word_bits + bit) * page_bytes
-      while in_order.get(next) is some(extent) and extent.start <= offset {
-        reached = max(reached, extent.end)
-        next += 1
-      }
+    for bit in 0..64 {
+      invariant sweep.is_over(extents)
+      invariant sweep.offset <= (at * 64 + bit) * page_bytes
+      invariant missing == @count_missing(extents, page_bytes, at * 64 + bit)
 
-      if offset < reached { missing -= page_bytes }
+      number = at * 64 + bit
+      proof pass_page(self, extents, page_bytes, number)
+      prove @has(number) == has_bit(word, bit)
+      is_found = has_bit(word, bit) and sweep.covers(i128(number) * page_bytes)
+      prove is_found == (@has(number) and is_covered(extents, number * page_bytes))
+      if is_found { missing -= page_bytes }
     }
   }
 
+  prove every number: Int {
+    if @has(number) { number < end_of(in_order) }
+  }
+
+  proof pass_gap(self, extents, page_bytes, end_of(in_order), offset_limit)
   missing
 }
 
-fn has_bit(word: u64, bit: Int) -> Bool { ((word >> bit) & 1) == 1 }
+// The bytes of the extents, apart from those in the set's pages before page `end`.
+pub spec fn PageSet.count_missing(self, extents: [Extent], page_bytes: Span, end: Int) -> Int {
+  range_list(0, offset_limit).count(offset => @lacks(extents, page_bytes, end, offset))
+}
+
+spec fn PageSet.lacks(self, extents: [Extent], page_bytes: Span, end: Int, offset: Int) -> Bool {
+  is_covered(extents, offset) and not (offset / page_bytes < end and @has(offset / page_bytes))
+}
+
+// The page after the last of these words.
+spec fn end_of(words: [Int]) -> Int {
+  if words.last() is some(last) { (last + 1) * 64 } else { 0 }
+}
+
+proof fn pass_gap(pages: PageSet, extents: [Extent], page_bytes: Span, from: Int, to: Int) {
+  require every number in from..to { not pages.has(number) }
+  require from <= to or to == offset_limit
+  claim pages.count_missing(extents, page_bytes, from)
+    == pages.count_missing(extents, page_bytes, to)
+}
+
+proof fn pass_page(pages: PageSet, extents: [Extent], page_bytes: Span, number: Int) {
+  require number >= 0
+  require every extent in extents {
+    extent.start % page_bytes == 0 and extent.end % page_bytes == 0
+  }
+
+  spec start = number * page_bytes
+  spec found = if pages.has(number) and is_covered(extents, start) { page_bytes } else { 0 }
+  claim pages.count_missing(extents, page_bytes, number + 1)
+    == pages.count_missing(extents, page_bytes, number) - found
+
+  prove every offset in 0..offset_limit {
+    (offset / page_bytes == number) == (start <= offset < start + page_bytes)
+  }
+
+  prove every extent in extents {
+    (extent.start <= start or extent.start >= start + page_bytes)
+      and (extent.end <= start or extent.end >= start + page_bytes)
+  }
+
+  tally.count_changes(
+    offset_limit,
+    offset => pages.lacks(extents, page_bytes, number + 1, offset),
+    offset => pages.lacks(extents, page_bytes, number, offset),
+    start,
+    start + found,
+    -1,
+  )
+}
