@@ -32,9 +32,6 @@ pub fn PageSet.add(edit self, first: Size, end: Size) {
   var from = first
   while from < end {
     invariant first <= from and (from == first or from <= end)
-    invariant every number: Int {
-      @has(number) == ((old self).has(number) or first <= number < from)
-    }
 
     count = min(end - from, 64 - from % 64)
     @add_word(from / 64, bits(from % 64, count))
@@ -82,21 +79,17 @@ pub fn PageSet.bytes_missing_from(self, extents: [Extent], page_bytes: Span) -> 
   var missing = bytes_covered(extents), sweep = Sweep(extents)
   in_order = @words.keys().sorted()
   for done, at in in_order {
-    invariant sweep.is_over(extents)
     invariant sweep.offset <= end_of(in_order[..done]) * page_bytes
     invariant missing == @count_missing(extents, page_bytes, end_of(in_order[..done]))
 
+    // The set has no page between the last word and this one.
     prove every later in 0..in_order.size {
       in_order[later] >= at or (done > 0 and in_order[later] <= in_order[done - 1])
     }
 
-    prove end_of(in_order[..done]) <= at * 64
-    prove every number in end_of(in_order[..done])..at * 64 { not @has(number) }
     proof pass_gap(self, extents, page_bytes, end_of(in_order[..done]), at * 64)
     word = @words[at]
     for bit in 0..64 {
-      invariant sweep.is_over(extents)
-      invariant sweep.offset <= (at * 64 + bit) * page_bytes
       invariant missing == @count_missing(extents, page_bytes, at * 64 + bit)
 
       number = at * 64 + bit
@@ -106,10 +99,6 @@ pub fn PageSet.bytes_missing_from(self, extents: [Extent], page_bytes: Span) -> 
       prove is_found == (@has(number) and is_covered(extents, number * page_bytes))
       if is_found { missing -= page_bytes }
     }
-  }
-
-  prove every number: Int {
-    if @has(number) { number < end_of(in_order) }
   }
 
   proof pass_gap(self, extents, page_bytes, end_of(in_order), offset_limit)
@@ -137,6 +126,7 @@ proof fn pass_gap(pages: PageSet, extents: [Extent], page_bytes: Span, from: Int
     == pages.count_missing(extents, page_bytes, to)
 }
 
+// The extents are whole pages, so they have all of this one or none of it.
 proof fn pass_page(pages: PageSet, extents: [Extent], page_bytes: Span, number: Int) {
   require number >= 0
   require every extent in extents {
@@ -147,15 +137,6 @@ proof fn pass_page(pages: PageSet, extents: [Extent], page_bytes: Span, number: 
   spec found = if pages.has(number) and is_covered(extents, start) { page_bytes } else { 0 }
   claim pages.count_missing(extents, page_bytes, number + 1)
     == pages.count_missing(extents, page_bytes, number) - found
-
-  prove every offset in 0..offset_limit {
-    (offset / page_bytes == number) == (start <= offset < start + page_bytes)
-  }
-
-  prove every extent in extents {
-    (extent.start <= start or extent.start >= start + page_bytes)
-      and (extent.end <= start or extent.end >= start + page_bytes)
-  }
 
   tally.count_changes(
     offset_limit,

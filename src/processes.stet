@@ -82,6 +82,8 @@ pub fn snapshot(id: Int, geometry: Geometry, has_plans: Bool = true) -> Snapshot
 
   // While the kernel starts another program, it moves the stack, which is then the only region.
   if memory.runs.is_empty() { fail Unreadable.gone }
+
+  // A run is only there if some pages were found in its first block.
   prove blocks.touches(
     memory.runs[0],
     memory.block_bytes,
