@@ -5,10 +5,10 @@ pub type Refusal = denied | gone | unsupported | other(Text)
 
 pub data FileFacts { is_regular: Bool, size: u64, major: u32, minor: u32, inode: u64 }
 
-// The flags of a range are the kernel's own.
+// A range's flags have the kernel's values.
 pub const huge_flag: u64 = 1 << 6
 
-// the file's own pages, in memory, and not private copies of them
+// This one says that they're a file's own pages, in memory, and not private copies of them.
 pub const file_flag: u64 = 1 << 2
 
 pub port Kernel {

@@ -15,7 +15,9 @@ pub spec fn PageSet.has(self, number: Int) -> Bool {
     and has_bit(word, number % 64)
 }
 
-fn has_bit(word: u64, bit: Int) -> Bool { ((word >> bit) & 1) == 1 }
+type Bit = Int where 0 <= it < 64
+
+fn has_bit(word: u64, bit: Bit) -> Bool { ((word >> bit) & 1) == 1 }
 
 pub fn PageSet.new() -> PageSet {
   claim every number: Int { not result.has(number) }
