@@ -17,6 +17,7 @@ pub data FakeProcess {
   refusal: Refusal? = none,
   scan_refusal: Refusal? = none,
   is_live: Bool = true,
+  marks_huge_pages: Bool = false,  // whether entries say whose they are, as older kernels' may not
 }
 
 // It has one page, which is the least that a running process can have.
@@ -151,8 +152,7 @@ pub FakeKernel is Kernel {
     if not process.is_live { return [] }
     var entries = List.filled(count, u64(0))
     for pages in process.present {
-      // Older kernels don't say whose a huge page is.
-      is_file = process.is_of_a_file(pages) and not pages.is_huge
+      is_file = process.is_of_a_file(pages) and (process.marks_huge_pages or not pages.is_huge)
       for number in max(pages.start / page, first_page)..min(pages.end / page, first_page + count) {
         // A page that the kernel is moving looks swapped, though it's in memory.
         is_swapped = process.swapped.has(pages) or (number % 3 == 0 and not pages.is_huge)

@@ -527,6 +527,36 @@ test "a cache needs just the pages that no measured process has in memory" (
   })
 }
 
+test "on an older kernel, copies beside a cache's huge pages are never taken for its own"
+    with scenarios {
+  (marks_huge_pages, needed) = each((true, 4 * mib), (false, 8 * mib))
+  cache = Source { kind: :shared, name: "/dev/shm/cache", inode: "5" }
+  shared = Region { ..region(:shared, gib, 8 * mib), source: cache, file_size: :bytes(8 * mib) }
+  private = Region {
+    ..region(:file, 2 * gib, 8 * mib),
+    source: Source { ..cache, kind: :file },
+    resident_bytes: 6 * mib,
+    file_huge_bytes: 4 * mib,
+    anonymous_bytes: 2 * mib,
+  }
+
+  copies = pages(private.start + 4 * mib, 2 * mib)
+  process = FakeProcess {
+    id: 10,
+    regions: [shared, private],
+    present: [pages(private.start, 4 * mib, is_huge: true), copies],
+    copies: [copies],
+    scan_refusal: :unsupported,
+    marks_huge_pages,
+  }
+
+  with_processes([process], () => {
+    // The shared mapping's tables are still to come too. Larger pages need fewer of them.
+    expect column(run_command("10 --fit --json"), "growth_bytes")
+      == [needed + 5 * page, needed + page, needed + page]
+  })
+}
+
 type Position = Int where 0 <= it <= 3
 type Positions = List<Position> where 1 <= it.size <= 5
 
@@ -687,6 +717,22 @@ test "a room that's too large, or isn't a size, is refused before any process is
       exit_code: 2,
       stderr: "pagetables: --room has to be a whole number, perhaps followed by K, M, G or T, and less than 2^63 bytes\n",
     }
+  })
+}
+
+test "the options are checked before any process is read" with scenarios {
+  (arguments, exit_code, mention) = each(
+    ("4194305 --entries 512", 2, "levels"),
+    ("4194305 --entries 512,500,512,512", 2, "power"),
+    ("4194305 --entries 2,2", 2, "small"),
+    ("4194305 --entry-size 12", 2, "--entry-size"),
+    ("4194305 --more-workers -1", 2, "--more-workers"),
+    ("0", 2, "PID"),
+    ("4194305 --entries 512,512,512,512,512 --top 0 --more-workers 0 --room 0", 1, "4194305"),
+  )
+  with_processes([], () => {
+    result = run_command(arguments)
+    expect result.exit_code == exit_code and result.stdout == "" and result.stderr.contains(mention)
   })
 }
 
