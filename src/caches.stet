@@ -1,8 +1,9 @@
 // Adds up the caches' memory. Unlike their tables, it's needed once, however many regions map it.
 import ./extents { Extent, bytes_covered }
 import ./geometry { Geometry, Span }
-import ./memory { FileId, Memory, Region }
+import ./memory { Memory, Region }
 import ./page_set { PageSet }
+import ./sources { FileId }
 import ./what_if
 
 // Each cache's full size, in one plan.
@@ -21,7 +22,7 @@ pub fn Caches.add(edit self, regions: [Region], sizes: [Span?], geometry: Geomet
   claim @has_gained(old self, regions, sizes, geometry)
 
   for at, region in regions {
-    if what_if.is_cache(region, geometry) { @add_region(region, sizes[at] else region.page_bytes) }
+    if region.is_cache(geometry) { @add_region(region, sizes[at] else region.page_bytes) }
   }
 }
 
@@ -160,7 +161,7 @@ spec fn gives(memory: Memory, at: Size, id: FileId, number: Int) -> Bool {
 }
 
 spec fn maps(region: Region, id: FileId, geometry: Geometry) -> Bool {
-  what_if.is_cache(region, geometry) and region.source.file_id() == id
+  region.is_cache(geometry) and region.source.file_id() == id
 }
 
 spec fn is_filled_by(extent: Extent, region: Region, page_bytes: Span) -> Bool {

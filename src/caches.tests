@@ -1,5 +1,5 @@
-import ./memory { Source }
 import ./samples { gib, memory_of, mib, page, pages, region, x86 }
+import ./sources { Source }
 
 const file = Source { kind: :shared, name: "/dev/shm/cache", device: "00:1a", inode: "5" }
 

@@ -1,5 +1,6 @@
 import ./memory { Pages, Region }
 import ./samples { gib, memory_of, mib, page, pages, region, x86 }
+import ./sources { Kind }
 
 fn cost(regions: [Region], present: [Pages]) -> Cost {
   cost_of(memory_of(regions, present).runs, regions.size, x86())
@@ -40,7 +41,7 @@ test "transparent huge pages save tables for files and shared memory, but not pr
 }
 
 test "reserved huge pages need only the levels above them" {
-  kind = each(memory.Kind.all)
+  kind = each(Kind.all)
   all_of_it = [pages(0, 2 * gib, is_huge: each(false, true))]
   expect required(region(kind, 0, 2 * gib, page_bytes: 2 * mib), all_of_it) == [0, 2, 1]
   expect required(region(kind, 0, 2 * gib, page_bytes: gib), all_of_it) == [0, 0, 1]

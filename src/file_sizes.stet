@@ -1,6 +1,7 @@
 // Learns how long the files are that a process shares, without opening them.
 import ./kernel { FileFacts, Kernel }
-import ./memory { FileSize, Region, Source }
+import ./memory { FileSize, Region }
+import ./sources { Source }
 
 pub fn size_of(id: Int, region: Region) -> FileSize {
   // A size is always that of a regular file with the mapped one's inode.
@@ -12,13 +13,13 @@ pub fn size_of(id: Int, region: Region) -> FileSize {
   }
 
   // What may be a file is only taken to have no end if the kernel said that it's something else.
-  claim if result is :endless and region.is_usable_shared() and may_be_file(region.source) {
+  claim if result is :endless and region.is_usable_shared() and region.source.may_be_file() {
     last Kernel.stat returned some(file)
       and not file.is_regular
       and has_inode_of(file, region.source)
   }
 
-  if not region.is_usable_shared() or not may_be_file(region.source) { return :endless }
+  if not region.is_usable_shared() or not region.source.may_be_file() { return :endless }
   file = by_link(id, region) else by_name(id, region.source) else return :unknown
   if file.is_regular { :bytes(file.size) } else { :endless }
 }
@@ -49,15 +50,3 @@ fn is_on_device_of(file: FileFacts, source: Source) -> Bool {
 }
 
 fn has_inode_of(file: FileFacts, source: Source) -> Bool { source.inode == "{file.inode}" }
-
-// The kernel keeps anonymous and System V memory in files of its own, which only their names tell
-// from others. A name such as [anon_shmem:cache] doesn't, since a memfd can be given one too.
-fn may_be_file(source: Source) -> Bool {
-  if not source.device.starts_with("00:") { return true }
-  if source.name == "/dev/zero (deleted)" or source.name == "/anon_hugepage (deleted)" {
-    return false
-  }
-
-  not source.is_system_v()
-    and (source.name.starts_with("/") or source.name.starts_with("[anon_shmem:"))
-}

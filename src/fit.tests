@@ -1,6 +1,6 @@
 import ./cost
-import ./memory { Kind }
 import ./samples { gib, memory_of, mib, page, pages, region, x86 }
+import ./sources { Kind }
 
 fn plans_for(processes: [(Int, Memory)], room: Room, like: [Int] = []) -> List<Plan> {
   var planner = Planner(x86()), counted_bytes = 0

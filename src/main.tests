@@ -4,9 +4,10 @@ import system
 import server/scenarios { CommandResult, main_host, run_command, write_file }
 import ./fake_linux { FakeKernel, FakeProcess, idle }
 import ./kernel { Kernel }
-import ./memory { FileSize, Pages, Region, Source }
+import ./memory { FileSize, Pages, Region }
 import ./plain_count
 import ./samples { gib, mib, page, pages, region }
+import ./sources { Source }
 
 with Kernel = FakeKernel.new()
 

@@ -1,35 +1,9 @@
 // A process's regions, and which of their pages are present.
 import ./blocks
-import ./geometry { Address, Span }
+import ./geometry { Address, Geometry, Span }
 import ./page_set { PageSet }
+import ./sources { Source }
 import ./tally { Run }
-
-pub table Kind | label: Str {
-  shared       | "shared"  // what one process writes there, the others see
-  anonymous    | "private"
-  file         | "file"  // a private mapping of a file, such as a library
-}
-
-// What a region maps, by the name that it has there.
-pub data Source { kind: Kind, name: Text, device: Text = "00:00", inode: Text = "0" }
-
-// A segment from shmget is named by its key.
-pub fn Source.is_system_v(self) -> Bool {
-  @name.strip_prefix("/SYSV")?.strip_suffix(" (deleted)")?.parse_digits(16) is not none
-}
-
-// Tells one file, or one piece of shared memory, from another, in every process. The name is left
-// out, since there can be several, as with a hard link. But System V memory shows its id as its
-// inode, which a memfd or anonymous memory on the same device may have too.
-pub data FileId { device: Text, inode: Text, system_v_name: Text? }
-
-pub fn Source.file_id(self) -> FileId {
-  FileId {
-    device: @device,
-    inode: @inode,
-    system_v_name: if @is_system_v() { @name } else { none },
-  }
-}
 
 // How long the file is that a shared region maps. Anonymous shared memory, System V memory and
 // devices have no end to stop at, and nobody asks about a region that isn't shared and usable.
@@ -56,6 +30,21 @@ pub fn Region.size(self) -> Span { @end - @start }
 
 // These are the regions that "all touched" fills.
 pub fn Region.is_usable_shared(self) -> Bool { @source.kind == :shared and @is_accessible }
+
+// A cache is accessible shared memory that isn't in reserved huge pages already.
+pub fn Region.is_cache(self, geometry: Geometry) -> Bool {
+  // Only shared memory is a cache, so none of one is counted as a worker's own.
+  claim if result {
+    @source.kind == :shared and @is_accessible and @page_bytes <= geometry.page_bytes
+  }
+
+  @is_usable_shared() and @source.is_shared_memory() and @page_bytes <= geometry.page_bytes
+}
+
+// Whether its file could be some region's cache, though this one is private or has another name.
+pub fn Region.may_map_a_cache(self, geometry: Geometry) -> Bool {
+  @source.may_be_shared_memory() and @page_bytes <= geometry.page_bytes
+}
 
 // Adjacent pages that all have entries, whether they're in memory or swapped out.
 pub data Pages { start: Address, end: Address, is_huge: Bool = false } where start < end

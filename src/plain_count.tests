@@ -3,8 +3,9 @@
 import json { Json }
 import ./fake_linux { FakeProcess }
 import ./kernel
-import ./memory { FileSize, Pages, Region, Source }
+import ./memory { FileSize, Pages, Region }
 import ./samples { gib, mib, page }
+import ./sources { Source }
 
 table Backing | source: Source                                         | page_bytes: Int {
   cache       | Source { kind: :shared, name: "/dev/shm/cache", inode: "1" } | page

@@ -2,7 +2,6 @@
 import ./geometry { Address, Geometry, Span }
 import ./kernel { Kernel, Pagemap, Refusal }
 import ./memory { Memory, Pages, Region }
-import ./what_if
 
 const ranges_per_scan = 512
 const entries_per_read = 16_384
@@ -30,7 +29,7 @@ pub fn read_memory(
   var memory = Memory(geometry.page_bytes, geometry.block_bytes())
   for region in regions {
     memory.add_region(region)
-    finds_files = has_plans and what_if.may_map_a_cache(region, geometry)
+    finds_files = has_plans and region.may_map_a_cache(geometry)
     scan(pagemap, region, finds_files, edit memory) catch Refusal.unsupported {
       read_entries(pagemap, region, geometry.page_bytes, finds_files, edit memory)
     }

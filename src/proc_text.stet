@@ -1,6 +1,7 @@
 // Reads the text files of /proc.
 import ./geometry { Address, Span }
-import ./memory { Kind, Region, Source }
+import ./memory { Region }
+import ./sources { Source }
 
 pub data Malformed { file: Text }
 
@@ -95,13 +96,7 @@ fn parse_heading(line: [u8], page_bytes: Span) -> Region {
 
   name_at = range.size + access.size + offset.size + device.size + inode.size + 4
   name = line[name_at..].trim_start().utf8_lossy()
-  source = Source {
-    kind: kind_of(access, device, name),
-    name: if name.is_empty() { "[anonymous]" } else { name },
-    device: device.utf8_lossy(),
-    inode: inode.utf8_lossy(),
-  }
-
+  source = Source(access.ends_with("s"), name, device.utf8_lossy(), inode.utf8_lossy())
   Region {
     start,
     end,
@@ -109,16 +104,6 @@ fn parse_heading(line: [u8], page_bytes: Span) -> Region {
     offset: offset.parse_digits_u64(16) else fail malformed,
     page_bytes,
     is_accessible: not access.starts_with("---"),
-  }
-}
-
-// The kernel turns a private mapping of /dev/zero into anonymous memory, but keeps its name.
-fn kind_of(access: [u8], device: [u8], name: Str) -> Kind {
-  if access.ends_with("s") { return :shared }
-  if device == "00:00" or name == "/dev/zero" or name == "/anon_hugepage (deleted)" {
-    :anonymous
-  } else {
-    :file
   }
 }
 

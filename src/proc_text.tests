@@ -1,3 +1,5 @@
+import ./sources { Kind }
+
 const smaps = """
     00400000-00402000 r-xp 00000000 fe:00 247278                     /opt/my db/server (deleted)
     Size:                  8 kB

@@ -3,8 +3,9 @@ import ./cost
 import ./extents
 import ./fake_linux { FakeKernel, FakeProcess, idle }
 import ./kernel { Kernel }
-import ./memory { Pages, Region, Source }
+import ./memory { Pages, Region }
 import ./samples { gib, mib, page, pages, region, x86 }
+import ./sources { Source }
 
 with Kernel = FakeKernel.new(), Fs, Disk, FileInfo, FileControl = FakeDisk.new()
 

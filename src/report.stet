@@ -2,9 +2,10 @@
 import ./cost { Balance, Cost, RegionCost }
 import ./fit { Fit, Planner, Room }
 import ./geometry { Geometry, Level }
-import ./memory { Region, Source }
+import ./memory { Region }
 import ./processes { Snapshot, Unreadable }
 import ./projection { Projection }
+import ./sources { Source }
 import ./tally { Run }
 import ./what_if
 

@@ -1,7 +1,8 @@
 // How much memory has to be reserved, for regions to move to larger pages.
 import ./extents { Extent, bytes_covered }
 import ./geometry { Span }
-import ./memory { FileId, Region }
+import ./memory { Region }
+import ./sources { FileId }
 
 pub type Reserve {
   private_bytes: Int = 0,

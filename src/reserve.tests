@@ -1,6 +1,6 @@
 import ./caches { Caches }
-import ./memory { Source }
 import ./samples { gib, mib, region, x86 }
+import ./sources { Source }
 import ./what_if
 
 table Name | text: Text {

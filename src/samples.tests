@@ -1,9 +1,10 @@
 // Made-up machines and regions, for the tests of several modules.
 import ./geometry { Address, Geometry, Paging, Span }
-import ./memory { Kind, Memory, Pages, Region, Source }
+import ./memory { Memory, Pages, Region }
 import ./proc_text { MachineMemory }
 import ./processes { Snapshot }
 import ./report { Report }
+import ./sources { Kind, Source }
 
 pub const page = 4096
 pub const mib = 1 << 20

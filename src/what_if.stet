@@ -2,7 +2,7 @@
 import ./blocks
 import ./cost
 import ./geometry { Address, Geometry, Span }
-import ./memory { Memory, Region, Source, is_inside }
+import ./memory { Memory, Region, is_inside }
 import ./tally { Run }
 
 // What a worker's pages come to in the end, once it has read all of its shared memory.
@@ -143,33 +143,15 @@ pub fn larger_pages_for_caches(regions: [Region], geometry: Geometry, limit: Spa
   claim result.size == regions.size
   claim every at, region in regions {
     result[at]
-      == if is_cache(region, geometry) { larger_pages(regions, geometry, limit)[at] } else { none }
+      == if region.is_cache(geometry) { larger_pages(regions, geometry, limit)[at] } else { none }
   }
 
   var sizes = larger_pages(regions, geometry, limit)
   for at, region in regions {
-    if not is_cache(region, geometry) { sizes[at] = none }
+    if not region.is_cache(geometry) { sizes[at] = none }
   }
 
   sizes
-}
-
-pub fn is_cache(region: Region, geometry: Geometry) -> Bool {
-  // Only shared memory is a cache, so none of one is counted as a worker's own.
-  claim if result {
-    is_usable_shared(region) and region.page_bytes <= geometry.page_bytes
-  }
-
-  region.is_usable_shared()
-    and is_shared_memory(region.source)
-    and region.page_bytes <= geometry.page_bytes
-}
-
-// Whether its file could be some region's cache, though this one is private or has another name.
-pub fn may_map_a_cache(region: Region, geometry: Geometry) -> Bool {
-  region.source.kind != :anonymous
-    and region.source.device.starts_with("00:")
-    and region.page_bytes <= geometry.page_bytes
 }
 
 // Which memory gets larger pages, as NOTES.md says. Telling shared memory by its name is only
@@ -177,7 +159,7 @@ pub fn may_map_a_cache(region: Region, geometry: Geometry) -> Bool {
 pub spec fn could_use(region: Region, size: Span, geometry: Geometry) -> Bool {
   source = region.source
   is_reserved = region.page_bytes > geometry.page_bytes
-  is_shared = source.kind == :shared and is_shared_memory(source)
+  is_shared = source.kind == :shared and source.is_shared_memory()
   is_dense = source.kind == :anonymous
     and source.name != "[heap]"
     and source.name != "[stack]"
@@ -188,31 +170,16 @@ pub spec fn could_use(region: Region, size: Span, geometry: Geometry) -> Bool {
     and any depth, level in geometry.levels { depth < 2 and level.span == size }
 }
 
-const shared_memory_names: List<Text> = [
-  "/dev/zero (deleted)",
-  "/dev/shm/",
-  "/memfd:",
-  "[anon_shmem:",
-]
-
-// Any other shared region may be a file on a disk, which can't be put in reserved huge pages. The
-// device rules out most disks, but not btrfs or NFS, whose major number is 0 too.
-fn is_shared_memory(source: Source) -> Bool {
-  if not source.device.starts_with("00:") { return false }
-  source.is_system_v() or shared_memory_names.any(prefix => source.name.starts_with(prefix))
-}
-
 fn can_move(region: Region, geometry: Geometry) -> Bool {
-  name = region.source.name
   if not region.is_accessible { return false }
   if region.page_bytes > geometry.page_bytes { return true }
   match region.source.kind {
-    :shared => is_shared_memory(region.source)
+    :shared => region.source.is_shared_memory()
     :file => false
 
     // A sparse region, such as a thread's stack, would waste far more than its tables cost.
     :anonymous =>
-      name != "[heap]" and name != "[stack]" and region.resident_bytes * 2 >= region.size()
+      not region.source.is_heap_or_stack() and region.resident_bytes * 2 >= region.size()
   }
 }
 

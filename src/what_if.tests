@@ -1,6 +1,7 @@
 import ./cost
-import ./memory { Kind, Pages }
+import ./memory { Pages }
 import ./samples { gib, memory_of, mib, page, pages, region, x86 }
+import ./sources { Kind, Source }
 
 fn named(kind: Kind, name: Str, size: Span, resident_bytes: Size = 0) -> Region {
   Region { ..region(kind, 0, size), source: Source { kind, name }, resident_bytes }
