@@ -476,11 +476,11 @@ test "a projection that's too large to work out is refused" with scenarios {
   })
 }
 
-type ProcessPlans = List<plain_count.ProcessPlan> where it.size <= 3
+type ProcessLayouts = List<plain_count.ProcessLayout> where it.size <= 3
 
-test "the report agrees with a plain list of every table" (plans: ProcessPlans, more: u8)
+test "the report agrees with a plain list of every table" (layouts: ProcessLayouts, more: u8)
     with scenarios {
-  all = [idle(9)] + List.filled_by(plans.size, at => plans[at].process(10 + at))
+  all = [idle(9)] + List.filled_by(layouts.size, at => layouts[at].process(10 + at))
   readable = all.filter(process => plain_count.is_readable(process))
   with_processes(all, () => {
     result = run_command("--name db --json --more-workers {more}")
@@ -499,10 +499,10 @@ test "the report agrees with a plain list of every table" (plans: ProcessPlans, 
 }
 
 test "the plans agree with a plain list of every table, and change nothing else" (
-  plans: ProcessPlans,
+  layouts: ProcessLayouts,
   room_mib: u16,
 ) with scenarios {
-  all = List.filled_by(plans.size, at => plans[at].process(10 + at)) + [idle(99)]
+  all = List.filled_by(layouts.size, at => layouts[at].process(10 + at)) + [idle(99)]
   readable = all.filter(process => plain_count.is_readable(process))
   ids = all.reversed().map(process => "{process.id}").join(" ")
   with_processes(all, () => {
@@ -562,11 +562,11 @@ type Position = Int where 0 <= it <= 3
 type Positions = List<Position> where 1 <= it.size <= 5
 
 test "the plans for named workers agree with the plain list, and only the worker differs" (
-  plans: [plain_count.ProcessPlan; 3],
+  layouts: [plain_count.ProcessLayout; 3],
   named: Positions,
   room_mib: u16,
 ) with scenarios {
-  all = List.filled_by(3, at => plans[at].process(10 + at)) + [idle(13)]
+  all = List.filled_by(3, at => layouts[at].process(10 + at)) + [idle(13)]
   readable = all.filter(process => plain_count.is_readable(process))
   like = named.map(at => all[at].id)
   averaged = readable.map(process => process.id).filter(id => like.has(id))

@@ -49,7 +49,7 @@ table FileLength | size: FileSize {
   hidden         | :unknown
 }
 
-data RegionPlan {
+data RegionLayout {
   gap: Gap,
   offset: Gap,
   length: Length,
@@ -64,34 +64,34 @@ data RegionPlan {
   swap_kib: u8,
 }
 
-type RegionPlans = List<RegionPlan> where it.size <= 5
-pub data ProcessPlan { regions: RegionPlans, table_kib: u16, is_denied: Bool }
+type RegionLayouts = List<RegionLayout> where it.size <= 5
+pub data ProcessLayout { regions: RegionLayouts, table_kib: u16, is_denied: Bool }
 
-pub fn ProcessPlan.process(self, id: Int) -> FakeProcess {
+pub fn ProcessLayout.process(self, id: Int) -> FakeProcess {
   var regions = List<Region>(), present = List<Pages>(), end = 0
-  for plan in @regions {
-    page_bytes = plan.backing.page_bytes
-    start = (end + plan.gap.bytes).round_up(page_bytes)
-    size = plan.length.bytes.round_up(page_bytes)
+  for layout in @regions {
+    page_bytes = layout.backing.page_bytes
+    start = (end + layout.gap.bytes).round_up(page_bytes)
+    size = layout.length.bytes.round_up(page_bytes)
     end = start + size
     is_file =
-      plan.backing.source.kind == :shared and plan.backing is not (:segment | :zeroes | :device)
+      layout.backing.source.kind == :shared and layout.backing is not (:segment | :zeroes | :device)
     regions.push(Region {
       start,
       end,
-      source: plan.backing.source,
-      offset: u64(plan.offset.bytes.round_up(page_bytes)),
+      source: layout.backing.source,
+      offset: u64(layout.offset.bytes.round_up(page_bytes)),
       page_bytes,
-      is_accessible: plan.is_accessible,
-      resident_bytes: if plan.is_resident { size } else { 0 },
-      proportional_bytes: 1024 * Int(plan.pss_kib),
-      private_dirty_bytes: 1024 * Int(plan.dirty_kib),
-      anonymous_bytes: 1024 * Int(plan.anonymous_kib),
-      proportional_swap_bytes: 1024 * Int(plan.swap_kib),
-      file_size: if is_file { plan.file_length.size } else { :endless },
+      is_accessible: layout.is_accessible,
+      resident_bytes: if layout.is_resident { size } else { 0 },
+      proportional_bytes: 1024 * Int(layout.pss_kib),
+      private_dirty_bytes: 1024 * Int(layout.dirty_kib),
+      anonymous_bytes: 1024 * Int(layout.anonymous_kib),
+      proportional_swap_bytes: 1024 * Int(layout.swap_kib),
+      file_size: if is_file { layout.file_length.size } else { :endless },
     })
 
-    for at, is_touched in plan.is_touched {
+    for at, is_touched in layout.is_touched {
       address = start + (size / page_bytes - 1) * at / 3 * page_bytes
       if is_touched and (present.last()?.end else 0) <= address {
         present.push(Pages {
