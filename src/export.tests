@@ -1,10 +1,9 @@
 import ./samples { machine, report_of, small_snapshot }
+import ./spacing { compact }
 
 fn exported(report: Report) -> json.Doc {
   json.parse(render(report, report.projection.forecasts(10), machine))
 }
-
-fn compact(text: Str) -> Text { text.words().list().join("") }
 
 test "each process says whether it changed, and has its own figures" {
   report = report_of([small_snapshot(1, 40_000), small_snapshot(2, 20_000, has_changed: true)])

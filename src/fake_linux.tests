@@ -7,7 +7,7 @@ import ./samples { page }
 pub data FakeProcess {
   id: Int,
   parent_id: Int = 1,
-  name: Text = "db",
+  name: List<u8> = "db".bytes,  // which needn't be UTF-8
   regions: List<Region> = [],
   present: List<Pages> = [],
   copies: List<Pages> = [],   // those of `present` that are private copies of a file's pages
@@ -27,6 +27,11 @@ pub fn idle(id: Int) -> FakeProcess {
   FakeProcess { id, regions: [heap], present: [samples.pages(0)] }
 }
 
+// Gives it a name as the kernel would, which keeps 15 bytes.
+pub fn FakeProcess.named(self, name: [u8]) -> FakeProcess {
+  FakeProcess { ..self, name: name.first_items(15) }
+}
+
 pub shared type FakeKernel {
   processes: List<FakeProcess> = [],
   files: Map<Text, FileFacts> = Map(),
@@ -38,15 +43,14 @@ pub fn FakeKernel.new() -> FakeKernel { FakeKernel {} }
 pub fn FakeKernel.add_file(edit self, path: Str, file: FileFacts) { @files[path] = file }
 
 // Starts the processes, and returns the files of /proc.
-pub fn FakeKernel.start(edit self, take processes: List<FakeProcess>) -> List<(Text, Text)> {
-  var files: List<(Text, Text)> = [
-    ("/proc/meminfo", "MemTotal: 8388608 kB\nMemAvailable: 1048576 kB\nPageTables: 20480 kB\n"),
-  ]
-
+pub fn FakeKernel.start(edit self, take processes: List<FakeProcess>) -> List<(Text, List<u8>)> {
+  meminfo = "MemTotal: 8388608 kB\nMemAvailable: 1048576 kB\nPageTables: 20480 kB\n"
+  var files: List<(Text, List<u8>)> = [("/proc/meminfo", meminfo.bytes)]
   for process in processes {
+    smaps = process.regions.map(region => smaps_entry(region)).join("")
     files.push(("/proc/{process.id}/status", process.status()))
-    files.push(("/proc/{process.id}/smaps", process.regions.map(r => smaps_entry(r)).join("")))
-    files.push(("/proc/{process.id}/maps", maps(process.regions)))
+    files.push(("/proc/{process.id}/smaps", smaps.into_bytes()))
+    files.push(("/proc/{process.id}/maps", maps(process.regions).into_bytes()))
     files.push(("/proc/{process.id}/task/{process.id}/status", process.status()))
     for region in process.regions {
       link = "/proc/{process.id}/map_files/{region.start.hex(1)}-{region.end.hex(1)}"
@@ -69,7 +73,7 @@ fn facts_of(region: Region) -> FileFacts? {
   }
 }
 
-pub fn FakeProcess.status(self) -> Text {
+pub fn FakeProcess.status(self) -> List<u8> {
   mapped_kib = @regions.sum(region => region.size()) / 1024
   sizes = if @table_kib is some(kib) {
     "VmSize:\t{mapped_kib} kB\nVmExe:\t{@code_kib} kB\nVmPTE:\t{kib} kB\n"
@@ -78,7 +82,7 @@ pub fn FakeProcess.status(self) -> Text {
   }
 
   escaped = @name.replace("\\", "\\\\").replace("\n", "\\n")
-  "Name:\t{escaped}\nTgid:\t{@id}\nPPid:\t{@parent_id}\n{sizes}"
+  concat(["Name:\t", escaped, "\nTgid:\t{@id}\nPPid:\t{@parent_id}\n{sizes}"])
 }
 
 fn FakeProcess.is_of_a_file(self, pages: Pages) -> Bool {

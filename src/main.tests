@@ -8,12 +8,13 @@ import ./memory { FileSize, Pages, Region }
 import ./plain_count
 import ./samples { gib, mib, page, pages, region }
 import ./sources { Source }
+import ./spacing { compact, words }
 
 with Kernel = FakeKernel.new()
 
 fn with_processes(take running: List<FakeProcess>, scene: fn()) {
   files = Kernel.start(running)
-  scenarios.run(main, autostart: false, files: files.map(file => (file.0[..], file.1.bytes)), scene)
+  scenarios.run(main, autostart: false, files: files.map(file => (file.0[..], file.1[..])), scene)
 }
 
 // A program and its heap, which share a table, and a cache of 4 GiB that's `touched` from its
@@ -46,8 +47,6 @@ fn database() -> List<FakeProcess> {
     FakeProcess { ..worker(12, 2 * gib, 4132), parent_id: 10 },
   ]
 }
-
-fn words(line: Str) -> Text { line.words().list().join(" ") }
 
 fn has_row(result: CommandResult, row: Str) -> Bool {
   result.stdout.lines().any(line => words(line) == row)
@@ -139,7 +138,7 @@ test "a process that can't be read is named, and the rest are still reported" wi
 }
 
 test "a process's name can't control the terminal" with scenarios {
-  with_processes([FakeProcess { ..worker(10, 0, 16), name: each("a\u{1b}[2J", "a\n[2J") }], () => {
+  with_processes([worker(10, 0, 16).named(each("a\u{1b}[2J", "a\n[2J"))], () => {
     expect has_row(run_command("10"), "16 16 0 3 MiB 10 a\u{fffd}[2J")
     expect has_row(run_command("10 --regions"), "Process 10 (a\u{fffd}[2J)")
   })
@@ -180,7 +179,7 @@ test "--json has the same figures, in bytes" with scenarios {
   with_processes(database(), () => {
     result = run_command("10 11 12 13 --json --regions")
     document = json.parse(result.stdout)
-    expect document.at("totals").json().words().list().join("")
+    expect compact(document.at("totals").json())
       == `{"counted_bytes":6361088,"neighbors_bytes":36864,"unexplained_bytes":8192,"kernel_bytes":6369280}`
     cache = document.at("sources").item(0)
     expect cache.at("own_bytes").int() == 6164 * 1024 and cache.at("touched_by").int() == 2
@@ -191,7 +190,7 @@ test "--json has the same figures, in bytes" with scenarios {
 }
 
 test "workers can be found by their parent or their name" with scenarios {
-  with_processes(database() + [FakeProcess { ..worker(13, 0, 16), name: "other" }], () => {
+  with_processes(database() + [worker(13, 0, 16).named("other")], () => {
     expect run_command(each("10 --children", "--name db", "10 --name db"))
       == run_command("10 11 12")
     expect run_command("--name nobody")
@@ -201,17 +200,10 @@ test "workers can be found by their parent or their name" with scenarios {
 }
 
 test "a worker is found by a name that Linux escapes" with scenarios {
-  with_processes([FakeProcess { ..worker(10, 0, 16), name: `db\main` }], () => {
+  with_processes([worker(10, 0, 16).named(`db\main`)], () => {
     result = run_command(`--name 'db\main'`)
     expect result.stderr == "" and has_row(result, `16 16 0 3 MiB 10 db\main`)
   })
-}
-
-// Gives a process a name that needn't be UTF-8. The kernel keeps 15 bytes of it.
-fn rename(id: Int, name: [u8]) {
-  status = FakeProcess { ..worker(id, 0, 16), name: "NAME" }.status()
-  escaped = name.first_items(15).replace("\\", "\\\\").replace("\n", "\\n")
-  write_file("/proc/{id}/status", status.bytes.replace("NAME", escaped))
 }
 
 fn search_for(name: [u8], options: Str = "") -> CommandResult {
@@ -223,8 +215,7 @@ test "a name isn't taken for another that's shown the same way" with scenarios {
     (copy "рабочийА".bytes, copy "рабочийя".bytes, "рабочий\u{fffd}"),
     ([0x64, 0x62, 0xfe], [0x64, 0x62, 0xff], "db\u{fffd}"),
   )
-  with_processes([worker(10, 0, 16)], () => {
-    rename(10, own)
+  with_processes([worker(10, 0, 16).named(own)], () => {
     expect has_row(search_for(own), "16 16 0 3 MiB 10 {shown}")
     missed = search_for(other)
     expect missed.exit_code == 1 and missed.stdout == ""
@@ -254,8 +245,7 @@ test "a name finds just the processes that have its first 15 bytes" (
 ) with scenarios {
   names = ends.map(end => concat(["x".repeat(start), end.map(part => name_parts[part]).join([])]))
   ids = [10, 11, 12]
-  with_processes(database(), () => {
-    for id in ids { rename(id, names[id - 10]) }
+  with_processes(ids.map(id => worker(id, 0, 16).named(names[id - 10])), () => {
     for name in names {
       found = json.parse(search_for(name, "--json").stdout).at("processes")
       expect found.items().map(process => process.at("pid").int())
@@ -273,7 +263,7 @@ test "a name that no process has is repeated whole" with scenarios {
 }
 
 test "a worker that's reaped as it's looked up doesn't bring in the whole machine" with scenarios {
-  init = FakeProcess { ..worker(1, 0, 16), name: "init", parent_id: 0 }
+  init = FakeProcess { ..worker(1, 0, 16), parent_id: 0 }.named("init")
   with_processes([init] + database(), () => {
     // Linux shows this if the process is reaped after the read of its status has begun.
     write_file("/proc/13/status", "Name:\tdb\nTgid:\t0\nPPid:\t0\n")
@@ -352,7 +342,7 @@ fn deny_status(ids: [Int]) {
 }
 
 test "a search says how many processes it was denied" with scenarios {
-  with_processes(database().map(process => FakeProcess { ..process, name: "dbwork" }), () => {
+  with_processes(database().map(process => process.named("dbwork")), () => {
     deny_status([12])
     result = run_command(each("--name dbwork", "10 --children"))
     expect result.stderr == "pagetables: 1 process was passed over, since access was denied\n"
@@ -441,26 +431,25 @@ test "the report says how many regions were filled without their file's size" wi
   )
 }
 
-// A worker's smaps, if it maps each (offset, size) of a cache.
-fn mapping(parts: [(Int, Int)]) -> Text {
-  var smaps = fake_linux.maps(idle(1).regions)
-  for at, (offset, size) in parts {
-    start = (at + 1) * 512 * gib
-    smaps.add("{start.hex(8)}-{(start + size).hex(8)} rw-s {offset.hex(8)} 00:01 5 /memfd:cache\n")
+// A process that maps each (offset, size) of a cache, and has touched none of it.
+fn with_windows(id: Int, windows: [(Int, Int)]) -> FakeProcess {
+  source = Source { kind: :shared, name: "/memfd:cache", inode: "5" }
+  var process = idle(id)
+  for at, (offset, size) in windows {
+    mapped = region(:shared, (at + 1) * 512 * gib, size)
+    process.regions.push(Region { ..mapped, source, offset: u64(offset), file_size: :unknown })
   }
 
-  smaps
+  process
 }
 
 test "a cache's pages are reserved once, however the workers map it" with scenarios {
   (first, second) = each(
-    (mapping([(0, 2 * gib)]), mapping([(2 * gib, 2 * gib)])),
-    (mapping([(0, 4 * gib), (0, 4 * gib)]), mapping([])),
-    (mapping([(0, gib + page), (gib + page, 3 * gib - page)]), mapping([])),
+    (with_windows(10, [(0, 2 * gib)]), with_windows(11, [(2 * gib, 2 * gib)])),
+    (with_windows(10, [(0, 4 * gib), (0, 4 * gib)]), idle(11)),
+    (with_windows(10, [(0, gib + page), (gib + page, 3 * gib - page)]), idle(11)),
   )
-  with_processes([idle(10), idle(11)], () => {
-    write_file("/proc/10/smaps", first)
-    write_file("/proc/11/smaps", second)
+  with_processes([first, second], () => {
     projections = json.parse(run_command("10 11 --json").stdout).at("projections")
     expect projections.items().map(row => row.at("reserve_bytes").int())
       == [0, 0, 4 * gib, 4 * gib, 4 * gib, 4 * gib]
@@ -659,7 +648,7 @@ test "--fit changes nothing else, and says if a process was left out" with scena
   )
   others: List<FakeProcess> = [
     FakeProcess { id: 12, refusal: :denied },
-    FakeProcess { id: 13, name: "ended", is_live: false },
+    FakeProcess { id: 13, is_live: false }.named("ended"),
     idle(14),
   ]
   with_processes(two_workers() + others, () => {
@@ -740,8 +729,6 @@ test "the options are checked before any process is read" with scenarios {
 fn column(result: CommandResult, key: Str) -> List<Int> {
   json.parse(result.stdout).at("fit").at("plans").items().map(plan => plan.at(key).int())
 }
-
-fn compact(text: Str) -> Text { text.words().list().join("") }
 
 test "a cache's memory is paid for once, and its tables in every worker" with scenarios {
   (chosen, is_incomplete) =

@@ -10,7 +10,7 @@ import ./sources { Source }
 with Kernel = FakeKernel.new(), Fs, Disk, FileInfo, FileControl = FakeDisk.new()
 
 fn start(take processes: List<FakeProcess>) {
-  for (path, text) in Kernel.start(processes) { Fs.files[path] = copy text.bytes }
+  for (path, contents) in Kernel.start(processes) { Fs.files[path] = contents }
 }
 
 fn worker() -> FakeProcess {
@@ -44,7 +44,7 @@ test "a process that can't be read has no snapshot" {
 
 test "a process that exits just before it's opened is gone, and not denied" {
   start([FakeProcess { ..worker(), table_kib: none, refusal: :denied }])
-  for _ in 0..each(1, 2) { Fs.read.answer_next(:ok(copy worker().status().bytes)) }
+  for _ in 0..each(1, 2) { Fs.read.answer_next(:ok(worker().status())) }
   expect snapshot(7, x86()) fails Unreadable.gone
 }
 
@@ -56,7 +56,7 @@ test "a failed scan isn't taken for an empty region" {
 test "a process whose tables changed while it was read is marked" {
   start([worker()])
   earlier = FakeProcess { ..worker(), table_kib: each(8, 16) }.status()
-  for _ in 0..2 { Fs.read.answer_next(:ok(copy earlier.bytes)) }
+  for _ in 0..2 { Fs.read.answer_next(:ok(earlier)) }
   found = snapshot(7, x86())
   expect found.has_changed and found.kernel_bytes == 12 * 1024
 }
@@ -149,7 +149,7 @@ test "a process whose regions can't be read again has no snapshot" {
 
 test "a process whose memory is gone by the last look at its status has no snapshot" {
   start([FakeProcess { ..worker(), table_kib: none }])
-  for _ in 0..2 { Fs.read.answer_next(:ok(copy worker().status().bytes)) }
+  for _ in 0..2 { Fs.read.answer_next(:ok(worker().status())) }
   expect snapshot(7, x86()) fails Unreadable.gone
 }
 
@@ -172,7 +172,7 @@ test "a search passes over a process that ends as it's listed" {
 test "a process has the name that it gave itself" (picks: List<u8>) {
   awkward: List<Text> = ["\\", "\n", "n", "\t", " ", ":", "é"]
   name = picks.map(pick => awkward[Int(pick) % awkward.size]).join("")
-  start([FakeProcess { ..worker(), name }])
+  start([FakeProcess { ..worker(), name: name.bytes }])
   expect running().found[0].name == name.bytes and snapshot(7, x86()).name == name
 }
 
@@ -184,7 +184,7 @@ test "a process whose first thread has exited is read through another" {
 }
 
 test "a process that's read through another thread keeps its own name" {
-  start([FakeProcess { id: 6, table_kib: none }, FakeProcess { ..worker(), name: "flusher" }])
+  start([FakeProcess { id: 6, table_kib: none }, worker().named("flusher")])
   Fs.files["/proc/6/task/7/status"] = []
   expect snapshot(6, x86()).name == "db"
 }

@@ -1,4 +1,5 @@
 import ./samples { machine, report_of, small_snapshot, x86 }
+import ./spacing { words }
 
 // The rows of the table of processes, for processes 1, 2 and so on, costliest first.
 fn process_rows(has_changed: [Bool], top: Size) -> List<Text> {
@@ -9,7 +10,7 @@ fn process_rows(has_changed: [Bool], top: Size) -> List<Text> {
     )
   )
   parts = render(report, report.projection.forecasts(1), machine, top)
-  parts.split_text("\n\n").list()[2].lines()[1..].map(line => line.words().list().join(" "))
+  parts.split_text("\n\n").list()[2].lines()[1..].map(line => words(line))
 }
 
 test "only a process that changed is marked" {
@@ -51,6 +52,5 @@ test "a plan can have two sizes of page, and negative growth" {
     Fit { room_bytes: 0, is_incomplete: false, like_pids: none, plans: [plan] },
     x86(),
   ).lines()
-  expect lines[3].words().list().join(" ")
-    == "up to 1 GiB 4 x 1 GiB + 32 x 2 MiB -1.5 MiB 4 KiB 0 B 4000 1,000"
+  expect words(lines[3]) == "up to 1 GiB 4 x 1 GiB + 32 x 2 MiB -1.5 MiB 4 KiB 0 B 4000 1,000"
 }
