@@ -1,55 +1,25 @@
 // These tests run the real main on a made-up machine.
 import json
-import system
-import server/scenarios { CommandResult, main_host, run_command, write_file }
+import server/scenarios { CommandResult, run_command, write_file }
+import ./end_to_end/commands {
+  column, deny_status, has_row, like_pids, plans_of, search_for, without_fit,
+}
+import ./end_to_end/workers {
+  database, two_workers, with_a_file, with_windows, worker, workers_and_a_helper,
+}
 import ./fake_linux { FakeKernel, FakeProcess, idle }
 import ./kernel { Kernel }
-import ./memory { FileSize, Pages, Region }
+import ./memory { Region }
 import ./plain_count
 import ./samples { gib, mib, page, pages, region }
 import ./sources { Source }
-import ./spacing { compact, words }
+import ./spacing { compact }
 
 with Kernel = FakeKernel.new()
 
 fn with_processes(take running: List<FakeProcess>, scene: fn()) {
   files = Kernel.start(running)
   scenarios.run(main, autostart: false, files: files.map(file => (file.0[..], file.1[..])), scene)
-}
-
-// A program and its heap, which share a table, and a cache of 4 GiB that's `touched` from its
-// start.
-fn worker(id: Int, touched: Size, table_kib: Int) -> FakeProcess {
-  cache = Source { kind: :shared, name: "/dev/shm/cache", inode: "5" }
-  var present: List<Pages> = [pages(0), pages(mib, 3 * mib)]
-  if touched > 0 { present.push(pages(512 * gib, touched)) }
-  FakeProcess {
-    id,
-    regions: [
-      region(:file, 0, mib),
-      Region {
-        ..region(:anonymous, mib, 3 * mib),
-        resident_bytes: 3 * mib,
-        proportional_bytes: 3 * mib,
-      },
-      Region { ..region(:shared, 512 * gib, 4 * gib), source: cache, resident_bytes: touched },
-    ],
-    present,
-    table_kib,
-  }
-}
-
-// The second worker has two tables that nothing explains.
-fn database() -> List<FakeProcess> {
-  [
-    worker(10, 0, 16),
-    FakeProcess { ..worker(11, gib, 2072), parent_id: 10 },
-    FakeProcess { ..worker(12, 2 * gib, 4132), parent_id: 10 },
-  ]
-}
-
-fn has_row(result: CommandResult, row: Str) -> Bool {
-  result.stdout.lines().any(line => words(line) == row)
 }
 
 test "a shared cache costs tables in each worker that has touched it" with scenarios {
@@ -206,10 +176,6 @@ test "a worker is found by a name that Linux escapes" with scenarios {
   })
 }
 
-fn search_for(name: [u8], options: Str = "") -> CommandResult {
-  run_command("--name '{system.decode_file_name(name)}' {options}")
-}
-
 test "a name isn't taken for another that's shown the same way" with scenarios {
   (own, other, shown) = each<(List<u8>, List<u8>, Text)>(
     (copy "рабочийА".bytes, copy "рабочийя".bytes, "рабочий\u{fffd}"),
@@ -337,10 +303,6 @@ test "a search doesn't pass over a process whose status can't be understood" wit
   })
 }
 
-fn deny_status(ids: [Int]) {
-  main_host().edit_disk(disk => { disk.denied = ids.map(id => "/proc/{id}/status") })
-}
-
 test "a search says how many processes it was denied" with scenarios {
   with_processes(database().map(process => process.named("dbwork")), () => {
     deny_status([12])
@@ -401,14 +363,6 @@ test "each new worker adds its own tables, and no more shared pages" (more: u16)
   })
 }
 
-// A process that maps 1 TiB of a file, and has touched none of it.
-fn with_a_file(id: Int, file_size: FileSize) -> FakeProcess {
-  source = Source { kind: :shared, name: "/data/table", inode: "5" }
-  var process = idle(id)
-  process.regions.push(Region { ..region(:shared, 1 << 44, 1024 * gib), source, file_size })
-  process
-}
-
 test "the report says how many regions were filled without their file's size" with scenarios {
   with_processes(
     [with_a_file(10, :bytes(gib)), with_a_file(11, :unknown), with_a_file(12, :unknown)],
@@ -429,18 +383,6 @@ test "the report says how many regions were filled without their file's size" wi
       expect result.stdout.lines().filter(line => line.contains("too high")).join("") == expected
     },
   )
-}
-
-// A process that maps each (offset, size) of a cache, and has touched none of it.
-fn with_windows(id: Int, windows: [(Int, Int)]) -> FakeProcess {
-  source = Source { kind: :shared, name: "/memfd:cache", inode: "5" }
-  var process = idle(id)
-  for at, (offset, size) in windows {
-    mapped = region(:shared, (at + 1) * 512 * gib, size)
-    process.regions.push(Region { ..mapped, source, offset: u64(offset), file_size: :unknown })
-  }
-
-  process
 }
 
 test "a cache's pages are reserved once, however the workers map it" with scenarios {
@@ -585,42 +527,6 @@ test "the plans for named workers agree with the plain list, and only the worker
   })
 }
 
-fn plans_of(exported: CommandResult) -> List<plain_count.Plan> {
-  json.parse(exported.stdout).at("fit").at("plans").decode<List<plain_count.Plan>>()
-}
-
-fn without_fit(exported: CommandResult) -> CommandResult {
-  before = exported.stdout.cut_text(",\n  \"fit\"").0
-  CommandResult { ..exported, stdout: "{before}\n}\n" }
-}
-
-const anonymous_cache = Source { kind: :shared, name: "/dev/zero (deleted)", inode: "6" }
-
-// Process 10 has written a quarter of 4 GiB that's shared, and 11 none. Each has 8 MiB of its own.
-fn two_workers(source: Source = anonymous_cache) -> List<FakeProcess> {
-  file_size: FileSize = if source == anonymous_cache { :endless } else { :bytes(4 * gib) }
-  shared = Region { ..region(:shared, 1 << 44, 4 * gib), source, file_size }
-  own = written(region(:anonymous, 1 << 45, 8 * mib), 8 * mib)
-  [
-    FakeProcess {
-      id: 10,
-      regions: [written(shared, gib), own],
-      present: [pages(shared.start, gib), pages(own.start, 8 * mib)],
-      table_kib: 520 * 4,
-    },
-    FakeProcess {
-      id: 11,
-      regions: [shared, own],
-      present: [pages(own.start, 8 * mib)],
-      table_kib: 6 * 4,
-    },
-  ]
-}
-
-fn written(region: Region, bytes: Size) -> Region {
-  Region { ..region, resident_bytes: bytes, proportional_bytes: bytes, private_dirty_bytes: bytes }
-}
-
 test "--fit plans for the available memory, and can be short of it" with scenarios {
   with_processes(two_workers(), () => {
     result = run_command("10 11 --fit")
@@ -726,10 +632,6 @@ test "the options are checked before any process is read" with scenarios {
   })
 }
 
-fn column(result: CommandResult, key: Str) -> List<Int> {
-  json.parse(result.stdout).at("fit").at("plans").items().map(plan => plan.at(key).int())
-}
-
 test "a cache's memory is paid for once, and its tables in every worker" with scenarios {
   (chosen, is_incomplete) =
     each(("10 11", false), ("11 10 --fit --top 0 --more-workers 7", false), ("10 11 12", true))
@@ -781,30 +683,7 @@ test "a shared file on a disk costs only tables" with scenarios {
   })
 }
 
-// They map the same 4 GiB, of which process 10 has written a quarter. Each is the next one's
-// parent, and 12 is a large helper.
-fn workers_and_a_helper() -> List<FakeProcess> {
-  shared = Region { ..region(:shared, 1 << 44, 4 * gib), source: anonymous_cache }
-  var running: List<FakeProcess> = [two_workers()[0]]
-  for (id, bytes, tables) in [(11, 6 * mib, 5), (12, 900 * mib, 452)] {
-    own = written(region(:anonymous, 1 << 45, bytes), bytes)
-    running.push(FakeProcess {
-      id,
-      parent_id: id - 1,
-      regions: [shared, own],
-      present: [pages(own.start, bytes)],
-      table_kib: tables * 4,
-    })
-  }
-
-  running
-}
-
 const growth_of_all_three: List<Int> = [3_244_347_392, 3_219_181_568, 3_219_132_416]
-
-fn like_pids(result: CommandResult) -> List<Int> {
-  json.parse(result.stdout).at("fit").at("like_pids").decode<List<Int>>()
-}
 
 test "a new worker is like the one that's named, however the others came to be measured"
     with scenarios {
