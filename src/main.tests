@@ -1,12 +1,8 @@
-// These tests run the real main on a made-up machine.
+// These tests run the real main on a made-up machine. More are in end_to_end/, by subject.
 import json
 import server/scenarios { CommandResult, run_command, write_file }
-import ./end_to_end/commands {
-  column, deny_status, has_row, like_pids, plans_of, search_for, without_fit,
-}
-import ./end_to_end/workers {
-  database, two_workers, with_a_file, with_windows, worker, workers_and_a_helper,
-}
+import ./end_to_end/commands { column, deny_status, has_row, like_pids, plans_of, without_fit }
+import ./end_to_end/workers { two_workers, workers_and_a_helper }
 import ./fake_linux { FakeKernel, FakeProcess, idle }
 import ./kernel { Kernel }
 import ./memory { Region }
@@ -17,394 +13,10 @@ import ./spacing { compact }
 
 with Kernel = FakeKernel.new()
 
-fn with_processes(take running: List<FakeProcess>, scene: fn()) {
+// Installs the real main, which only this file can see, on a made-up machine.
+pub fn with_processes(take running: List<FakeProcess>, scene: fn()) {
   files = Kernel.start(running)
   scenarios.run(main, autostart: false, files: files.map(file => (file.0[..], file.1[..])), scene)
-}
-
-test "a shared cache costs tables in each worker that has touched it" with scenarios {
-  with_processes(database(), () => {
-    expect run_command("10 11 12") == CommandResult {
-      stdout: """
-          Measured           3 processes
-          Their sizes        9 MiB (PSS, which leaves out page tables)
-          Their page tables  6.1 MiB
-          All page tables    20 MiB of the machine's 8 GiB, with 1 GiB available
-          Geometry           4 KiB pages, and tables of 512,512,512,512 entries of 8 bytes
-
-          COST KiB  TABLES  TOUCHED BY  MAPPED  KIND     REGION
-             6,164   1,541      2 of 3   4 GiB  shared   /dev/shm/cache
-                12       3      3 of 3   3 MiB  private  anonymous
-                36       9                               Serving neighboring regions
-                 8                                       Unexplained
-             6,220                                       The kernel's figure (VmPTE)
-
-          KERNEL KiB  COUNTED  UNEXPLAINED    PSS  PID  PROCESS
-               4,132    4,124            8  3 MiB   12  db
-               2,072    2,072            0  3 MiB   11  db
-                  16       16            0  3 MiB   10  db
-
-          What the tables would cost
-          PAGES        SHARED MEMORY     THESE  NEW WORKER  WITH 100 MORE  PAGES TO RESERVE
-          as now       as touched      6.1 MiB       4 MiB      408.8 MiB               0 B
-          as now       all touched    24.1 MiB       8 MiB      827.6 MiB               0 B
-          up to 2 MiB  as touched       56 KiB      24 KiB        2.4 MiB             4 GiB
-          up to 2 MiB  all touched      96 KiB      32 KiB        3.2 MiB             4 GiB
-          up to 1 GiB  as touched       44 KiB      16 KiB        1.6 MiB             4 GiB
-          up to 1 GiB  all touched      48 KiB      16 KiB        1.6 MiB             4 GiB
-          A new worker is taken to be like the costliest process. What's unexplained isn't projected.
-          Larger pages are reserved ones (hugetlb), for shared memory and mostly resident private memory.
-          PAGES TO RESERVE is for the measured processes only, and leaves out new workers.
-
-          """,
-    }
-  })
-}
-
-test "the kernel's figure changes only what's unexplained" (table_kib: u16) with scenarios {
-  with_processes([worker(11, gib, table_kib)], () => {
-    result = run_command("11")
-    expect has_row(result, "2,056 514 1 of 1 4 GiB shared /dev/shm/cache")
-    expect has_row(result, "4 1 1 of 1 3 MiB private anonymous")
-    expect has_row(result, "12 3 Serving neighboring regions")
-    expect has_row(result, "{(Int(table_kib) - 2072).with_commas()} Unexplained")
-  })
-}
-
-test "the new worker and the mapped size are the largest, in whatever order they come"
-    with scenarios {
-  var running = database()
-  running[0].regions[2].end -= gib
-  running[2].regions[2].end -= 2 * gib
-  with_processes(running, () => {
-    result = run_command(each("10 11 12", "12 10 11", "11 12 10"))
-    expect has_row(result, "6,164 1,541 2 of 3 4 GiB shared /dev/shm/cache")
-    expect has_row(result, "as now as touched 6.1 MiB 4 MiB 408.8 MiB 0 B")
-    expect has_row(result, "as now all touched 18.1 MiB 8 MiB 821.6 MiB 0 B")
-    expect has_row(result, "up to 2 MiB as touched 56 KiB 24 KiB 2.4 MiB 4 GiB")
-  })
-}
-
-test "rows past --top are added up, and not dropped" with scenarios {
-  with_processes(database(), () => {
-    result = run_command("10 11 12 --top 1")
-    expect has_row(result, "12 3 1 more") and has_row(result, "2,088 2,088 0 6 MiB 2 more")
-    expect has_row(run_command("10 11 12 --top 0"), "6,176 1,544 2 more")
-    expect not has_row(run_command("10 11 12 --top 2"), "0 0 0 more")
-  })
-}
-
-test "a process that can't be read is named, and the rest are still reported" with scenarios {
-  with_processes(
-    [worker(10, 0, 16), FakeProcess { ..worker(11, gib, 2072), refusal: :denied }],
-    () => {
-      denied = "pagetables: process 11: access is denied (it takes the right to trace the process, which root usually has)\n"
-      expect run_command("11") == CommandResult { exit_code: 1, stderr: denied }
-      result = run_command("10 11 10")
-      expect result.exit_code == 1 and result.stderr == denied
-      expect has_row(result, "Measured 1 process, and 1 that couldn't be read")
-    },
-  )
-}
-
-test "a process's name can't control the terminal" with scenarios {
-  with_processes([worker(10, 0, 16).named(each("a\u{1b}[2J", "a\n[2J"))], () => {
-    expect has_row(run_command("10"), "16 16 0 3 MiB 10 a\u{fffd}[2J")
-    expect has_row(run_command("10 --regions"), "Process 10 (a\u{fffd}[2J)")
-  })
-}
-
-test "the geometry can be given" with scenarios {
-  with_processes(database(), () => {
-    result = run_command("11 --entries 256,2048,2048,2048")
-    expect has_row(result, "2,064 1,025 1 of 1 4 GiB shared /dev/shm/cache")
-    expect has_row(
-      run_command(each("11 --entry-size 16", "11 --entry-size 16 --entries 256,256,256,256,256")),
-      "4,116 1,029 1 of 1 4 GiB shared /dev/shm/cache",
-    )
-    expect run_command("11 --entries 512,x") == CommandResult {
-      exit_code: 2,
-      stderr: "pagetables: each of --entries has to be a power of two, from 2 up\n",
-    }
-  })
-}
-
-test "--regions shows the tables that each region needs at each level" with scenarios {
-  with_processes(database(), () => {
-    expect run_command("12 --regions").stdout.ends_with("""
-        Process 12 (db)
-        COST KiB    PTE  PMD  PUD  RESIDENT  MAPPED     ADDRESS  KIND     REGION
-               0      1    1    1       0 B   1 MiB           0  file     file
-               4      2    1    1     3 MiB   3 MiB      100000  private  anonymous
-           4,108  1,024    2    1     2 GiB   4 GiB  8000000000  shared   /dev/shm/cache
-              12                                                          Serving neighboring regions
-               8                                                          Unexplained
-           4,132                                                          The kernel's figure (VmPTE)
-
-        """)
-  })
-}
-
-test "--json has the same figures, in bytes" with scenarios {
-  with_processes(database(), () => {
-    result = run_command("10 11 12 13 --json --regions")
-    document = json.parse(result.stdout)
-    expect compact(document.at("totals").json())
-      == `{"counted_bytes":6361088,"neighbors_bytes":36864,"unexplained_bytes":8192,"kernel_bytes":6369280}`
-    cache = document.at("sources").item(0)
-    expect cache.at("own_bytes").int() == 6164 * 1024 and cache.at("touched_by").int() == 2
-    in_last_worker = document.at("processes").item(2).at("regions").item(2)
-    expect in_last_worker.at("required_tables").decode<List<Int>>() == [1024, 2, 1]
-    expect document.at("unread").item(0).at("pid").int() == 13 and result.exit_code == 1
-  })
-}
-
-test "workers can be found by their parent or their name" with scenarios {
-  with_processes(database() + [worker(13, 0, 16).named("other")], () => {
-    expect run_command(each("10 --children", "--name db", "10 --name db"))
-      == run_command("10 11 12")
-    expect run_command("--name nobody")
-      == CommandResult { exit_code: 1, stderr: "pagetables: no process is named nobody\n" }
-    expect run_command("--children").exit_code == 2
-  })
-}
-
-test "a worker is found by a name that Linux escapes" with scenarios {
-  with_processes([worker(10, 0, 16).named(`db\main`)], () => {
-    result = run_command(`--name 'db\main'`)
-    expect result.stderr == "" and has_row(result, `16 16 0 3 MiB 10 db\main`)
-  })
-}
-
-test "a name isn't taken for another that's shown the same way" with scenarios {
-  (own, other, shown) = each<(List<u8>, List<u8>, Text)>(
-    (copy "рабочийА".bytes, copy "рабочийя".bytes, "рабочий\u{fffd}"),
-    ([0x64, 0x62, 0xfe], [0x64, 0x62, 0xff], "db\u{fffd}"),
-  )
-  with_processes([worker(10, 0, 16).named(own)], () => {
-    expect has_row(search_for(own), "16 16 0 3 MiB 10 {shown}")
-    missed = search_for(other)
-    expect missed.exit_code == 1 and missed.stdout == ""
-    expect missed.stderr.starts_with("pagetables: no process is named ")
-  })
-}
-
-// Parts of a name: halves of a character, what's shown for a bad byte, and what the kernel escapes.
-const name_parts: List<List<u8>> = [
-  [0xd0],
-  [0xd1],
-  [0x90],
-  [0xff],
-  [0xef, 0xbf, 0xbd],
-  ['\\'],
-  ['\n'],
-  ['n'],
-]
-
-type NamePart = Int where 0 <= it < 8
-type NameEnd = List<NamePart> where it.size <= 3
-type NameStart = Int where 11 <= it <= 15
-
-test "a name finds just the processes that have its first 15 bytes" (
-  start: NameStart,
-  ends: [NameEnd; 3],
-) with scenarios {
-  names = ends.map(end => concat(["x".repeat(start), end.map(part => name_parts[part]).join([])]))
-  ids = [10, 11, 12]
-  with_processes(ids.map(id => worker(id, 0, 16).named(names[id - 10])), () => {
-    for name in names {
-      found = json.parse(search_for(name, "--json").stdout).at("processes")
-      expect found.items().map(process => process.at("pid").int())
-        == ids.filter(id => names[id - 10].first_items(15) == name.first_items(15))
-    }
-  })
-}
-
-test "a name that no process has is repeated whole" with scenarios {
-  (name, options) = each(("рабочийя", ""), ("рабочийА", "--children --room 512M"))
-  with_processes(database(), () => {
-    expect search_for(name, options)
-      == CommandResult { exit_code: 1, stderr: "pagetables: no process is named {name}\n" }
-  })
-}
-
-test "a worker that's reaped as it's looked up doesn't bring in the whole machine" with scenarios {
-  init = FakeProcess { ..worker(1, 0, 16), parent_id: 0 }.named("init")
-  with_processes([init] + database(), () => {
-    // Linux shows this if the process is reaped after the read of its status has begun.
-    write_file("/proc/13/status", "Name:\tdb\nTgid:\t0\nPPid:\t0\n")
-    expect run_command("--name db --children") == run_command("10 11 12")
-    asked_for = run_command("13 --children")
-    expect asked_for.exit_code == 1 and asked_for.stdout == ""
-    expect asked_for.stderr.starts_with("pagetables: process 13: it isn't running")
-  })
-}
-
-test "a thread's id doesn't count its process twice" with scenarios {
-  with_processes(database(), () => {
-    write_file("/proc/14/status", database()[1].status())
-    expect run_command("14 11") == run_command("11")
-  })
-}
-
-test "a worker that ends meanwhile is named, and is an error only if it was asked for"
-    with scenarios {
-  with_processes(database() + [FakeProcess { ..worker(13, 0, 16), is_live: false }], () => {
-    result = run_command("--name db")
-    expect result.exit_code == 0 and result.stderr.starts_with("pagetables: process 13: it isn't")
-    expect has_row(result, "Measured 3 processes, and 1 that couldn't be read")
-    expect run_command("13 --name db").exit_code == 1
-  })
-}
-
-test "a reading that finds nothing is like one of a process that has ended" with scenarios {
-  (emptied, has_pages) = each<(List<Text>, Bool)>(
-    (["smaps", "maps"], true),
-    (["smaps"], true),
-    (["maps"], true),
-    ([], false),
-  )
-  var running = database()
-  if not has_pages { running[2].present = [] }
-  with_processes(running, () => {
-    for file in emptied { write_file("/proc/12/{file}", "") }
-    ended = "pagetables: process 12: it isn't running, or it ended or ran another program while it was being read\n"
-    expect run_command("--like 12 --room 1G --regions --json")
-      == CommandResult { exit_code: 1, stderr: ended }
-    searched = run_command("--name db --fit")
-    expect searched.exit_code == 0 and searched.stderr == ended
-    expect has_row(searched, "Measured 2 processes, and 1 that couldn't be read")
-    expect has_row(searched, "Fewer may fit, since some processes were unread or passed over.")
-  })
-}
-
-test "a found process with no memory is no error, but one that can't be understood is"
-    with scenarios {
-  with_processes(database() + [FakeProcess { id: 13, table_kib: none }], () => {
-    result = run_command("--name db")
-    expect result.exit_code == 0 and result.stderr.starts_with("pagetables: process 13: it has no")
-    expect run_command("13 --name db").exit_code == 1
-
-    write_file("/proc/12/smaps", "nonsense")
-    damaged = run_command("--name db")
-    expect damaged.exit_code == 1
-    expect damaged.stderr.lines()[0] == "pagetables: process 12: its smaps file can't be understood"
-    expect has_row(damaged, "Measured 2 processes, and 2 that couldn't be read")
-  })
-}
-
-test "a search doesn't pass over a process whose status can't be understood" with scenarios {
-  with_processes(database(), () => {
-    write_file("/proc/12/status", "nonsense")
-    expect run_command("--name db") == CommandResult {
-      exit_code: 1,
-      stderr: "pagetables: can't list the processes: its status file can't be understood\n",
-    }
-  })
-}
-
-test "a search says how many processes it was denied" with scenarios {
-  with_processes(database().map(process => process.named("dbwork")), () => {
-    deny_status([12])
-    result = run_command(each("--name dbwork", "10 --children"))
-    expect result.stderr == "pagetables: 1 process was passed over, since access was denied\n"
-    expect result.exit_code == 0 and has_row(result, "Measured 2 processes, and 1 passed over")
-    expect json.parse(run_command("10 --json").stdout).at("passed_over").int() == 0
-
-    deny_status([10, 11, 12])
-    expect run_command("--name dbwork") == CommandResult {
-      exit_code: 1,
-      stderr: """
-          pagetables: 3 processes were passed over, since access was denied
-          pagetables: no process is named dbwork
-
-          """,
-    }
-  })
-}
-
-type Access = readable | denied | damaged
-
-test "every process is in the report or said to be passed over, however a search ends" (
-  access: [Access; 3],
-  is_given: [Bool; 3],
-) with scenarios {
-  search = each("--name db", "--name nobody", "--name db --children --more-workers {1 << 56}")
-  ids = [10, 11, 12]
-  given = ids.filter(id => is_given[id - 10])
-  denied = ids.filter(id => access[id - 10] == :denied)
-  passed_over = denied.count(id => not given.has(id))
-  with_processes(database(), () => {
-    for id in ids {
-      if access[id - 10] == :damaged { write_file("/proc/{id}/status", "nonsense") }
-    }
-
-    deny_status(denied)
-    result = run_command("{given.map(id => "{id} ").join("")}{search} --json")
-    warnings = result.stderr.lines().filter(line => line.contains("passed over"))
-    expect warnings.size == min(passed_over, 1)
-    expect warnings.all(line => line.starts_with("pagetables: {passed_over} "))
-    if search != "--name db" or access.has(:damaged) or not access.has(:readable) { return }
-
-    document = json.parse(result.stdout)
-    expect document.at("passed_over").int() == passed_over
-    expect document.at("processes").items().count() == ids.size - denied.size
-    expect document.at("unread").items().count() == denied.size - passed_over
-    expect result.exit_code == if passed_over == denied.size { 0 } else { 1 }
-  })
-}
-
-test "each new worker adds its own tables, and no more shared pages" (more: u16) with scenarios {
-  with_processes(database(), () => {
-    document = json.parse(run_command("--name db --json --more-workers {more}").stdout)
-    projections = document.at("projections")
-    expect projections.item(0).at("with_more_bytes").int() == (6212 + 4124 * Int(more)) * 1024
-    expect projections.item(2).at("reserve_bytes").int() == 4 * gib + 3 * 4 * mib
-  })
-}
-
-test "the report says how many regions were filled without their file's size" with scenarios {
-  with_processes(
-    [with_a_file(10, :bytes(gib)), with_a_file(11, :unknown), with_a_file(12, :unknown)],
-    () => {
-      warning =
-        ` filled whole, as a file's size couldn't be learned, so "all touched" may be too high.`
-      (ids, tables, count, expected) = each(
-        ("10", 514, 0, ""),
-        ("11", 525_314, 1, "1 region was{warning}"),
-        ("10 11 12", 514 + 2 * 525_314, 2, "2 regions were{warning}"),
-      )
-      document = json.parse(run_command("{ids} --json").stdout)
-      expect document.at("projections").item(1).at("total_bytes").int()
-        == document.at("totals").at("counted_bytes").int() + tables * page
-      expect document.at("unsized_regions").int() == count
-      result = run_command(ids)
-      expect result.exit_code == 0 and result.stderr == ""
-      expect result.stdout.lines().filter(line => line.contains("too high")).join("") == expected
-    },
-  )
-}
-
-test "a cache's pages are reserved once, however the workers map it" with scenarios {
-  (first, second) = each(
-    (with_windows(10, [(0, 2 * gib)]), with_windows(11, [(2 * gib, 2 * gib)])),
-    (with_windows(10, [(0, 4 * gib), (0, 4 * gib)]), idle(11)),
-    (with_windows(10, [(0, gib + page), (gib + page, 3 * gib - page)]), idle(11)),
-  )
-  with_processes([first, second], () => {
-    projections = json.parse(run_command("10 11 --json").stdout).at("projections")
-    expect projections.items().map(row => row.at("reserve_bytes").int())
-      == [0, 0, 4 * gib, 4 * gib, 4 * gib, 4 * gib]
-  })
-}
-
-test "a projection that's too large to work out is refused" with scenarios {
-  with_processes(database(), () => {
-    expect run_command("12 --more-workers {1 << 50}") == CommandResult {
-      exit_code: 2,
-      stderr: "pagetables: --more-workers is too large to project\n",
-    }
-  })
 }
 
 type ProcessLayouts = List<plain_count.ProcessLayout> where it.size <= 3
