@@ -4,7 +4,7 @@ import server/scenarios { CommandResult, run_command }
 import /src/fake_linux { FakeKernel }
 import /src/kernel { Kernel }
 import /src/main { with_processes }
-import /src/samples { gib, page }
+import /src/samples { gib }
 import /src/spacing { compact }
 import ./commands { has_row }
 import ./workers { database, worker }
