@@ -30,30 +30,11 @@ pub data Plan {
 // What one more process like this one would cost.
 data Worker { id: Int, table_bytes: Int, memory_bytes: Int }
 
-// What a plan takes each new worker to cost. An average has no id.
-data NewWorker { id: Int?, table_bytes: Int, memory_bytes: Int }
-
 // What's been added up for one plan.
 type Draft {
   page_limit: Span,
-  table_bytes: Int = 0,
-  costliest: Worker? = none,
   caches: Caches = Caches(),
   workers: List<Worker> = [],  // one for each process
-}
-  claim @table_bytes == @workers.sum(worker => worker.table_bytes)
-  claim if @costliest is some(worker) {
-    is_costliest(worker, @workers)
-  } else {
-    @workers.is_empty()
-  }
-
-spec fn is_costliest(worker: Worker, workers: [Worker]) -> Bool {
-  bytes = worker.table_bytes + worker.memory_bytes
-  workers.has(worker) and every other in workers {
-    other_bytes = other.table_bytes + other.memory_bytes
-    other_bytes < bytes or (other_bytes == bytes and worker.id <= other.id)
-  }
 }
 
 pub type Planner { drafts: List<Draft>, in_memory: InMemory = InMemory() }
@@ -86,7 +67,7 @@ fn Draft.add(edit self, id: Int, regions: [Region], touched: [Run], geometry: Ge
 
   sizes = what_if.larger_pages_for_caches(regions, geometry, @page_limit)
   @caches.add(regions, sizes, geometry)
-  @add_worker(Worker {
+  @workers.push(Worker {
     id,
     table_bytes: projection.bytes_with(touched, sizes, geometry),
     memory_bytes: own_memory(regions),
@@ -102,21 +83,6 @@ fn own_memory(regions: [Region]) -> Int {
     :file =>
       min(region.private_dirty_bytes, region.anonymous_bytes) + region.proportional_swap_bytes
   })
-}
-
-fn Draft.add_worker(edit self, worker: Worker) {
-  claim @workers == old @workers + [worker]
-  claim @page_limit == old @page_limit and identical(@caches, old @caches)
-
-  @workers.push(worker)
-  @table_bytes += worker.table_bytes
-  if @costliest is not some(other) or worker.outranks(other) { @costliest = worker }
-}
-
-fn Worker.bytes(self) -> Int { @table_bytes + @memory_bytes }
-
-fn Worker.outranks(self, other: Worker) -> Bool {
-  @bytes() > other.bytes() or (@bytes() == other.bytes() and @id < other.id)
 }
 
 // `counted_bytes` is what the processes' tables cost now. `like` has the ids of the typical
@@ -154,9 +120,13 @@ fn Draft.plan(
     }
   }
 
-  worker = @new_worker(like)
-  growth_bytes =
-    @table_bytes - counted_bytes + @caches.bytes_to_come(in_memory, geometry.page_bytes)
+  // A new worker is the average of these.
+  (typical, worker_pid) = @typical_workers(like)
+  worker_table_bytes = typical.sum(worker => worker.table_bytes).ceil_div(typical.size)
+  worker_memory_bytes = typical.sum(worker => worker.memory_bytes).ceil_div(typical.size)
+  growth_bytes = @workers.sum(worker => worker.table_bytes)
+    - counted_bytes
+    + @caches.bytes_to_come(in_memory, geometry.page_bytes)
 
   // Growth can be negative, so this can be too large for an Int.
   left = i128(room) - growth_bytes
@@ -164,33 +134,32 @@ fn Draft.plan(
     page_limit: @page_limit,
     huge_pages: @caches.huge_pages(geometry),
     growth_bytes,
-    worker_pid: worker.id,
-    worker_table_bytes: worker.table_bytes,
-    worker_memory_bytes: worker.memory_bytes,
+    worker_pid,
+    worker_table_bytes,
+    worker_memory_bytes,
     more_workers: Int(
-      max(left, 0) / max(worker.table_bytes + worker.memory_bytes, geometry.page_bytes)
+      max(left, 0) / max(worker_table_bytes + worker_memory_bytes, geometry.page_bytes)
     ),
     short_bytes: Int(max(-left, 0)),
   }
 }
 
-fn Draft.new_worker(self, like: Set<Int>) -> NewWorker {
+// Returns the workers that a new one is like, and the id that the plan shows, if any.
+fn Draft.typical_workers(self, like: Set<Int>) -> (List<Worker>, Int?) {
   if not like.is_empty() {
-    return average(@workers.filter(worker => like.has(worker.id)))
+    return (@workers.filter(worker => like.has(worker.id)), none)
   }
 
-  worker = @costliest else panic("a plan needs a measured process")
-  NewWorker { id: worker.id, table_bytes: worker.table_bytes, memory_bytes: worker.memory_bytes }
+  worker = costliest(@workers)
+  ([worker], worker.id)
 }
 
-fn average(workers: [Worker]) -> NewWorker {
-  require not workers.is_empty()
+// A tie goes to the lowest id.
+fn costliest(workers: [Worker]) -> Worker {
+  claim is_costliest(result, workers)
 
-  NewWorker {
-    id: none,
-    table_bytes: workers.sum(worker => worker.table_bytes).ceil_div(workers.size),
-    memory_bytes: workers.sum(worker => worker.memory_bytes).ceil_div(workers.size),
-  }
+  workers.max_by(worker => (worker.table_bytes + worker.memory_bytes, -worker.id))
+    else panic("a plan needs a measured process")
 }
 
 // What the plans mean.
@@ -293,6 +262,14 @@ spec fn is_for_the_costliest(plan: Plan, workers: [Worker]) -> Bool {
       Worker { id, table_bytes: plan.worker_table_bytes, memory_bytes: plan.worker_memory_bytes },
       workers,
     )
+}
+
+spec fn is_costliest(worker: Worker, workers: [Worker]) -> Bool {
+  bytes = worker.table_bytes + worker.memory_bytes
+  workers.has(worker) and every other in workers {
+    other_bytes = other.table_bytes + other.memory_bytes
+    other_bytes < bytes or (other_bytes == bytes and worker.id <= other.id)
+  }
 }
 
 spec fn is_for_the_average(plan: Plan, named: [Worker]) -> Bool {
