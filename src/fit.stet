@@ -9,6 +9,9 @@ import ./what_if
 
 pub type Room = Int where it >= 0
 
+// Which of the measured processes a new worker is taken to be like.
+pub type Like = costliest | average_of(ids: Set<Int>)
+
 pub data Fit {
   room_bytes: Room,
   is_incomplete: Bool,    // whether a process was left out, so that fewer may fit
@@ -85,14 +88,14 @@ fn own_memory(regions: [Region]) -> Int {
   })
 }
 
-// `counted_bytes` is what the processes' tables cost now. `like` has the ids of the typical
-// workers, if any were named. At least one process has to have been added, and one of those if so.
+// `counted_bytes` is what the processes' tables cost now. At least one process has to have been
+// added, and if `like` has ids, one of those.
 pub fn Planner.plans(
   self,
   room: Room,
   counted_bytes: Int,
   geometry: Geometry,
-  like: Set<Int>,
+  like: Like,
 ) -> List<Plan> {
   claim @has_plans(result, counted_bytes, geometry.page_bytes, like)
   claim every plan in result { fills(plan, room, geometry.page_bytes) }
@@ -106,13 +109,13 @@ fn Draft.plan(
   room: Room,
   counted_bytes: Int,
   geometry: Geometry,
-  like: Set<Int>,
+  like: Like,
 ) -> Plan {
   claim is_plan_of(result, self, in_memory, counted_bytes, geometry.page_bytes, like)
   claim fills(result, room, geometry.page_bytes)
 
   // Unless some are named, no process is so large that this many more would overfill the room.
-  claim if like.is_empty() {
+  claim if like is :costliest {
     every worker in @workers {
       result.more_workers == 0
         or result.growth_bytes + result.more_workers * (worker.table_bytes + worker.memory_bytes)
@@ -145,13 +148,14 @@ fn Draft.plan(
 }
 
 // Returns the workers that a new one is like, and the id that the plan shows, if any.
-fn Draft.typical_workers(self, like: Set<Int>) -> (List<Worker>, Int?) {
-  if not like.is_empty() {
-    return (@workers.filter(worker => like.has(worker.id)), none)
+fn Draft.typical_workers(self, like: Like) -> (List<Worker>, Int?) {
+  match like {
+    :costliest => {
+      worker = costliest(@workers)
+      ([worker], worker.id)
+    }
+    :average_of(ids) => (@workers.filter(worker => ids.has(worker.id)), none)
   }
-
-  worker = costliest(@workers)
-  ([worker], worker.id)
 }
 
 // A tie goes to the lowest id.
@@ -229,7 +233,7 @@ pub spec fn Planner.has_plans(
   plans: [Plan],
   counted_bytes: Int,
   page_bytes: Span,
-  like: Set<Int>,
+  like: Like,
 ) -> Bool {
   plans.size == @drafts.size and every at, draft in @drafts {
     is_plan_of(plans[at], draft, @in_memory, counted_bytes, page_bytes, like)
@@ -242,13 +246,13 @@ spec fn is_plan_of(
   in_memory: InMemory,
   counted_bytes: Int,
   page_bytes: Span,
-  like: Set<Int>,
+  like: Like,
 ) -> Bool {
   plan.page_limit == draft.page_limit
-    and if like.is_empty() {
-      is_for_the_costliest(plan, draft.workers)
-    } else {
-      is_for_the_average(plan, draft.workers.filter(worker => like.has(worker.id)))
+    and match like {
+      :costliest => is_for_the_costliest(plan, draft.workers)
+      :average_of(ids) =>
+        is_for_the_average(plan, draft.workers.filter(worker => ids.has(worker.id)))
     }
     and plan.growth_bytes
       == draft.workers.sum(each => each.table_bytes)

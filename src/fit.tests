@@ -2,15 +2,17 @@ import ./cost
 import ./samples { gib, memory_of, mib, page, pages, region, x86 }
 import ./sources { Kind }
 
-fn plans_for(processes: [(Int, Memory)], room: Room, like: [Int] = []) -> List<Plan> {
+fn plans_for(processes: [(Int, Memory)], room: Room, like: Like = :costliest) -> List<Plan> {
   var planner = Planner(x86()), counted_bytes = 0
   for (id, memory) in processes {
     planner.add(id, memory, x86())
     counted_bytes += cost.cost_of(memory.runs, memory.regions.size, x86()).bytes()
   }
 
-  planner.plans(room, counted_bytes, x86(), Set.of(like))
+  planner.plans(room, counted_bytes, x86(), like)
 }
+
+fn average_of(ids: [Int]) -> Like { :average_of(Set.of(ids)) }
 
 // It has a page in each of its first `blocks`, which need two tables more than that.
 fn private(blocks: Size, private_dirty_bytes: Size) -> Memory {
@@ -58,19 +60,19 @@ test "the named workers' tables and memory are averaged apart, and each is round
     (3, private(2, 1)),
     (4, private(9, mib)),
   ]
-  plan = plans_for(each(processes, processes.reversed()), 90 * page, like: [1, 2, 3])[0]
+  plan = plans_for(each(processes, processes.reversed()), 90 * page, average_of([1, 2, 3]))[0]
   expect plan.worker_pid is none
   expect (plan.worker_table_bytes, plan.worker_memory_bytes, plan.more_workers) == (13_654, 1, 26)
 }
 
 test "each plan has an average of its own" {
-  plans = plans_for([(1, full_cache()), (2, private(2, 2 * page))], gib, like: [1, 2])
+  plans = plans_for([(1, full_cache()), (2, private(2, 2 * page))], gib, average_of([1, 2]))
   expect plans.map(plan => worker_of(plan)) == [(none, 259, 1), (none, 3, 1), (none, 2, 1)]
 }
 
 test "it's the average that's taken to cost a page, and not each of those in it" {
   processes: List<(Int, Memory)> = [(1, memory_of([], [])), (2, private(0, page))]
-  plan = plans_for(processes, 10 * page - 1, like: [1, 2])[0]
+  plan = plans_for(processes, 10 * page - 1, average_of([1, 2]))[0]
   expect (plan.worker_table_bytes, plan.worker_memory_bytes, plan.more_workers) == (0, 2048, 9)
 }
 

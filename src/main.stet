@@ -3,7 +3,7 @@ import io
 import system
 import unix { Process }
 import ./export
-import ./fit { Room }
+import ./fit { Like, Room }
 import ./geometry { Geometry }
 import ./kernel { Kernel }
 import ./proc_text { ProcessId }
@@ -63,6 +63,10 @@ fn parse_room(size: Str) -> Room? {
   }
 
   Room.of(try size.parse_digits(10))
+}
+
+fn like_of(named: [Int]) -> Like {
+  if named.is_empty() { :costliest } else { :average_of(Set.of(named)) }
 }
 
 // `given` are the processes whose ids are on the command line.
@@ -173,7 +177,7 @@ fn main() -> u8 {
     return complain(2, "--more-workers is too large to project")
   }
 
-  fit = report.fit(room else machine.available_bytes, Set.of(like))
+  fit = report.fit(room else machine.available_bytes, like_of(like))
   if has_plans and fit is none {
     complain(1, "there are no plans, since no process that --like names could be read")
   }

@@ -1,6 +1,6 @@
 // Adds up the processes. Each is counted by itself, since none can use another's tables.
 import ./cost { Balance, Cost, RegionCost }
-import ./fit { Fit, Planner, Room }
+import ./fit { Fit, Like, Planner, Room }
 import ./geometry { Geometry, Level }
 import ./memory { Region }
 import ./processes { Snapshot, Unreadable }
@@ -163,10 +163,10 @@ pub fn Report.add_unread(edit self, id: Int, take reason: Unreadable) {
 
 // Returns none if the report has no plans, or if `like` names typical workers and none of them was
 // measured. At least one process has to have been.
-pub fn Report.fit(self, room: Room, like: Set<Int>) -> Fit? {
+pub fn Report.fit(self, room: Room, like: Like) -> Fit? {
   claim (result is none)
     == (@planner is none
-      or (not like.is_empty() and not @processes.any(process => like.has(process.id))))
+      or (like is :average_of(named) and not @processes.any(process => named.has(process.id))))
   claim if result is some(found) and @planner is some(planner) {
     found.room_bytes == room
       and found.is_incomplete == (@unread.size + @passed_over > 0)
@@ -181,22 +181,25 @@ pub fn Report.fit(self, room: Room, like: Set<Int>) -> Fit? {
 
   // It lists just the named processes that were measured, which are those in the average.
   claim if result is some(found) {
-    if found.like_pids is some(ids) {
-      not like.is_empty()
+    match like {
+      :costliest => found.like_pids is none
+      :average_of(named) => found.like_pids is some(ids)
         and ids.is_sorted()
-        and is_permutation(ids, @processes.map(process => process.id).filter(id => like.has(id)))
-    } else {
-      like.is_empty()
+        and is_permutation(ids, @processes.map(process => process.id).filter(id => named.has(id)))
     }
   }
 
   planner = try @planner
-  averaged = @processes.map(process => process.id).filter(id => like.has(id))
-  if not like.is_empty() and averaged.is_empty() { return none }
+  like_pids: List<Int>? = match like {
+    :costliest => none
+    :average_of(named) => @processes.map(process => process.id).filter(id => named.has(id)).sorted()
+  }
+
+  if like_pids is some([]) { return none }
   Fit {
     room_bytes: room,
     is_incomplete: not @unread.is_empty() or @passed_over > 0,
-    like_pids: if like.is_empty() { none } else { averaged.sorted() },
+    like_pids,
     plans: planner.plans(room, @balance.counted_bytes, @geometry, like),
   }
 }
