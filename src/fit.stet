@@ -12,6 +12,9 @@ pub type Room = Int where it >= 0
 // Which of the measured processes a new worker is taken to be like.
 pub type Like = costliest | average_of(ids: Set<Int>)
 
+// How many more workers like this fit in this room?
+pub data Question { room: Room, like: Like }
+
 pub data Fit {
   room_bytes: Room,
   is_incomplete: Bool,    // whether a process was left out, so that fewer may fit
@@ -40,9 +43,13 @@ type Draft {
   workers: List<Worker> = [],  // one for each process
 }
 
-pub type Planner { drafts: List<Draft>, in_memory: InMemory = InMemory() }
+pub type Planner {
+  pub readonly question: Question,
+  drafts: List<Draft>,
+  in_memory: InMemory = InMemory(),
+}
 
-pub fn Planner.new(geometry: Geometry) -> Planner {
+pub fn Planner.new(take question: Question, geometry: Geometry) -> Planner {
   claim result.drafts.size == 1 + min(geometry.levels.size, 2)
   claim every at, draft in result.drafts {
     draft.page_limit == (if at == 0 { geometry.page_bytes } else { geometry.levels[at - 1].span })
@@ -50,11 +57,11 @@ pub fn Planner.new(geometry: Geometry) -> Planner {
       and draft.caches.is_empty()
   }
 
-  claim result.in_memory.is_empty()
+  claim result.in_memory.is_empty() and identical(result.question, question)
 
   var drafts: List<Draft> = [Draft { page_limit: geometry.page_bytes }]
   for page_limit in geometry.larger_pages() { drafts.push(Draft { page_limit }) }
-  Planner { drafts }
+  Planner { question, drafts }
 }
 
 pub fn Planner.add(edit self, id: Int, memory: Memory, geometry: Geometry) {
@@ -89,18 +96,14 @@ fn own_memory(regions: [Region]) -> Int {
 }
 
 // `counted_bytes` is what the processes' tables cost now. At least one process has to have been
-// added, and if `like` has ids, one of those.
-pub fn Planner.plans(
-  self,
-  room: Room,
-  counted_bytes: Int,
-  geometry: Geometry,
-  like: Like,
-) -> List<Plan> {
-  claim @has_plans(result, counted_bytes, geometry.page_bytes, like)
-  claim every plan in result { fills(plan, room, geometry.page_bytes) }
+// added, and if the question names some, one of those.
+pub fn Planner.plans(self, counted_bytes: Int, geometry: Geometry) -> List<Plan> {
+  claim @is_answered_by(result, counted_bytes, geometry.page_bytes)
+  claim every plan in result { fills(plan, @question.room, geometry.page_bytes) }
 
-  @drafts.map(draft => draft.plan(@in_memory, room, counted_bytes, geometry, like))
+  @drafts.map(
+    draft => draft.plan(@in_memory, @question.room, counted_bytes, geometry, @question.like)
+  )
 }
 
 fn Draft.plan(
@@ -189,7 +192,8 @@ pub spec fn Planner.has_gained(
   touched: [Run],
   geometry: Geometry,
 ) -> Bool {
-  @in_memory.has_gained(was.in_memory, memory)
+  identical(@question, was.question)
+    and @in_memory.has_gained(was.in_memory, memory)
     and @drafts.size == was.drafts.size
     and every at, draft in @drafts {
       draft.has_gained(was.drafts[at], id, memory.regions, touched, geometry)
@@ -228,15 +232,14 @@ pub spec fn Planner.has_workers(self, ids: [Int]) -> Bool {
   every draft in @drafts { draft.workers.map(worker => worker.id) == ids }
 }
 
-pub spec fn Planner.has_plans(
+pub spec fn Planner.is_answered_by(
   self,
   plans: [Plan],
   counted_bytes: Int,
   page_bytes: Span,
-  like: Like,
 ) -> Bool {
   plans.size == @drafts.size and every at, draft in @drafts {
-    is_plan_of(plans[at], draft, @in_memory, counted_bytes, page_bytes, like)
+    is_plan_of(plans[at], draft, @in_memory, counted_bytes, page_bytes, @question.like)
   }
 }
 

@@ -3,13 +3,13 @@ import ./samples { gib, memory_of, mib, page, pages, region, x86 }
 import ./sources { Kind }
 
 fn plans_for(processes: [(Int, Memory)], room: Room, like: Like = :costliest) -> List<Plan> {
-  var planner = Planner(x86()), counted_bytes = 0
+  var planner = Planner(Question { room, like }, x86()), counted_bytes = 0
   for (id, memory) in processes {
     planner.add(id, memory, x86())
     counted_bytes += cost.cost_of(memory.runs, memory.regions.size, x86()).bytes()
   }
 
-  planner.plans(room, counted_bytes, x86(), like)
+  planner.plans(counted_bytes, x86())
 }
 
 fn average_of(ids: [Int]) -> Like { :average_of(Set.of(ids)) }

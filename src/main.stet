@@ -3,12 +3,12 @@ import io
 import system
 import unix { Process }
 import ./export
-import ./fit { Like, Room }
+import ./fit { Question, Room }
 import ./geometry { Geometry }
 import ./kernel { Kernel }
 import ./proc_text { ProcessId }
 import ./processes
-import ./report { Report, Unread }
+import ./report { NoNamedWorker, Report, Unread }
 import ./selection
 import ./text
 
@@ -65,8 +65,10 @@ fn parse_room(size: Str) -> Room? {
   Room.of(try size.parse_digits(10))
 }
 
-fn like_of(named: [Int]) -> Like {
-  if named.is_empty() { :costliest } else { :average_of(Set.of(named)) }
+// --room and --like each imply --fit. `named` are the processes that --like names.
+fn question_of(options: Options, room: Room, named: [Int]) -> Question? {
+  if not named.is_empty() { return Question { room, like: :average_of(Set.of(named)) } }
+  if options.fit or options.room is not none { Question { room, like: :costliest } } else { none }
 }
 
 // `given` are the processes whose ids are on the command line.
@@ -164,8 +166,8 @@ fn main() -> u8 {
     }
   }
 
-  has_plans = options.fit or room is not none or not like.is_empty()
-  var report = Report(geometry, options.regions, chosen.passed_over, has_plans)
+  question = question_of(options, room else machine.available_bytes, like)
+  var report = Report(geometry, options.regions, chosen.passed_over, question)
   measure(chosen.ids, edit report)
   for unread in report.unread {
     complain(1, "process {unread.id}: {unread.reason.message()}")
@@ -177,9 +179,9 @@ fn main() -> u8 {
     return complain(2, "--more-workers is too large to project")
   }
 
-  fit = report.fit(room else machine.available_bytes, like_of(like))
-  if has_plans and fit is none {
+  fit = report.fit() catch NoNamedWorker(_) {
     complain(1, "there are no plans, since no process that --like names could be read")
+    none
   }
 
   output = if options.json {

@@ -1,6 +1,6 @@
 // Adds up the processes. Each is counted by itself, since none can use another's tables.
 import ./cost { Balance, Cost, RegionCost }
-import ./fit { Fit, Like, Planner, Room }
+import ./fit { Fit, Planner, Question }
 import ./geometry { Geometry, Level }
 import ./memory { Region }
 import ./processes { Snapshot, Unreadable }
@@ -32,6 +32,8 @@ pub data ProcessRow {
 }
 
 pub data Unread { id: Int, reason: Unreadable }
+
+pub data NoNamedWorker {}
 
 pub type Report {
   pub readonly geometry: Geometry,
@@ -65,14 +67,15 @@ pub fn Report.new(
   take geometry: Geometry,
   keeps_regions: Bool,
   passed_over: Size,
-  has_plans: Bool = false,
+  question: Question?,
 ) -> Report {
   claim result.processes.is_empty() and result.unread.is_empty() and result.sources.is_empty()
   claim result.balance.counted_bytes == 0 and result.balance.kernel_bytes == 0
   claim result.shared_tables == 0 and result.unsized_regions == 0
   claim result.passed_over == passed_over
+  claim identical(result.planner?.question, question)
 
-  planner: Planner? = if has_plans { Planner(geometry) } else { none }
+  planner = question.map(asked => Planner(asked, geometry))
   Report { geometry, keeps_regions, passed_over, projection: Projection(geometry), planner }
 }
 
@@ -161,27 +164,28 @@ pub fn Report.add_unread(edit self, id: Int, take reason: Unreadable) {
   @unread.push(Unread { id, reason })
 }
 
-// Returns none if the report has no plans, or if `like` names typical workers and none of them was
-// measured. At least one process has to have been.
-pub fn Report.fit(self, room: Room, like: Like) -> Fit? {
-  claim (result is none)
-    == (@planner is none
-      or (like is :average_of(named) and not @processes.any(process => named.has(process.id))))
-  claim if result is some(found) and @planner is some(planner) {
+// Answers the report's question, if it has one. At least one process has to have been measured. It
+// fails if the question names some, and none of those was.
+pub fn Report.fit(self) -> Fit? {
+  claim fails
+    == (@planner?.question.like is some(:average_of(named))
+      and not @processes.any(process => named.has(process.id)))
+  claim if succeeds { (result is none) == (@planner is none) }
+  claim if succeeds and result is some(found) and @planner is some(planner) {
+    room = planner.question.room
     found.room_bytes == room
       and found.is_incomplete == (@unread.size + @passed_over > 0)
-      and planner.has_plans(
+      and planner.is_answered_by(
         found.plans,
         @processes.sum(process => process.balance.counted_bytes),
         @geometry.page_bytes,
-        like,
       )
       and every plan in found.plans { fit.fills(plan, room, @geometry.page_bytes) }
   }
 
   // It lists just the named processes that were measured, which are those in the average.
-  claim if result is some(found) {
-    match like {
+  claim if succeeds and result is some(found) and @planner is some(planner) {
+    match planner.question.like {
       :costliest => found.like_pids is none
       :average_of(named) => found.like_pids is some(ids)
         and ids.is_sorted()
@@ -190,17 +194,17 @@ pub fn Report.fit(self, room: Room, like: Like) -> Fit? {
   }
 
   planner = try @planner
-  like_pids: List<Int>? = match like {
+  like_pids: List<Int>? = match planner.question.like {
     :costliest => none
     :average_of(named) => @processes.map(process => process.id).filter(id => named.has(id)).sorted()
   }
 
-  if like_pids is some([]) { return none }
+  if like_pids is some([]) { fail NoNamedWorker {} }
   Fit {
-    room_bytes: room,
+    room_bytes: planner.question.room,
     is_incomplete: not @unread.is_empty() or @passed_over > 0,
     like_pids,
-    plans: planner.plans(room, @balance.counted_bytes, @geometry, like),
+    plans: planner.plans(@balance.counted_bytes, @geometry),
   }
 }
 

@@ -51,7 +51,7 @@ pub fn small_snapshot(id: Int, kernel_bytes: Size, has_changed: Bool = false) ->
 }
 
 pub fn report_of(snapshots: [Snapshot], keeps_regions: Bool = false) -> Report {
-  var report = Report(x86(), keeps_regions, passed_over: 0)
+  var report = Report(x86(), keeps_regions, passed_over: 0, question: none)
   for snapshot in snapshots { report.add(snapshot) }
   report
 }
