@@ -137,13 +137,13 @@ pub FakeKernel is Kernel {
     start: Address,
     end: Address,
     limit: Size,
-    finds_files: Bool,
+    finds_file_pages: Bool,
   ) -> List<u64> fails Refusal {
     if @processes[descriptor].scan_refusal is some(refusal) { fail refusal }
     var found = List<u64>()
     for pages in @processes[descriptor].present {
       if pages.end <= start or end <= pages.start or found.size == 3 * limit { continue }
-      is_file = finds_files and @processes[descriptor].is_of_a_file(pages)
+      is_file = finds_file_pages and @processes[descriptor].is_of_a_file(pages)
       flags = u64(pages.is_huge) << 6 | u64(is_file) << 2
       found.extend([u64(max(pages.start, start)), u64(min(pages.end, end)), flags])
     }

@@ -44,13 +44,13 @@ static StetOutcome kernel_open(int64_t id, StetOutcome ok(int64_t result)) {
 static void kernel_close(int64_t descriptor) { close(descriptor); }
 
 static StetOutcome kernel_scan(int64_t descriptor, int64_t start, int64_t end, int64_t limit,
-                               bool finds_files, StetOutcome ok(U64List result)) {
+                               bool finds_file_pages, StetOutcome ok(U64List result)) {
   struct scan_range *ranges = stet_allocate(limit * sizeof *ranges);
   struct scan_request request = {
     .size = sizeof request,
     .flags = 0,  // The flags would write-protect the pages, so there must be none.
     .start = start, .end = end, .ranges = (uintptr_t)ranges, .max_ranges = limit,
-    .needs_any = IS_PRESENT | IS_SWAPPED, .reported = IS_HUGE | (finds_files ? IS_FILE : 0),
+    .needs_any = IS_PRESENT | IS_SWAPPED, .reported = IS_HUGE | (finds_file_pages ? IS_FILE : 0),
   };
   int count = ioctl(descriptor, SCAN, &request);
   if (count < 0) return fail_with_errno();

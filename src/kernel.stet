@@ -19,8 +19,8 @@ pub port Kernel {
   close(descriptor: Int)
 
   // Finds the first `limit` ranges of pages that have entries, by the ioctl PAGEMAP_SCAN. Each is
-  // three numbers: its start, its end and its flags. It only has `file_flag` if `finds_files`.
-  scan(descriptor: Int, start: Address, end: Address, limit: Size, finds_files: Bool) readonly
+  // three numbers: its start, its end and its flags. It only has `file_flag` if `finds_file_pages`.
+  scan(descriptor: Int, start: Address, end: Address, limit: Size, finds_file_pages: Bool) readonly
     -> List<u64> fails Refusal
 
   // Reads the entries of `count` pages. It returns none once the process has ended or run another

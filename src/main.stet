@@ -122,7 +122,11 @@ fn measure(chosen: Set<Int>, edit report: Report) {
   }
 
   for id in chosen {
-    snapshot = processes.snapshot(id, report.geometry, report.has_plans()) catch reason {
+    snapshot = processes.snapshot(
+      id,
+      report.geometry,
+      region => report.needs_file_pages(region),
+    ) catch reason {
       report.add_unread(id, reason)
       continue
     }

@@ -11,12 +11,11 @@ const present: u64 = 1 << 63
 const swapped: u64 = 1 << 62
 const of_a_file: u64 = 1 << 61  // a file's own page, in memory, and not a private copy of one
 
-// It takes the kernel longer to tell which pages are a cache's own, and only the plans need that.
 pub fn read_memory(
   pagemap: Pagemap,
   take regions: List<Region>,
   geometry: Geometry,
-  has_plans: Bool,
+  needs_file_pages: fn(Region) -> Bool,
 ) -> Memory {
   claim if succeeds {
     result.page_bytes == geometry.page_bytes and result.block_bytes == geometry.block_bytes()
@@ -29,9 +28,9 @@ pub fn read_memory(
   var memory = Memory(geometry.page_bytes, geometry.block_bytes())
   for region in regions {
     memory.add_region(region)
-    finds_files = has_plans and region.may_map_a_cache(geometry)
-    scan(pagemap, region, finds_files, edit memory) catch Refusal.unsupported {
-      read_entries(pagemap, region, geometry.page_bytes, finds_files, edit memory)
+    finds_file_pages = needs_file_pages(region)
+    scan(pagemap, region, finds_file_pages, edit memory) catch Refusal.unsupported {
+      read_entries(pagemap, region, geometry.page_bytes, finds_file_pages, edit memory)
     }
   }
 
@@ -39,10 +38,10 @@ pub fn read_memory(
 }
 
 // Linux 6.7 and later can list the present ranges, and skip the holes between them.
-fn scan(pagemap: Pagemap, region: Region, finds_files: Bool, edit memory: Memory) {
+fn scan(pagemap: Pagemap, region: Region, finds_file_pages: Bool, edit memory: Memory) {
   var from = region.start
   while from < region.end {
-    found = Kernel.scan(pagemap.descriptor, from, region.end, ranges_per_scan, finds_files)
+    found = Kernel.scan(pagemap.descriptor, from, region.end, ranges_per_scan, finds_file_pages)
     for at in 0..found.size by 3 {
       from = Address(found[at + 1])
       flags = found[at + 2]
@@ -65,7 +64,7 @@ fn read_entries(
   pagemap: Pagemap,
   region: Region,
   page_bytes: Span,
-  finds_files: Bool,
+  finds_file_pages: Bool,
   edit memory: Memory,
 ) {
   // Runtimes reserve terabytes that they never use, which would take minutes to read.
@@ -79,7 +78,7 @@ fn read_entries(
     count = min(entries_per_read, (region.end - from) / page_bytes)
     entries = Kernel.entries(pagemap.descriptor, from / page_bytes, count)
     if entries.is_empty() { fail Refusal.gone }
-    if finds_files { add_file_entries(entries, from, region, edit memory) }
+    if finds_file_pages { add_file_entries(entries, from, region, edit memory) }
     for entry in entries {
       if (entry & (present | swapped)) != 0 {
         if present_since is none { present_since = from }

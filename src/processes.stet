@@ -27,8 +27,8 @@ pub data Snapshot {
   has_changed: Bool,   // whether that figure or the regions changed, or some regions were missed
 }
 
-// Without `has_plans`, it doesn't find which of a cache's pages are in memory.
-pub fn snapshot(id: Int, geometry: Geometry, has_plans: Bool = true) -> Snapshot {
+// For each region that `needs_file_pages`, it also finds which of its file's pages are in memory.
+pub fn snapshot(id: Int, geometry: Geometry, needs_file_pages: fn(Region) -> Bool) -> Snapshot {
   claim if succeeds {
     result.id == id and result.memory.block_bytes == geometry.block_bytes()
   }
@@ -76,7 +76,7 @@ pub fn snapshot(id: Int, geometry: Geometry, has_plans: Bool = true) -> Snapshot
 
   var regions = read_regions(thread, "smaps", geometry)
   for edit region in regions { region.file_size = file_sizes.size_of(thread, region) }
-  memory = presence.read_memory(pagemap, regions, geometry, has_plans) catch refusal {
+  memory = presence.read_memory(pagemap, regions, geometry, needs_file_pages) catch refusal {
     fail unreadable(refusal)
   }
 

@@ -2,8 +2,10 @@ import system { FakeDisk }
 import ./cost
 import ./extents
 import ./fake_linux { FakeKernel, FakeProcess, idle }
+import ./fit { Question }
 import ./kernel { Kernel }
 import ./memory { Pages, Region }
+import ./report { Report }
 import ./samples { gib, mib, page, pages, region, x86 }
 import ./sources { Source }
 
@@ -11,6 +13,10 @@ with Kernel = FakeKernel.new(), Fs, Disk, FileInfo, FileControl = FakeDisk.new()
 
 fn start(take processes: List<FakeProcess>) {
   for (path, contents) in Kernel.start(processes) { Fs.files[path] = contents }
+}
+
+fn snapshot_of(id: Int, geometry: Geometry = x86()) -> Snapshot {
+  snapshot(id, geometry, mapped => mapped.may_map_a_cache(geometry))
 }
 
 fn worker() -> FakeProcess {
@@ -22,7 +28,7 @@ test "reads every range, however many scans that takes" {
   regions: List<Region> = [region(:shared, 0, 8 * gib), region(:anonymous, 8 * gib, page)]
   starts = List.filled_by(count, i => i * 4 * mib) + [8 * gib]
   start([FakeProcess { ..worker(), regions, present: starts.map(address => pages(address)) }])
-  found = snapshot(7, x86())
+  found = snapshot_of(7)
   expect found.memory.runs.map(run => run.start) == starts
   expect found.kernel_bytes == 12 * 1024 and not found.has_changed
   expect Kernel.open_count == 0
@@ -35,29 +41,29 @@ test "a process that can't be read has no snapshot" {
     FakeProcess { id: 9, table_kib: none },
   ])
 
-  expect snapshot(7, x86()) fails Unreadable.denied
-  expect snapshot(8, x86()) fails Unreadable.gone
-  expect snapshot(9, x86()) fails Unreadable.no_memory
-  expect snapshot(10, x86()) fails Unreadable.gone
+  expect snapshot_of(7) fails Unreadable.denied
+  expect snapshot_of(8) fails Unreadable.gone
+  expect snapshot_of(9) fails Unreadable.no_memory
+  expect snapshot_of(10) fails Unreadable.gone
   expect Kernel.open_count == 0
 }
 
 test "a process that exits just before it's opened is gone, and not denied" {
   start([FakeProcess { ..worker(), table_kib: none, refusal: :denied }])
   for _ in 0..each(1, 2) { Fs.read.answer_next(:ok(worker().status())) }
-  expect snapshot(7, x86()) fails Unreadable.gone
+  expect snapshot_of(7) fails Unreadable.gone
 }
 
 test "a failed scan isn't taken for an empty region" {
   start([FakeProcess { ..worker(), scan_refusal: :other("Bad address") }])
-  expect snapshot(7, x86()) fails Unreadable.failed("its pagemap can't be read: Bad address")
+  expect snapshot_of(7) fails Unreadable.failed("its pagemap can't be read: Bad address")
 }
 
 test "a process whose tables changed while it was read is marked" {
   start([worker()])
   earlier = FakeProcess { ..worker(), table_kib: each(8, 16) }.status()
   for _ in 0..2 { Fs.read.answer_next(:ok(earlier)) }
-  found = snapshot(7, x86())
+  found = snapshot_of(7)
   expect found.has_changed and found.kernel_bytes == 12 * 1024
 }
 
@@ -106,7 +112,7 @@ test "a process is marked just if a region's place, or what it maps, has changed
 
   start([FakeProcess { ..worker(), regions: before }])
   Fs.files["/proc/7/maps"] = copy fake_linux.maps(after).bytes
-  expect snapshot(7, x86()).has_changed == changes.any(change => change?.is_marked == true)
+  expect snapshot_of(7).has_changed == changes.any(change => change?.is_marked == true)
 }
 
 test "a region isn't marked for what only smaps says of it, but is for another device" {
@@ -115,7 +121,7 @@ test "a region isn't marked for what only smaps says of it, but is for another d
   Fs.files["/proc/7/smaps"] = concat([heading, "AnonHugePages: 65536 kB\n"])
   device = each("fe:00", "fe:01")
   Fs.files["/proc/7/maps"] = copy heading.replace("fe:00", device).bytes
-  expect snapshot(7, x86()).has_changed == (device != "fe:00")
+  expect snapshot_of(7).has_changed == (device != "fe:00")
 }
 
 // Which of its files show a region, and whether pagemap has a page of it.
@@ -130,35 +136,35 @@ test "a reading that misses any of the regions is unread or marked" (seen: [Sigh
   Fs.files["/proc/7/smaps"] = copy fake_linux.maps(first).bytes
   Fs.files["/proc/7/maps"] = copy fake_linux.maps(later).bytes
   if later.is_empty() or not first.any(each => touched.has(each)) {
-    expect snapshot(7, x86()) fails Unreadable.gone
+    expect snapshot_of(7) fails Unreadable.gone
   } else {
-    expect snapshot(7, x86()).has_changed == (first != regions or later != regions)
+    expect snapshot_of(7).has_changed == (first != regions or later != regions)
   }
 }
 
 test "a process whose program is still being loaded is marked" {
   start([FakeProcess { ..worker(), code_kib: 0 }])
-  expect snapshot(7, x86()).has_changed
+  expect snapshot_of(7).has_changed
 }
 
 test "a process whose regions can't be read again has no snapshot" {
   start([worker()])
   Fs.files["/proc/7/maps"] = copy "nonsense".bytes
-  expect snapshot(7, x86()) fails Unreadable.failed("its maps file can't be understood")
+  expect snapshot_of(7) fails Unreadable.failed("its maps file can't be understood")
 }
 
 test "a process whose memory is gone by the last look at its status has no snapshot" {
   start([FakeProcess { ..worker(), table_kib: none }])
   for _ in 0..2 { Fs.read.answer_next(:ok(worker().status())) }
-  expect snapshot(7, x86()) fails Unreadable.gone
+  expect snapshot_of(7) fails Unreadable.gone
 }
 
 test "a process that's still there isn't called gone when a file can't be read" {
   start([worker()])
   Fs.read.answer_next(:failed(:denied))
-  expect snapshot(7, x86()) fails Unreadable.denied
+  expect snapshot_of(7) fails Unreadable.denied
   _ = Fs.files.swap_remove("/proc/7/smaps")
-  expect snapshot(7, x86()) fails Unreadable.failed(_)
+  expect snapshot_of(7) fails Unreadable.failed(_)
 }
 
 test "a search passes over a process that ends as it's listed" {
@@ -173,25 +179,25 @@ test "a process has the name that it gave itself" (picks: List<u8>) {
   awkward: List<Text> = ["\\", "\n", "n", "\t", " ", ":", "é"]
   name = picks.map(pick => awkward[Int(pick) % awkward.size]).join("")
   start([FakeProcess { ..worker(), name: name.bytes }])
-  expect running().found[0].name == name.bytes and snapshot(7, x86()).name == name
+  expect running().found[0].name == name.bytes and snapshot_of(7).name == name
 }
 
 test "a process whose first thread has exited is read through another" {
   start([FakeProcess { id: 6, table_kib: none }, worker()])
   Fs.files["/proc/6/task/7/status"] = []
-  found = snapshot(6, x86())
+  found = snapshot_of(6)
   expect found.id == 6 and found.memory.runs.size == 1
 }
 
 test "a process that's read through another thread keeps its own name" {
   start([FakeProcess { id: 6, table_kib: none }, worker().named("flusher")])
   Fs.files["/proc/6/task/7/status"] = []
-  expect snapshot(6, x86()).name == "db"
+  expect snapshot_of(6).name == "db"
 }
 
 test "an older kernel's entries stop when the process ends" {
   start([FakeProcess { ..worker(), scan_refusal: :unsupported, is_live: false }])
-  expect snapshot(7, x86()) fails Unreadable.gone
+  expect snapshot_of(7) fails Unreadable.gone
 }
 
 test "an older kernel isn't asked for each page of an unused reservation" {
@@ -206,7 +212,7 @@ test "an older kernel isn't asked for each page of an unused reservation" {
 
   regions: List<Region> = [reserved, protected]
   start([FakeProcess { id: 7, regions, present: [pages(1 << 46)], scan_refusal: :unsupported }])
-  expect snapshot(7, x86()).memory.runs.map(run => run.region) == [1]
+  expect snapshot_of(7).memory.runs.map(run => run.region) == [1]
 }
 
 test "reserved pages that are smaller than a table's span still need those tables" {
@@ -214,14 +220,14 @@ test "reserved pages that are smaller than a table's span still need those table
   arm64 = Geometry(geometry.Paging { page_bytes: 65536, address_bits: 48 })
   cache = region(:shared, 0, 8 * gib, page_bytes: 2 * mib)
   start([FakeProcess { id: 7, regions: [cache], present: [pages(0, 8 * gib, is_huge: true)] }])
-  expect cost.cost_of(snapshot(7, arm64).memory.runs, 1, arm64).regions[0].required == [16, 1]
+  expect cost.cost_of(snapshot_of(7, arm64).memory.runs, 1, arm64).regions[0].required == [16, 1]
 }
 
 test "/dev/zero by another path is charged for its transparent huge pages' spare tables" {
   start([FakeProcess { ..idle(7), present: [pages(0, 64 * mib, is_huge: true)] }])
   smaps = "0-4000000 rw-p 0 fe:00 9 /srv/jail/dev/zero\nAnonHugePages: 65536 kB\n"
   Fs.files["/proc/7/smaps"] = copy smaps.bytes
-  expect cost.cost_of(snapshot(7, x86()).memory.runs, 1, x86()).regions[0].required == [32, 1, 1]
+  expect cost.cost_of(snapshot_of(7).memory.runs, 1, x86()).regions[0].required == [32, 1, 1]
 }
 
 // What's in each 2 MiB of a region.
@@ -249,14 +255,14 @@ test "an older kernel's entries give the same counts as a scan" (
 
   newer = FakeProcess { id: 7, regions: idle(7).regions + [tested], present }
   start([newer, FakeProcess { ..newer, id: 8, scan_refusal: :unsupported }])
-  expect cost.cost_of(snapshot(7, x86()).memory.runs, 2, x86())
-    == cost.cost_of(snapshot(8, x86()).memory.runs, 2, x86())
+  expect cost.cost_of(snapshot_of(7).memory.runs, 2, x86())
+    == cost.cost_of(snapshot_of(8).memory.runs, 2, x86())
 }
 
 // How much of the first 16 MiB of the only region's file the process lacks.
 fn missing_bytes(process: FakeProcess) -> Int {
   start([FakeProcess { ..process, scan_refusal: each<Refusal?>(none, :unsupported) }])
-  in_memory = snapshot(process.id, x86()).memory.file_pages[0]
+  in_memory = snapshot_of(process.id).memory.file_pages[0]
   in_memory.bytes_missing_from([extents.Extent(0, 16 * mib, page)], page)
 }
 
@@ -287,6 +293,9 @@ test "a file's huge pages are found, though an older kernel doesn't say whose th
 test "a file's pages are only looked for if there are plans, and it could be a cache" {
   regions: List<Region> = [region(:file, 0, mib), region(:anonymous, mib, mib), private_mapping()]
   start([FakeProcess { id: 7, regions, present: regions.map(each => pages(each.start)) }])
-  expect snapshot(7, x86(), has_plans: true).memory.file_pages.keys() == [2]
-  expect snapshot(7, x86(), has_plans: false).memory.file_pages.is_empty()
+  (question, found) =
+    each<(Question?, List<Size>)>((Question { room: 0, like: :costliest }, [2]), (none, []))
+  report = Report(x86(), keeps_regions: false, passed_over: 0, question: question)
+  taken = snapshot(7, x86(), mapped => report.needs_file_pages(mapped))
+  expect taken.memory.file_pages.keys() == found
 }

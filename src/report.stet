@@ -79,7 +79,11 @@ pub fn Report.new(
   Report { geometry, keeps_regions, passed_over, projection: Projection(geometry), planner }
 }
 
-pub fn Report.has_plans(self) -> Bool { @planner is not none }
+// It takes the kernel longer to tell which pages are a file's own, and only the plans' caches need
+// that.
+pub fn Report.needs_file_pages(self, region: Region) -> Bool {
+  @planner is not none and region.may_map_a_cache(@geometry)
+}
 
 pub fn Report.add(edit self, snapshot: Snapshot) {
   proved require snapshot.memory.block_bytes == @geometry.block_bytes()
