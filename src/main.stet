@@ -6,14 +6,15 @@ import ./export
 import ./fit { Question, Room }
 import ./geometry { Geometry }
 import ./kernel { Kernel }
-import ./proc_text { ProcessId }
+import ./proc_text { MachineMemory, ProcessId }
 import ./processes
 import ./report { NoNamedWorker, Report, Unread }
 import ./selection
 import ./text
 
-data NoneNamed { name: Text }
-data BadRoom {}
+// Why the command can't go on.
+data Stop { exit_code: u8, message: Text }
+
 data Choice { ids: Set<Int>, passed_over: Size = 0 }
 
 // Works out which regions of memory cost these processes their page tables.
@@ -41,18 +42,27 @@ Options is cli.Cli {
 }
 
 fn geometry_of(options: Options) -> Geometry {
-  listed = options.entries else return Geometry(Kernel.paging(), options.entry_size)
+  Geometry(Kernel.paging(), options.entry_size, entries_of(options)) catch problem {
+    fail Stop { exit_code: 2, message: problem.message }
+  }
+}
+
+fn entries_of(options: Options) -> List<Int>? {
+  listed = try options.entries
   var entries = List<Int>()
   for count in listed.split(',') {
     entries.push(count.parse_digits(10) else fail geometry.Problem.entries)
   }
 
-  Geometry(Kernel.paging(), options.entry_size, entries)
+  entries
 }
 
 fn room_of(options: Options) -> Room? {
   size = try options.room
-  parse_room(size) else fail BadRoom {}
+  parse_room(size) else fail Stop {
+    exit_code: 2,
+    message: "--room has to be a whole number, perhaps followed by K, M, G or T, and less than 2^63 bytes",
+  }
 }
 
 // std's parse_size would also take 1.5G, 4g and 2 GiB.
@@ -71,6 +81,15 @@ fn question_of(options: Options, room: Room, named: [Int]) -> Question? {
   if options.fit or options.room is not none { Question { room, like: :costliest } } else { none }
 }
 
+fn read_machine() -> MachineMemory {
+  proc_text.parse_meminfo(io.read("/proc/meminfo")) catch e {
+    fail match e {
+      io.Error(error) => Stop { exit_code: 1, message: "{error}" }
+      proc_text.Malformed(_) => Stop { exit_code: 1, message: "/proc/meminfo can't be understood" }
+    }
+  }
+}
+
 // `given` are the processes whose ids are on the command line.
 fn choose(options: Options, given: [Int]) -> Choice {
   // A search that was denied a process always says so, even if it goes on to fail.
@@ -86,18 +105,24 @@ fn choose(options: Options, given: [Int]) -> Choice {
   }
 
   if options.name.is_empty() and not options.children { return Choice { ids: Set.of(given) } }
-  listing = processes.running()
+  listing = processes.running() catch reason { fail unlisted(reason) }
   passed_over = listing.denied.count(id => not given.has(id))
   if passed_over > 0 { warn_of_passing_over(passed_over) }
-  if listing.failure is some(reason) { fail reason }
+  if listing.failure is some(reason) { fail unlisted(reason) }
 
   own_id = Process.pid()
   others = listing.found.filter(process => process.process_id != own_id)
   for name in options.name {
-    if not others.any(process => selection.is_named(process, name)) { fail NoneNamed { name } }
+    if not others.any(process => selection.is_named(process, name)) {
+      fail Stop { exit_code: 1, message: "no process is named {name}" }
+    }
   }
 
   Choice { ids: selection.select(others, given, options.name, options.children), passed_over }
+}
+
+fn unlisted(reason: processes.Unreadable) -> Stop {
+  Stop { exit_code: 1, message: "can't list the processes: {reason.message()}" }
 }
 
 fn warn_of_passing_over(count: Size) {
@@ -135,54 +160,12 @@ fn measure(chosen: Set<Int>, edit report: Report) {
   }
 }
 
-// Workers come and go, so it's no error if one that was found by a search has ended since.
-fn is_error(unread: Unread, given: [Int]) -> Bool {
-  given.has(unread.id) or unread.reason is not (:gone | :no_memory)
-}
-
-fn complain(exit_code: u8, message: Str) -> ignorable u8 {
-  io.report(exit_code, "pagetables: {system.unquoted_line(message)}")
-}
-
-fn main() -> u8 {
-  options = cli.read<Options>("pagetables") catch e { return cli.report(e) }
-  geometry = geometry_of(options) catch problem { return complain(2, problem.message) }
-  room = room_of(options) catch _ {
-    return complain(
-      2,
-      "--room has to be a whole number, perhaps followed by K, M, G or T, and less than 2^63 bytes",
-    )
-  }
-
-  machine = proc_text.parse_meminfo(io.read("/proc/meminfo")) catch e {
-    return match e {
-      io.Error(error) => complain(1, "{error}")
-      proc_text.Malformed(_) => complain(1, "/proc/meminfo can't be understood")
-    }
-  }
-
-  like = options.like.map(id => processes.process_of(id))
-  given = options.ids.map(id => processes.process_of(id)) + like
-  chosen = choose(options, given) catch e {
-    return match e {
-      NoneNamed(missing) => complain(1, "no process is named {missing.name}")
-      processes.Unreadable(reason) => complain(1, "can't list the processes: {reason.message()}")
-    }
-  }
-
-  question = question_of(options, room else machine.available_bytes, like)
-  var report = Report(geometry, options.regions, chosen.passed_over, question)
-  measure(chosen.ids, edit report)
-  for unread in report.unread {
-    complain(1, "process {unread.id}: {unread.reason.message()}")
-  }
-
-  if report.processes.is_empty() { return 1 }
-
+fn print_report(report: Report, machine: MachineMemory, options: Options) {
   forecasts = report.projection.forecasts(options.more_workers) catch _ {
-    return complain(2, "--more-workers is too large to project")
+    fail Stop { exit_code: 2, message: "--more-workers is too large to project" }
   }
 
+  // The rest of the report is still worth having.
   fit = report.fit() catch NoNamedWorker(_) {
     complain(1, "there are no plans, since no process that --like names could be read")
     none
@@ -194,7 +177,42 @@ fn main() -> u8 {
     text.render(report, forecasts, machine, options.top, fit)
   }
 
-  io.with_stdout(add => add(output)) catch e { return complain(3, "the output is incomplete: {e}") }
+  io.with_stdout(add => add(output)) catch e {
+    fail Stop { exit_code: 3, message: "the output is incomplete: {e}" }
+  }
+}
 
+// Workers come and go, so it's no error if one that was found by a search has ended since.
+fn is_error(unread: Unread, given: [Int]) -> Bool {
+  given.has(unread.id) or unread.reason is not (:gone | :no_memory)
+}
+
+fn complain(exit_code: u8, message: Str) -> ignorable u8 {
+  io.report(exit_code, "pagetables: {system.unquoted_line(message)}")
+}
+
+// Returns the exit code. The options are checked before anything is read.
+fn run(options: Options) -> u8 {
+  geometry = geometry_of(options)
+  room = room_of(options)
+
+  machine = read_machine()
+  named = options.like.map(id => processes.process_of(id))
+  given = options.ids.map(id => processes.process_of(id)) + named
+  chosen = choose(options, given)
+  question = question_of(options, room else machine.available_bytes, named)
+  var report = Report(geometry, options.regions, chosen.passed_over, question)
+  measure(chosen.ids, edit report)
+  for unread in report.unread {
+    complain(1, "process {unread.id}: {unread.reason.message()}")
+  }
+
+  if report.processes.is_empty() { return 1 }
+  print_report(report, machine, options)
   if report.unread.any(unread => is_error(unread, given)) { 1 } else { 0 }
+}
+
+fn main() -> u8 {
+  options = cli.read<Options>("pagetables") catch e { return cli.report(e) }
+  run(options) catch Stop(stop) { complain(stop.exit_code, stop.message) }
 }
