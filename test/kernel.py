@@ -20,6 +20,9 @@ PAGE, MIB, GIB, TIB = 4096, 1 << 20, 1 << 30, 1 << 40
 BLOCK = 2 * MIB
 BASE = 1 << 44
 
+# What to load into the tool, for it to see this kernel, or one from before Linux 6.7.
+THIS_KERNEL, OLD_KERNEL = "", "./old_kernel.so"
+
 
 class Subject:
     """Drives a process built from subject.c."""
@@ -38,12 +41,15 @@ class Subject:
         self.process.stdin.close()
         self.process.wait()
 
-    def can(self, command, offset, size, step=PAGE):
-        print(command, offset, size, step, file=self.process.stdin, flush=True)
+    def tell(self, verb, offset=0, size=0, step=PAGE):
+        print(verb, offset, size, step, file=self.process.stdin, flush=True)
+
+    def can(self, *order):
+        self.tell(*order)
         return self.process.stdout.readline() == "ok\n"
 
-    def do(self, *command):
-        assert self.can(*command), command
+    def do(self, *order):
+        assert self.can(*order), order
 
     def map(self, kind, offset, size):
         self.do(kind, offset, size)
@@ -54,19 +60,52 @@ class Subject:
         self.do(f"{way}/proc/{os.getpid()}/fd/{file.fileno()}", at, size, start)
         self.can("small", at, size)
 
+    def end_first_thread(self):
+        """Another thread takes over."""
+        self.tell("leave")
+        self.do("read", 0, 0)
+        while "VmPTE" in read_proc(self.pid, "status"):
+            time.sleep(0.01)
+
+    @contextlib.contextmanager
+    def stopped_child(self, stack_offset, stack_size):
+        """A child that shares its memory, as after vfork. Once continued, it runs another program."""
+        self.do("lend", stack_offset, stack_size)
+        [child] = [row["pid"] for row in report(self.pid, "--children")["processes"][1:]]
+        try:
+            wait_for_state(child, "T")
+            yield child
+        finally:
+            os.kill(child, signal.SIGKILL)
+
     def tables(self, unexplained=0):
         """Returns the tables that each region above BASE needs, by its offset."""
         [process] = report(self.pid)["processes"]
         assert process["totals"]["unexplained_bytes"] == unexplained, process["totals"]
-        [on_old_kernel] = report(self.pid, LD_PRELOAD="./old_kernel.so")["processes"]
+        [on_old_kernel] = report(self.pid, kernel=OLD_KERNEL)["processes"]
         assert on_old_kernel["totals"] == process["totals"]
         assert tables_of(on_old_kernel) == tables_of(process)
         return tables_of(process)
 
 
-def report(*arguments, **variables):
-    command = [os.environ["PROGRAM"], "--json", "--regions", *map(str, arguments)]
-    return json.loads(subprocess.check_output(command, env={**os.environ, **variables}))
+def command(*arguments):
+    return [os.environ["PROGRAM"], *map(str, arguments)]
+
+
+def run(*arguments):
+    """Runs the tool, and returns its exit code, its output and its errors."""
+    result = subprocess.run(command(*arguments), capture_output=True, text=True, errors="surrogateescape")
+    return result.returncode, result.stdout, result.stderr
+
+
+def report(*arguments, kernel=THIS_KERNEL, prepare=None):
+    """Returns the tool's JSON. `prepare` is called in its process, just before it starts."""
+    return json.loads(subprocess.check_output(
+        command("--json", "--regions", *arguments), env={**os.environ, "LD_PRELOAD": kernel}, preexec_fn=prepare))
+
+
+def own_memory(*arguments):
+    return report(*arguments)["fit"]["plans"][0]["worker_memory_bytes"]
 
 
 def tables_of(process):
@@ -207,8 +246,7 @@ def report_without_map_files(pid):
         for capability in [sys_admin, checkpoint_restore]:
             ctypes.CDLL(None).prctl(drop_from_bounding_set, ctypes.c_ulong(capability))
 
-    command = [os.environ["PROGRAM"], "--json", str(pid)]
-    return json.loads(subprocess.check_output(command, preexec_fn=drop_capabilities))
+    return report(pid, prepare=drop_capabilities)
 
 
 def test_a_file_whose_size_cannot_be_learned_is_filled_whole_and_counted(subject):
@@ -261,11 +299,11 @@ def test_a_servers_cache_is_planned_once_and_to_the_end_of_its_file(subject):
         file.truncate(3 * MIB)
         for at in [GIB, 2 * GIB]:
             subject.map_file(file, 64 * MIB, at=at)
-        assert report(subject.pid, "--fit")["fit"]["plans"][0]["worker_memory_bytes"] >= 256 * MIB
+        assert own_memory(subject.pid, "--fit") >= 256 * MIB
         for _ in range(10):
             subject.do("worker", 0, 0)
         found = report(subject.pid, "--children", "--fit")
-        text = subprocess.check_output([os.environ["PROGRAM"], str(subject.pid), "--children", "--fit"], text=True)
+        text = subprocess.check_output(command(subject.pid, "--children", "--fit"), text=True)
     assert re.search(r"^Room: (.*)", text, re.M)[1] == re.search(r"with (.*) available", text)[1], text
     plans = found["fit"]["plans"]
     assert all(plan["worker_memory_bytes"] < 16 * MIB for plan in plans), plans
@@ -286,8 +324,8 @@ def still_needed(*subjects):
     """What the caches need in MiB, which has to be the same in every plan, and on an older kernel."""
     alone = [report("--like", subject.pid)["fit"]["plans"] for subject in subjects]
     needed = set()
-    for library in ["", "./old_kernel.so"]:
-        found = report("--fit", *(subject.pid for subject in subjects), LD_PRELOAD=library)
+    for kernel in [THIS_KERNEL, OLD_KERNEL]:
+        found = report("--fit", *(subject.pid for subject in subjects), kernel=kernel)
         for at, plan in enumerate(found["fit"]["plans"]):
             tables = sum(plans[at]["worker_table_bytes"] for plans in alone)
             needed.add((plan["growth_bytes"] - tables + found["totals"]["counted_bytes"]) / MIB)
@@ -329,17 +367,14 @@ def test_a_full_cache_needs_nothing_however_its_workers_read_it(_):
 
 
 def test_a_private_mapping_has_the_caches_pages_until_it_copies_them(_):
-    def own_memory(*arguments):
-        return report(*arguments, "--like", b.pid)["fit"]["plans"][0]["worker_memory_bytes"]
-
     with cache_and_users(2) as (file, a, b):
         a.map_file(file, 64 * MIB)
         b.map_file(file, 64 * MIB, way="private:")
-        before = own_memory()
+        before = own_memory("--like", b.pid)
         b.do("read", 0, 32 * MIB)
         b.do("write", 0, 8 * MIB)
         assert still_needed(a, b) == 40 and cache_growth(report(a.pid, "--like", b.pid)) == 40 * MIB
-        assert own_memory(a.pid) == before + 8 * MIB
+        assert own_memory(a.pid, "--like", b.pid) == before + 8 * MIB
 
 
 def test_a_private_mapping_adds_nothing_to_a_caches_full_size(_):
@@ -368,13 +403,8 @@ def test_a_child_of_vfork_does_not_fill_its_parents_cache(subject):
     subject.map("shared", 0, 64 * MIB)
     subject.do("write", 0, 32 * MIB)
     subject.map("private", GIB, MIB)
-    subject.do("lend", GIB, MIB)
-    [child] = [row["pid"] for row in report(subject.pid, "--children")["processes"][1:]]
-    try:
-        wait_for_state(child, "T")
+    with subject.stopped_child(GIB, MIB):
         assert cache_growth(report(subject.pid, "--children", "--fit")) == 32 * MIB
-    finally:
-        os.kill(child, signal.SIGKILL)
 
 
 def test_a_caches_huge_pages_are_in_memory_and_its_guard_pages_are_not(subject):
@@ -387,9 +417,6 @@ def test_a_caches_huge_pages_are_in_memory_and_its_guard_pages_are_not(subject):
 
 
 def test_only_what_is_written_in_a_private_mapping_of_a_file_is_a_workers_own(subject):
-    def own_memory(*arguments):
-        return report(*arguments)["fit"]["plans"][0]["worker_memory_bytes"]
-
     with open(os.memfd_create("cache"), "wb", 0) as file:
         file.write(b"x" * 64 * MIB)
         subject.map_file(file, 64 * MIB, way="private:")
@@ -403,10 +430,7 @@ def test_only_what_is_written_in_a_private_mapping_of_a_file_is_a_workers_own(su
 
 
 def test_a_named_worker_is_found_by_its_thread_and_a_large_helper_does_not_change_it(subject):
-    print("leave 0 0 0", file=subject.process.stdin)
-    subject.do("read", 0, 0)
-    while "VmPTE" in read_proc(subject.pid, "status"):
-        time.sleep(0.01)
+    subject.end_first_thread()
     [thread] = set(os.listdir(f"/proc/{subject.pid}/task")) - {str(subject.pid)}
     with Subject() as helper:
         helper.map("private", 0, 256 * MIB)
@@ -441,10 +465,10 @@ def test_a_process_is_found_by_its_own_name_and_no_other(_):
         os.symlink("subject", unique + own)
         with Subject(b"./" + unique + own) as subject:
             [found] = report("--name", os.fsdecode(unique + own))["processes"]
-            missed = subprocess.run([os.environ["PROGRAM"], "--name", unique + other], capture_output=True)
+            code, output, errors = run("--name", os.fsdecode(unique + other))
         os.remove(unique + own)
         assert (found["pid"], found["name"]) == (subject.pid, (unique + own)[:15].decode(errors="replace")), found
-        assert (missed.returncode, missed.stdout) == (1, b"") and b"no process is named" in missed.stderr, other
+        assert (code, output) == (1, "") and "no process is named" in errors, other
 
 
 def test_random_layouts_leave_nothing_unexplained(subject):
@@ -486,8 +510,8 @@ def test_a_process_that_keeps_changing(_):
     with subprocess.Popen([sys.executable, "-c", CHURN], stdout=subprocess.PIPE) as busy:
         try:
             busy.stdout.readline()
-            for library in ["", "./old_kernel.so"] * 25:
-                found = report(busy.pid, "--children", LD_PRELOAD=library)
+            for kernel in [THIS_KERNEL, OLD_KERNEL] * 25:
+                found = report(busy.pid, "--children", kernel=kernel)
                 assert found["processes"][0]["pid"] == busy.pid
         finally:
             busy.kill()
@@ -497,12 +521,11 @@ def test_a_process_that_keeps_running_its_program_again_is_never_free(_):
     with subprocess.Popen(["./restart"]) as busy:
         try:
             for _ in range(2000):
-                command = [os.environ["PROGRAM"], "--like", str(busy.pid), "--room", "1G", "--regions", "--json"]
-                result = subprocess.run(command, capture_output=True)
-                if result.returncode != 0:
-                    assert (result.returncode, result.stdout) == (1, b""), result
+                code, output, errors = run("--like", busy.pid, "--room", "1G", "--regions", "--json")
+                if code != 0:
+                    assert (code, output) == (1, ""), (code, output, errors)
                     continue
-                found = json.loads(result.stdout)
+                found = json.loads(output)
                 [process] = found["processes"]
                 assert process["regions"] and found["fit"]["plans"][0]["worker_table_bytes"] > 0, process
                 names = {os.path.basename(row["name"]) for row in found["sources"]}
@@ -515,10 +538,7 @@ def test_a_process_that_keeps_running_its_program_again_is_never_free(_):
 def test_a_process_whose_first_thread_has_exited(subject):
     subject.map("private", 0, GIB)
     subject.do("write", 0, GIB, BLOCK)
-    print("leave 0 0 0", file=subject.process.stdin)
-    subject.do("read", 0, 0)
-    while "VmPTE" in open(f"/proc/{subject.pid}/status").read():
-        time.sleep(0.01)
+    subject.end_first_thread()
     assert subject.tables() == {0: [512, 1, 1]}
     if can_follow_map_files():
         with tempfile.TemporaryFile(dir=".") as file:
@@ -542,7 +562,7 @@ def wait_for_state(pid, state):
 def run_interrupted(pid, step, change, options=("--json",)):
     """Runs the tool, and calls `change` while pause.c has it stopped after `step`."""
     variables = {**os.environ, "LD_PRELOAD": "./pause.so", "PAUSE_AFTER": step}
-    with subprocess.Popen([os.environ["PROGRAM"], *options, str(pid)], env=variables, text=True,
+    with subprocess.Popen(command(*options, pid), env=variables, text=True,
                           stdout=subprocess.PIPE, stderr=subprocess.PIPE) as tool:
         try:
             wait_for_state(tool.pid, "T")
@@ -583,7 +603,7 @@ def test_a_process_that_ends_or_runs_another_program_has_no_figures(_):
         wait_for_state(subject.pid, "Z")
 
     def run_another():
-        print("exec 0 0 0", file=subject.process.stdin, flush=True)
+        subject.tell("exec")
         wait_for_state(subject.pid, "S")
         subject.do("read", 0, 0)
 
@@ -598,18 +618,13 @@ def read_as_a_child_leaves(subject):
     """Measures a child that shares the subject's memory, and runs another program meanwhile."""
     subject.map("private", 0, GIB)
     subject.do("write", 0, GIB, BLOCK)
-    subject.do("lend", 0, GIB)
-    [child] = [row["pid"] for row in report(subject.pid, "--children")["processes"][1:]]
 
     def run_another():
         os.kill(child, signal.SIGCONT)
         wait_for_state(child, "S")
 
-    try:
-        wait_for_state(child, "T")
+    with subject.stopped_child(0, GIB) as child:
         return run_interrupted(child, "open", run_another)
-    finally:
-        os.kill(child, signal.SIGKILL)
 
 
 def test_a_child_that_leaves_its_parents_memory_is_marked(_):
@@ -668,8 +683,8 @@ def test_measuring_changes_nothing(subject):
 
     state_of(subject.pid)  # Reading the contents marks the pages as referenced.
     before = state_of(subject.pid)
-    for library in ["", "./old_kernel.so"]:
-        assert len(tables_of(report(subject.pid, LD_PRELOAD=library)["processes"][0])) == 4
+    for kernel in [THIS_KERNEL, OLD_KERNEL]:
+        assert len(tables_of(report(subject.pid, kernel=kernel)["processes"][0])) == 4
         after = state_of(subject.pid)
         assert after == before, [key for key in {**before, **after} if before.get(key) != after.get(key)]
     if not is_tracked:
@@ -714,9 +729,9 @@ def test_every_system_call_only_looks(subject):
     subject.do("write", 0, GIB, 8 * BLOCK)
     with open("never_opened", "wb") as file:
         subject.map_file(file, at=TIB)
-    for name, options in [("scan", []), ("entries", ["-E", "LD_PRELOAD=./old_kernel.so"])]:
+    for name, options in [("scan", []), ("entries", ["-E", f"LD_PRELOAD={OLD_KERNEL}"])]:
         subprocess.check_output(["strace", "-ff", "-y", "-qq", "-e", "signal=none", "-o", name, *options,
-                                 os.environ["PROGRAM"], str(subject.pid), "--children", "--regions", "--fit"])
+                                 *command(subject.pid, "--children", "--regions", "--fit")])
         calls = [line for trace in glob.glob(f"{name}.*") for line in open(trace)]
         assert any(f"/proc/{subject.pid}/pagemap" in call for call in calls)
         assert [call[:6] for call in calls if "never_opened" in call.split(", {")[0] or "map_files" in call] == ["statx("]
