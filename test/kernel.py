@@ -41,6 +41,10 @@ class Subject:
         self.process.stdin.close()
         self.process.wait()
 
+    def __str__(self):
+        """On a command line, it stands for its PID."""
+        return str(self.pid)
+
     def tell(self, verb, offset=0, size=0, step=PAGE):
         print(verb, offset, size, step, file=self.process.stdin, flush=True)
 
@@ -71,7 +75,7 @@ class Subject:
     def stopped_child(self, stack_offset, stack_size):
         """A child that shares its memory, as after vfork. Once continued, it runs another program."""
         self.do("lend", stack_offset, stack_size)
-        [child] = [row["pid"] for row in report(self.pid, "--children")["processes"][1:]]
+        [child] = [row["pid"] for row in report(self, "--children")["processes"][1:]]
         try:
             wait_for_state(child, "T")
             yield child
@@ -80,9 +84,9 @@ class Subject:
 
     def tables(self, unexplained=0):
         """Returns the tables that each region above BASE needs, by its offset."""
-        [process] = report(self.pid)["processes"]
+        [process] = report(self)["processes"]
         assert process["totals"]["unexplained_bytes"] == unexplained, process["totals"]
-        [on_old_kernel] = report(self.pid, kernel=OLD_KERNEL)["processes"]
+        [on_old_kernel] = report(self, kernel=OLD_KERNEL)["processes"]
         assert on_old_kernel["totals"] == process["totals"]
         assert tables_of(on_old_kernel) == tables_of(process)
         return tables_of(process)
@@ -180,7 +184,7 @@ def test_each_worker_pays_for_the_cache_that_it_has_touched(subject):
     subject.do("write", 0, 2 * GIB, BLOCK)
     for size in [0, GIB, 2 * GIB]:
         subject.do("worker", 0, size, BLOCK)
-    found = report(subject.pid, "--children")
+    found = report(subject, "--children")
     tables = sorted(tables_of(process).get(0, []) for process in found["processes"])
     assert tables == [[], [512, 1, 1], [1024, 2, 1], [1024, 2, 1]], tables
     cache = found["sources"][0]
@@ -190,11 +194,11 @@ def test_each_worker_pays_for_the_cache_that_it_has_touched(subject):
 def test_the_projection_for_a_touched_cache_comes_true(subject):
     subject.map("shared", 3 * PAGE, 3 * GIB)
     subject.do("write", 3 * PAGE, GIB, 7 * BLOCK)
-    [projected] = [row["total_bytes"] for row in report(subject.pid)["projections"]
+    [projected] = [row["total_bytes"] for row in report(subject)["projections"]
                    if row["is_all_touched"] and row["page_limit"] == PAGE]
     subject.do("write", 3 * PAGE, 3 * GIB, BLOCK)
     subject.do("write", 3 * GIB, PAGE)
-    assert report(subject.pid)["totals"]["kernel_bytes"] == projected
+    assert report(subject)["totals"]["kernel_bytes"] == projected
 
 
 def tables_to_fill(found):
@@ -208,7 +212,7 @@ def test_all_touched_stops_at_the_end_of_a_file(_):
         with Subject() as subject, tempfile.NamedTemporaryFile(dir=".") as file:
             file.truncate(size)
             subject.map_file(file, start=start)
-            found = report(subject.pid)
+            found = report(subject)
             assert tables_to_fill(found)[0] == tables, (size, start, tables_to_fill(found))
             assert found["unsized_regions"] == 0 and subject.tables() == {}
 
@@ -217,9 +221,9 @@ def test_the_projection_for_a_small_file_in_a_large_region_comes_true(subject):
     with tempfile.NamedTemporaryFile(dir=".") as file:
         file.truncate(MIB)
         subject.map_file(file)
-        projected = report(subject.pid)["projections"][1]["total_bytes"]
+        projected = report(subject)["projections"][1]["total_bytes"]
         subject.do("read", 0, MIB)
-        found = report(subject.pid)
+        found = report(subject)
     assert found["totals"]["kernel_bytes"] == projected and tables_to_fill(found) == [0, 0, 0]
 
 
@@ -236,17 +240,17 @@ def test_a_file_in_memory_or_with_no_name_has_an_end_too(_):
         with Subject() as subject, make() as file:
             file.truncate(GIB)
             subject.map_file(file)
-            assert tables_to_fill(report(subject.pid)) == tables
+            assert tables_to_fill(report(subject)) == tables
 
 
-def report_without_map_files(pid):
+def report_without_map_files(subject):
     """Runs the tool without the capabilities that those links take, as most users are."""
     def drop_capabilities():
         drop_from_bounding_set, sys_admin, checkpoint_restore = 24, 21, 40
         for capability in [sys_admin, checkpoint_restore]:
             ctypes.CDLL(None).prctl(drop_from_bounding_set, ctypes.c_ulong(capability))
 
-    return report(pid, prepare=drop_capabilities)
+    return report(subject, prepare=drop_capabilities)
 
 
 def test_a_file_whose_size_cannot_be_learned_is_filled_whole_and_counted(subject):
@@ -254,7 +258,7 @@ def test_a_file_whose_size_cannot_be_learned_is_filled_whole_and_counted(subject
         file.truncate(GIB)
         subject.map_file(file)
     subject.map("shared", 2 * TIB, GIB)
-    found = report_without_map_files(subject.pid)
+    found = report_without_map_files(subject)
     assert (tables_to_fill(found)[0], found["unsized_regions"]) == (525_314 + 514, 1)
 
 
@@ -262,19 +266,19 @@ def test_a_file_is_found_by_its_name_until_another_takes_it(subject):
     with open("table", "wb") as file:
         file.truncate(GIB)
         subject.map_file(file)
-    found = report_without_map_files(subject.pid)
+    found = report_without_map_files(subject)
     assert (tables_to_fill(found)[0], found["unsized_regions"]) == (514, 0)
     os.remove("table")
     for name in ["table", "table (deleted)"]:
         open(name, "wb").close()
-    found = report_without_map_files(subject.pid)
+    found = report_without_map_files(subject)
     assert (tables_to_fill(found)[0], found["unsized_regions"]) == (525_314, 1)
 
 
 def test_a_device_is_filled_whole(subject):
     with open("/dev/zero", "rb") as device:
         subject.map_file(device, GIB)
-    for found in [report(subject.pid), report_without_map_files(subject.pid)]:
+    for found in [report(subject), report_without_map_files(subject)]:
         assert (tables_to_fill(found)[0], found["unsized_regions"]) == (514, 0)
 
 
@@ -282,14 +286,8 @@ def test_a_cache_in_several_regions_is_reserved_once(subject):
     subject.do("shared", 0, 4 * GIB)
     if not subject.can("small", GIB + PAGE, GIB + PAGE):
         return "no transparent huge pages, whose advice splits the region"
-    reserves = [row["reserve_bytes"] for row in report(subject.pid)["projections"]]
+    reserves = [row["reserve_bytes"] for row in report(subject)["projections"]]
     assert reserves == [0, 0] + [4 * GIB] * 4, reserves
-
-
-def cache_growth(found):
-    """The caches' part of the growth in the plan "as now"."""
-    tables = found["projections"][1]["total_bytes"] - found["totals"]["counted_bytes"]
-    return found["fit"]["plans"][0]["growth_bytes"] - tables
 
 
 def test_a_servers_cache_is_planned_once_and_to_the_end_of_its_file(subject):
@@ -299,16 +297,16 @@ def test_a_servers_cache_is_planned_once_and_to_the_end_of_its_file(subject):
         file.truncate(3 * MIB)
         for at in [GIB, 2 * GIB]:
             subject.map_file(file, 64 * MIB, at=at)
-        assert own_memory(subject.pid, "--fit") >= 256 * MIB
+        assert own_memory(subject, "--fit") >= 256 * MIB
         for _ in range(10):
             subject.do("worker", 0, 0)
-        found = report(subject.pid, "--children", "--fit")
-        text = subprocess.check_output(command(subject.pid, "--children", "--fit"), text=True)
+        assert needed_by_plan(subject, "--children") == [3, 4, 4]
+        found = report(subject, "--children", "--fit")
+        text = subprocess.check_output(command(subject, "--children", "--fit"), text=True)
     assert re.search(r"^Room: (.*)", text, re.M)[1] == re.search(r"with (.*) available", text)[1], text
     plans = found["fit"]["plans"]
     assert all(plan["worker_memory_bytes"] < 16 * MIB for plan in plans), plans
     assert [plan["huge_pages"] for plan in plans] == [[]] + [[{"page_bytes": BLOCK, "count": 2}]] * 2, plans
-    assert cache_growth(found) == 3 * MIB
     # With larger pages, each of the two regions needs one table, in each of the 11 processes.
     assert [plan["growth_bytes"] - 22 * PAGE for plan in plans[1:]] == [4 * MIB] * 2, plans
 
@@ -316,21 +314,31 @@ def test_a_servers_cache_is_planned_once_and_to_the_end_of_its_file(subject):
 def test_what_is_written_in_a_cache_is_no_longer_to_come_and_is_not_a_workers_own(subject):
     subject.map("shared", 0, 64 * MIB)
     subject.do("write", 0, 48 * MIB)
-    found = report(subject.pid, "--fit")
-    assert cache_growth(found) == 16 * MIB and found["fit"]["plans"][0]["worker_memory_bytes"] < 16 * MIB
+    assert still_needed(subject) == 16 and own_memory(subject, "--fit") < 16 * MIB
 
 
-def still_needed(*subjects):
-    """What the caches need in MiB, which has to be the same in every plan, and on an older kernel."""
-    alone = [report("--like", subject.pid)["fit"]["plans"] for subject in subjects]
-    needed = set()
-    for kernel in [THIS_KERNEL, OLD_KERNEL]:
-        found = report("--fit", *(subject.pid for subject in subjects), kernel=kernel)
-        for at, plan in enumerate(found["fit"]["plans"]):
-            tables = sum(plans[at]["worker_table_bytes"] for plans in alone)
-            needed.add((plan["growth_bytes"] - tables + found["totals"]["counted_bytes"]) / MIB)
-    assert len(needed) == 1, needed
-    return needed.pop()
+def needed_by_plan(*arguments):
+    """What the caches still need in each plan, in MiB. That's its growth, less the change in tables.
+    It has to be the same on an older kernel."""
+    def needed(kernel):
+        found = report("--fit", *arguments, kernel=kernel)
+        # A plan only shows a process's tables if that's its worker.
+        alone = [report("--like", process["pid"])["fit"]["plans"] for process in found["processes"]]
+        tables = [sum(plan["worker_table_bytes"] for plan in plans) for plans in zip(*alone)]
+        assert tables[0] == found["projections"][1]["total_bytes"], 'the first plan is "as now, all touched"'
+        changes = [planned - found["totals"]["counted_bytes"] for planned in tables]
+        return [(plan["growth_bytes"] - change) / MIB for plan, change in zip(found["fit"]["plans"], changes)]
+
+    on_this_kernel, on_old_kernel = needed(THIS_KERNEL), needed(OLD_KERNEL)
+    assert on_this_kernel == on_old_kernel, (on_this_kernel, on_old_kernel)
+    return on_this_kernel
+
+
+def still_needed(*arguments):
+    """The same, for caches that need as much in every plan."""
+    needed = needed_by_plan(*arguments)
+    assert len(set(needed)) == 1, needed
+    return needed[0]
 
 
 @contextlib.contextmanager
@@ -370,11 +378,11 @@ def test_a_private_mapping_has_the_caches_pages_until_it_copies_them(_):
     with cache_and_users(2) as (file, a, b):
         a.map_file(file, 64 * MIB)
         b.map_file(file, 64 * MIB, way="private:")
-        before = own_memory("--like", b.pid)
+        before = own_memory("--like", b)
         b.do("read", 0, 32 * MIB)
         b.do("write", 0, 8 * MIB)
-        assert still_needed(a, b) == 40 and cache_growth(report(a.pid, "--like", b.pid)) == 40 * MIB
-        assert own_memory(a.pid, "--like", b.pid) == before + 8 * MIB
+        assert still_needed(a, b) == still_needed(a, "--like", b) == 40
+        assert own_memory(a, "--like", b) == before + 8 * MIB
 
 
 def test_a_private_mapping_adds_nothing_to_a_caches_full_size(_):
@@ -386,8 +394,8 @@ def test_a_private_mapping_adds_nothing_to_a_caches_full_size(_):
         b.map_file(file, 64 * MIB, way="private:")
         b.do("read", 8 * MIB, 56 * MIB)
         assert still_needed(a, b) == still_needed(b, a) == 8
-        assert huge_pages(a.pid, b.pid) == [{"page_bytes": BLOCK, "count": 8}]
-        assert still_needed(b) == 0 and huge_pages(b.pid) == []
+        assert huge_pages(a, b) == [{"page_bytes": BLOCK, "count": 8}]
+        assert still_needed(b) == 0 and huge_pages(b) == []
 
 
 def test_a_region_that_cannot_be_accessed_has_none_of_a_cache(_):
@@ -404,7 +412,7 @@ def test_a_child_of_vfork_does_not_fill_its_parents_cache(subject):
     subject.do("write", 0, 32 * MIB)
     subject.map("private", GIB, MIB)
     with subject.stopped_child(GIB, MIB):
-        assert cache_growth(report(subject.pid, "--children", "--fit")) == 32 * MIB
+        assert still_needed(subject, "--children") == 32
 
 
 def test_a_caches_huge_pages_are_in_memory_and_its_guard_pages_are_not(subject):
@@ -420,13 +428,13 @@ def test_only_what_is_written_in_a_private_mapping_of_a_file_is_a_workers_own(su
     with open(os.memfd_create("cache"), "wb", 0) as file:
         file.write(b"x" * 64 * MIB)
         subject.map_file(file, 64 * MIB, way="private:")
-    before = own_memory(subject.pid, "--fit")
+    before = own_memory(subject, "--fit")
     subject.do("read", 0, 64 * MIB)
-    assert own_memory(subject.pid, "--fit") == before
+    assert own_memory(subject, "--fit") == before
     subject.do("write", 0, 8 * MIB)
     shown = re.search(r"/memfd:cache.*?Private_Dirty: +(\d+).*?Anonymous: +(\d+)", read_proc(subject.pid, "smaps"), re.S)
     assert shown.groups() == ("65536", "8192"), shown.groups()
-    assert own_memory(subject.pid, "--fit") == own_memory("--like", subject.pid) == before + 8 * MIB
+    assert own_memory(subject, "--fit") == own_memory("--like", subject) == before + 8 * MIB
 
 
 def test_a_named_worker_is_found_by_its_thread_and_a_large_helper_does_not_change_it(subject):
@@ -435,8 +443,8 @@ def test_a_named_worker_is_found_by_its_thread_and_a_large_helper_does_not_chang
     with Subject() as helper:
         helper.map("private", 0, 256 * MIB)
         helper.do("write", 0, 256 * MIB)
-        found = report(helper.pid, "--like", thread, "--like", subject.pid)
-        alone = report(subject.pid, "--fit")
+        found = report(helper, "--like", thread, "--like", subject)
+        alone = report(subject, "--fit")
     assert [process["pid"] for process in found["processes"]] == [helper.pid, subject.pid]
     assert found["fit"]["like_pids"] == [subject.pid]
     for key in ["worker_table_bytes", "worker_memory_bytes"]:
@@ -450,9 +458,9 @@ def test_a_cache_with_two_names_is_planned_and_reserved_once(subject):
         subject.map_file(file, GIB)
         with open(f"{folder}/link", "rb") as link:
             subject.map_file(link, GIB, at=TIB)
-        found = report(subject.pid, "--fit")
+        assert still_needed(subject) == 1024
+        found = report(subject, "--fit")
     assert sum(row["name"].startswith(folder) for row in found["sources"]) == 2
-    assert cache_growth(found) == GIB
     assert found["fit"]["plans"][2]["huge_pages"] == [{"page_bytes": GIB, "count": 1}]
     reserves = [row["reserve_bytes"] for row in found["projections"]]
     assert reserves == [0, 0] + [GIB] * 4, reserves
@@ -543,7 +551,7 @@ def test_a_process_whose_first_thread_has_exited(subject):
     if can_follow_map_files():
         with tempfile.TemporaryFile(dir=".") as file:
             subject.map_file(file, at=TIB)
-        assert tables_to_fill(report(subject.pid)) == [0, 0, 0]
+        assert tables_to_fill(report(subject)) == [0, 0, 0]
 
 
 def read_proc(pid, name):
@@ -589,9 +597,9 @@ def test_a_process_that_grows_while_it_is_read_is_marked(subject):
 def test_a_process_whose_region_moves_while_it_is_read_is_marked(subject):
     subject.map("private", 0, GIB)
     subject.do("write", 0, GIB, BLOCK)
-    tables = report(subject.pid)["totals"]["kernel_bytes"]
+    tables = report(subject)["totals"]["kernel_bytes"]
     assert is_marked(subject.pid, "regions", lambda: subject.do("move", 0, GIB, 2 * GIB))
-    assert report(subject.pid)["totals"]["kernel_bytes"] == tables
+    assert report(subject)["totals"]["kernel_bytes"] == tables
     code, output, _ = run_interrupted(subject.pid, "regions", lambda: subject.do("move", 2 * GIB, GIB, 2 * GIB), [])
     assert code == 0 and "(changed while it was read)" in output, output
     assert not is_marked(subject.pid, "regions", lambda: None)
@@ -684,7 +692,7 @@ def test_measuring_changes_nothing(subject):
     state_of(subject.pid)  # Reading the contents marks the pages as referenced.
     before = state_of(subject.pid)
     for kernel in [THIS_KERNEL, OLD_KERNEL]:
-        assert len(tables_of(report(subject.pid, kernel=kernel)["processes"][0])) == 4
+        assert len(tables_of(report(subject, kernel=kernel)["processes"][0])) == 4
         after = state_of(subject.pid)
         assert after == before, [key for key in {**before, **after} if before.get(key) != after.get(key)]
     if not is_tracked:
@@ -731,7 +739,7 @@ def test_every_system_call_only_looks(subject):
         subject.map_file(file, at=TIB)
     for name, options in [("scan", []), ("entries", ["-E", f"LD_PRELOAD={OLD_KERNEL}"])]:
         subprocess.check_output(["strace", "-ff", "-y", "-qq", "-e", "signal=none", "-o", name, *options,
-                                 *command(subject.pid, "--children", "--regions", "--fit")])
+                                 *command(subject, "--children", "--regions", "--fit")])
         calls = [line for trace in glob.glob(f"{name}.*") for line in open(trace)]
         assert any(f"/proc/{subject.pid}/pagemap" in call for call in calls)
         assert [call[:6] for call in calls if "never_opened" in call.split(", {")[0] or "map_files" in call] == ["statx("]
