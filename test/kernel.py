@@ -1,120 +1,29 @@
 #!/usr/bin/env python3
-"""Runs the built program on real processes, whose tables are known, and on the real kernel."""
-import array
-import contextlib
+"""Runs the built program on real processes, whose tables are known, and on the real kernel.
+
+Each test gets a new Subject for each parameter that it has. One that can't run here returns why."""
 import ctypes
 import glob
+import inspect
 import json
 import os
 import platform
 import random
 import re
 import shutil
-import signal
 import subprocess
 import sys
 import tempfile
-import time
 
-PAGE, MIB, GIB, TIB = 4096, 1 << 20, 1 << 30, 1 << 40
-BLOCK = 2 * MIB
-BASE = 1 << 44
-
-# What to load into the tool, for it to see this kernel, or one from before Linux 6.7.
-THIS_KERNEL, OLD_KERNEL = "", "./old_kernel.so"
-
-
-class Subject:
-    """Drives a process built from subject.c."""
-
-    def __init__(self, program="./subject"):
-        self.program = program
-
-    def __enter__(self):
-        self.process = subprocess.Popen(
-            [self.program], stdin=subprocess.PIPE, stdout=subprocess.PIPE, text=True)
-        self.pid = self.process.pid
-        self.do("read", 0, 0)
-        return self
-
-    def __exit__(self, *_):
-        self.process.stdin.close()
-        self.process.wait()
-
-    def __str__(self):
-        """On a command line, it stands for its PID."""
-        return str(self.pid)
-
-    def tell(self, verb, offset=0, size=0, step=PAGE):
-        print(verb, offset, size, step, file=self.process.stdin, flush=True)
-
-    def can(self, *order):
-        self.tell(*order)
-        return self.process.stdout.readline() == "ok\n"
-
-    def do(self, *order):
-        assert self.can(*order), order
-
-    def map(self, kind, offset, size):
-        self.do(kind, offset, size)
-        self.can("small", offset, size)
-
-    def map_file(self, file, size=TIB, start=0, at=0, way=""):
-        """Maps an open file, from the file's byte `start`. `way` can be "private:" or "writable:"."""
-        self.do(f"{way}/proc/{os.getpid()}/fd/{file.fileno()}", at, size, start)
-        self.can("small", at, size)
-
-    def end_first_thread(self):
-        """Another thread takes over."""
-        self.tell("leave")
-        self.do("read", 0, 0)
-        while "VmPTE" in read_proc(self.pid, "status"):
-            time.sleep(0.01)
-
-    @contextlib.contextmanager
-    def stopped_child(self, stack_offset, stack_size):
-        """A child that shares its memory, as after vfork. Once continued, it runs another program."""
-        self.do("lend", stack_offset, stack_size)
-        [child] = [row["pid"] for row in report(self, "--children")["processes"][1:]]
-        try:
-            wait_for_state(child, "T")
-            yield child
-        finally:
-            os.kill(child, signal.SIGKILL)
-
-    def tables(self, unexplained=0):
-        """Returns the tables that each region above BASE needs, by its offset."""
-        [process] = report(self)["processes"]
-        assert process["totals"]["unexplained_bytes"] == unexplained, process["totals"]
-        [on_old_kernel] = report(self, kernel=OLD_KERNEL)["processes"]
-        assert on_old_kernel["totals"] == process["totals"]
-        assert tables_of(on_old_kernel) == tables_of(process)
-        return tables_of(process)
+from helpers import (
+    BLOCK, CHURN, GIB, MIB, OLD_KERNEL, PAGE, Subject, THIS_KERNEL, TIB, cache_and_users,
+    can_follow_map_files, command, is_marked, needed_by_plan, only_looks, own_memory,
+    read_as_a_child_leaves, read_proc, report, report_without_map_files, run, run_interrupted,
+    state_of, still_needed, subjects, tables_of, tables_to_fill, wait_for_state,
+)
 
 
-def command(*arguments):
-    return [os.environ["PROGRAM"], *map(str, arguments)]
-
-
-def run(*arguments):
-    """Runs the tool, and returns its exit code, its output and its errors."""
-    result = subprocess.run(command(*arguments), capture_output=True, text=True, errors="surrogateescape")
-    return result.returncode, result.stdout, result.stderr
-
-
-def report(*arguments, kernel=THIS_KERNEL, prepare=None):
-    """Returns the tool's JSON. `prepare` is called in its process, just before it starts."""
-    return json.loads(subprocess.check_output(
-        command("--json", "--regions", *arguments), env={**os.environ, "LD_PRELOAD": kernel}, preexec_fn=prepare))
-
-
-def own_memory(*arguments):
-    return report(*arguments)["fit"]["plans"][0]["worker_memory_bytes"]
-
-
-def tables_of(process):
-    rows = {int(row["start"], 16) - BASE: row["required_tables"] for row in process["regions"]}
-    return {offset: tables for offset, tables in rows.items() if 0 <= offset < BASE}
+# The count.
 
 
 def test_only_touched_memory_costs_tables(subject):
@@ -191,6 +100,32 @@ def test_each_worker_pays_for_the_cache_that_it_has_touched(subject):
     assert (cache["touched_by"], cache["own_bytes"]) == (3, (514 + 2 * 1027) * PAGE), cache
 
 
+def test_random_layouts_leave_nothing_unexplained(subject):
+    chance = random.Random(1)
+    at = 0
+    for _ in range(300):
+        size = PAGE * chance.choice([1, 3, 511, 512, 513, 5000, 300_000])
+        subject.map(chance.choice(["shared", "private"]), at, size)
+        for _ in range(chance.randrange(5)):
+            offset = chance.choice([0, size - PAGE, chance.randrange(size)])
+            subject.do(chance.choice(["read", "write"]), at + offset, 1)
+        at += size + chance.choice([0, 0, PAGE, BLOCK, GIB, 20 * GIB])
+    assert len(subject.tables()) > 100
+
+
+def test_a_terabyte_and_many_regions(subject):
+    subject.map("private", 0, 1024 * GIB)
+    subject.do("read", 0, 1024 * GIB, 32 * BLOCK)
+    for i in range(1, 20_001):
+        subject.map("private", 1024 * GIB + i * MIB, PAGE)
+        subject.do("write", 1024 * GIB + i * MIB, 1)
+    tables = subject.tables()
+    assert tables[0] == [16_384, 1024, 2] and len(tables) == 20_001
+
+
+# The projections.
+
+
 def test_the_projection_for_a_touched_cache_comes_true(subject):
     subject.map("shared", 3 * PAGE, 3 * GIB)
     subject.do("write", 3 * PAGE, GIB, 7 * BLOCK)
@@ -201,13 +136,7 @@ def test_the_projection_for_a_touched_cache_comes_true(subject):
     assert report(subject)["totals"]["kernel_bytes"] == projected
 
 
-def tables_to_fill(found):
-    """How many tables "all touched" adds to "as touched", at each size of page."""
-    totals = [row["total_bytes"] // PAGE for row in found["projections"]]
-    return [filled - now for now, filled in zip(totals[::2], totals[1::2])]
-
-
-def test_all_touched_stops_at_the_end_of_a_file(_):
+def test_all_touched_stops_at_the_end_of_a_file():
     for size, start, tables in [(GIB, 0, 514), (GIB, GIB // 2, 258), (GIB, GIB, 0), (BLOCK + 1, 0, 4)]:
         with Subject() as subject, tempfile.NamedTemporaryFile(dir=".") as file:
             file.truncate(size)
@@ -227,11 +156,7 @@ def test_the_projection_for_a_small_file_in_a_large_region_comes_true(subject):
     assert found["totals"]["kernel_bytes"] == projected and tables_to_fill(found) == [0, 0, 0]
 
 
-def can_follow_map_files():
-    return os.path.exists(glob.glob("/proc/self/map_files/*")[0])
-
-
-def test_a_file_in_memory_or_with_no_name_has_an_end_too(_):
+def test_a_file_in_memory_or_with_no_name_has_an_end_too():
     if not can_follow_map_files():
         return "finding a file that has no name takes root"
     for make, tables in [(lambda: tempfile.NamedTemporaryFile(dir="/dev/shm"), [514, 2, 1]),
@@ -241,16 +166,6 @@ def test_a_file_in_memory_or_with_no_name_has_an_end_too(_):
             file.truncate(GIB)
             subject.map_file(file)
             assert tables_to_fill(report(subject)) == tables
-
-
-def report_without_map_files(subject):
-    """Runs the tool without the capabilities that those links take, as most users are."""
-    def drop_capabilities():
-        drop_from_bounding_set, sys_admin, checkpoint_restore = 24, 21, 40
-        for capability in [sys_admin, checkpoint_restore]:
-            ctypes.CDLL(None).prctl(drop_from_bounding_set, ctypes.c_ulong(capability))
-
-    return report(subject, prepare=drop_capabilities)
 
 
 def test_a_file_whose_size_cannot_be_learned_is_filled_whole_and_counted(subject):
@@ -290,6 +205,9 @@ def test_a_cache_in_several_regions_is_reserved_once(subject):
     assert reserves == [0, 0] + [4 * GIB] * 4, reserves
 
 
+# The plans.
+
+
 def test_a_servers_cache_is_planned_once_and_to_the_end_of_its_file(subject):
     subject.map("private", 0, 256 * MIB)
     subject.do("write", 0, 256 * MIB)
@@ -317,42 +235,7 @@ def test_what_is_written_in_a_cache_is_no_longer_to_come_and_is_not_a_workers_ow
     assert still_needed(subject) == 16 and own_memory(subject, "--fit") < 16 * MIB
 
 
-def needed_by_plan(*arguments):
-    """What the caches still need in each plan, in MiB. That's its growth, less the change in tables.
-    It has to be the same on an older kernel."""
-    def needed(kernel):
-        found = report("--fit", *arguments, kernel=kernel)
-        # A plan only shows a process's tables if that's its worker.
-        alone = [report("--like", process["pid"])["fit"]["plans"] for process in found["processes"]]
-        tables = [sum(plan["worker_table_bytes"] for plan in plans) for plans in zip(*alone)]
-        assert tables[0] == found["projections"][1]["total_bytes"], 'the first plan is "as now, all touched"'
-        changes = [planned - found["totals"]["counted_bytes"] for planned in tables]
-        return [(plan["growth_bytes"] - change) / MIB for plan, change in zip(found["fit"]["plans"], changes)]
-
-    on_this_kernel, on_old_kernel = needed(THIS_KERNEL), needed(OLD_KERNEL)
-    assert on_this_kernel == on_old_kernel, (on_this_kernel, on_old_kernel)
-    return on_this_kernel
-
-
-def still_needed(*arguments):
-    """The same, for caches that need as much in every plan."""
-    needed = needed_by_plan(*arguments)
-    assert len(set(needed)) == 1, needed
-    return needed[0]
-
-
-@contextlib.contextmanager
-def cache_and_users(count, is_full=True):
-    """A memfd of 64 MiB, and some processes that don't map it yet."""
-    with contextlib.ExitStack() as stack:
-        file = stack.enter_context(open(os.memfd_create("cache"), "wb", 0))
-        file.truncate(64 * MIB)
-        if is_full:
-            file.write(b"x" * 64 * MIB)
-        yield file, *(stack.enter_context(Subject()) for _ in range(count))
-
-
-def test_a_caches_page_counts_in_full_whoever_else_maps_it(_):
+def test_a_caches_page_counts_in_full_whoever_else_maps_it():
     with cache_and_users(3, is_full=False) as (file, a, b, c):
         for user in [a, b, c]:
             user.map_file(file, 64 * MIB, way="writable:")
@@ -363,7 +246,7 @@ def test_a_caches_page_counts_in_full_whoever_else_maps_it(_):
         assert needed == [48, 40, 32], needed
 
 
-def test_a_full_cache_needs_nothing_however_its_workers_read_it(_):
+def test_a_full_cache_needs_nothing_however_its_workers_read_it():
     for way in ["", "private:"]:
         with cache_and_users(9) as (file, server, *workers):
             server.map_file(file, 64 * MIB)
@@ -374,7 +257,7 @@ def test_a_full_cache_needs_nothing_however_its_workers_read_it(_):
             assert still_needed(workers[0]) == still_needed(server, *workers) == 0
 
 
-def test_a_private_mapping_has_the_caches_pages_until_it_copies_them(_):
+def test_a_private_mapping_has_the_caches_pages_until_it_copies_them():
     with cache_and_users(2) as (file, a, b):
         a.map_file(file, 64 * MIB)
         b.map_file(file, 64 * MIB, way="private:")
@@ -385,7 +268,7 @@ def test_a_private_mapping_has_the_caches_pages_until_it_copies_them(_):
         assert own_memory(a, "--like", b) == before + 8 * MIB
 
 
-def test_a_private_mapping_adds_nothing_to_a_caches_full_size(_):
+def test_a_private_mapping_adds_nothing_to_a_caches_full_size():
     def huge_pages(*arguments):
         return report("--fit", *arguments)["fit"]["plans"][1]["huge_pages"]
 
@@ -398,7 +281,7 @@ def test_a_private_mapping_adds_nothing_to_a_caches_full_size(_):
         assert still_needed(b) == 0 and huge_pages(b) == []
 
 
-def test_a_region_that_cannot_be_accessed_has_none_of_a_cache(_):
+def test_a_region_that_cannot_be_accessed_has_none_of_a_cache():
     with cache_and_users(2) as (file, a, b):
         for user, size in [(a, 16 * MIB), (b, 64 * MIB)]:
             user.map_file(file, 64 * MIB)
@@ -466,7 +349,10 @@ def test_a_cache_with_two_names_is_planned_and_reserved_once(subject):
     assert reserves == [0, 0] + [GIB] * 4, reserves
 
 
-def test_a_process_is_found_by_its_own_name_and_no_other(_):
+# Finding a process.
+
+
+def test_a_process_is_found_by_its_own_name_and_no_other():
     unique = b"%08d" % os.getpid()
     for own, other in [("рабА".encode(), "рабя".encode()), (b"db\xfe", b"db\xff"),
                        (b"db\xfe", "db\ufffd".encode()), ("\U0010fefe".encode(), b"\xfe")]:
@@ -479,42 +365,21 @@ def test_a_process_is_found_by_its_own_name_and_no_other(_):
         assert (code, output) == (1, "") and "no process is named" in errors, other
 
 
-def test_random_layouts_leave_nothing_unexplained(subject):
-    chance = random.Random(1)
-    at = 0
-    for _ in range(300):
-        size = PAGE * chance.choice([1, 3, 511, 512, 513, 5000, 300_000])
-        subject.map(chance.choice(["shared", "private"]), at, size)
-        for _ in range(chance.randrange(5)):
-            offset = chance.choice([0, size - PAGE, chance.randrange(size)])
-            subject.do(chance.choice(["read", "write"]), at + offset, 1)
-        at += size + chance.choice([0, 0, PAGE, BLOCK, GIB, 20 * GIB])
-    assert len(subject.tables()) > 100
+def test_a_process_whose_first_thread_has_exited(subject):
+    subject.map("private", 0, GIB)
+    subject.do("write", 0, GIB, BLOCK)
+    subject.end_first_thread()
+    assert subject.tables() == {0: [512, 1, 1]}
+    if can_follow_map_files():
+        with tempfile.TemporaryFile(dir=".") as file:
+            subject.map_file(file, at=TIB)
+        assert tables_to_fill(report(subject)) == [0, 0, 0]
 
 
-def test_a_terabyte_and_many_regions(subject):
-    subject.map("private", 0, 1024 * GIB)
-    subject.do("read", 0, 1024 * GIB, 32 * BLOCK)
-    for i in range(1, 20_001):
-        subject.map("private", 1024 * GIB + i * MIB, PAGE)
-        subject.do("write", 1024 * GIB + i * MIB, 1)
-    tables = subject.tables()
-    assert tables[0] == [16_384, 1024, 2] and len(tables) == 20_001
+# Processes that change while they're read.
 
 
-CHURN = """
-import mmap, os, random, time
-regions, end = [None] * 500, time.time() + 60
-print(flush=True)
-while time.time() < end:
-    region = regions[random.randrange(500)] = mmap.mmap(-1, random.randint(1, 2000) << 12, mmap.MAP_PRIVATE)
-    region[random.randrange(len(region))] = 1
-    if random.random() < 0.01:
-        os.waitpid(os.fork() or os._exit(0), 0)
-"""
-
-
-def test_a_process_that_keeps_changing(_):
+def test_a_process_that_keeps_changing():
     with subprocess.Popen([sys.executable, "-c", CHURN], stdout=subprocess.PIPE) as busy:
         try:
             busy.stdout.readline()
@@ -525,7 +390,7 @@ def test_a_process_that_keeps_changing(_):
             busy.kill()
 
 
-def test_a_process_that_keeps_running_its_program_again_is_never_free(_):
+def test_a_process_that_keeps_running_its_program_again_is_never_free():
     with subprocess.Popen(["./restart"]) as busy:
         try:
             for _ in range(2000):
@@ -541,50 +406,6 @@ def test_a_process_that_keeps_running_its_program_again_is_never_free(_):
             assert busy.poll() is None
         finally:
             busy.kill()
-
-
-def test_a_process_whose_first_thread_has_exited(subject):
-    subject.map("private", 0, GIB)
-    subject.do("write", 0, GIB, BLOCK)
-    subject.end_first_thread()
-    assert subject.tables() == {0: [512, 1, 1]}
-    if can_follow_map_files():
-        with tempfile.TemporaryFile(dir=".") as file:
-            subject.map_file(file, at=TIB)
-        assert tables_to_fill(report(subject)) == [0, 0, 0]
-
-
-def read_proc(pid, name):
-    with open(f"/proc/{pid}/{name}") as file:
-        return file.read()
-
-
-def wait_for_state(pid, state):
-    deadline = time.time() + 30
-    while f"State:\t{state}" not in read_proc(pid, "status"):
-        assert time.time() < deadline, f"process {pid} never reached state {state}"
-        time.sleep(0.01)
-    time.sleep(0.1)  # The state is set just before the process leaves the processor.
-
-
-def run_interrupted(pid, step, change, options=("--json",)):
-    """Runs the tool, and calls `change` while pause.c has it stopped after `step`."""
-    variables = {**os.environ, "LD_PRELOAD": "./pause.so", "PAUSE_AFTER": step}
-    with subprocess.Popen(command(*options, pid), env=variables, text=True,
-                          stdout=subprocess.PIPE, stderr=subprocess.PIPE) as tool:
-        try:
-            wait_for_state(tool.pid, "T")
-            change()
-        finally:
-            tool.send_signal(signal.SIGCONT)
-        output, errors = tool.communicate()
-    return tool.returncode, output, errors
-
-
-def is_marked(pid, step, change):
-    code, output, errors = run_interrupted(pid, step, change)
-    assert (code, errors) == (0, ""), (code, errors)
-    return json.loads(output)["processes"][0]["has_changed"]
 
 
 def test_a_process_that_grows_while_it_is_read_is_marked(subject):
@@ -605,7 +426,7 @@ def test_a_process_whose_region_moves_while_it_is_read_is_marked(subject):
     assert not is_marked(subject.pid, "regions", lambda: None)
 
 
-def test_a_process_that_ends_or_runs_another_program_has_no_figures(_):
+def test_a_process_that_ends_or_runs_another_program_has_no_figures():
     def end():
         subject.process.kill()
         wait_for_state(subject.pid, "Z")
@@ -622,20 +443,7 @@ def test_a_process_that_ends_or_runs_another_program_has_no_figures(_):
             assert (code, output) == (1, "") and "it isn't running, or it ended" in errors, (code, errors)
 
 
-def read_as_a_child_leaves(subject):
-    """Measures a child that shares the subject's memory, and runs another program meanwhile."""
-    subject.map("private", 0, GIB)
-    subject.do("write", 0, GIB, BLOCK)
-
-    def run_another():
-        os.kill(child, signal.SIGCONT)
-        wait_for_state(child, "S")
-
-    with subject.stopped_child(0, GIB) as child:
-        return run_interrupted(child, "open", run_another)
-
-
-def test_a_child_that_leaves_its_parents_memory_is_marked(_):
+def test_a_child_that_leaves_its_parents_memory_is_marked():
     # Its open pagemap stays live, since the parent still has that memory. Unless their addresses
     # are random, the parent has pages where the new program's regions are.
     personality, no_random_addresses = ctypes.CDLL(None).personality, 0x40000
@@ -655,24 +463,7 @@ def test_a_child_that_leaves_its_parents_memory_is_unread_if_no_page_is_found(su
     assert (code, output) == (1, "") and "or ran another program" in errors, (code, errors)
 
 
-def state_of(pid):
-    """What a process's memory is like, and whether it has run. It leaves out what other processes
-    can change, such as how many of them map a library."""
-    status = read_proc(pid, "status")
-    state = {"status": re.findall(r"^(?:State|VmPTE|VmSize|\w+_ctxt_switches):.*", status, re.M)}
-    with open(f"/proc/{pid}/pagemap", "rb", 0) as pagemap, open(f"/proc/{pid}/mem", "rb", 0) as memory:
-        for entry in re.split(r"^(?=[0-9a-f]+-)", read_proc(pid, "smaps"), flags=re.M)[1:]:
-            start, end = (int(digits, 16) for digits in entry.split()[0].split("-"))
-            if not BASE <= start < 2 * BASE:
-                state[hex(start)] = entry.splitlines()[0]
-                continue
-            entries = array.array("Q", os.pread(pagemap.fileno(), (end - start) // PAGE * 8, start // PAGE * 8))
-            assert len(entries) == (end - start) // PAGE
-            # The top bits say if a page is present, swapped, a guard, write-protected or written.
-            flags = {start + at * PAGE: bits >> 55 for at, bits in enumerate(entries) if bits >> 55}
-            contents = [os.pread(memory.fileno(), PAGE, at) for at, bits in flags.items() if bits >> 8]
-            state[hex(start)] = entry, flags, hash(tuple(contents))
-    return state
+# The tool only looks.
 
 
 def test_measuring_changes_nothing(subject):
@@ -699,36 +490,6 @@ def test_measuring_changes_nothing(subject):
         return "the part about write protection, since this kernel can't track writes"
 
 
-# These system calls only read, or only affect the tool itself.
-HARMLESS = """
-    access arch_prctl brk clock_gettime clock_nanosleep close epoll_create1 epoll_ctl epoll_pwait
-    epoll_pwait2 epoll_wait eventfd2 exit exit_group fstat fstatfs futex getcwd getdents64 getpid
-    getrandom gettid lseek madvise mmap mprotect mremap munmap nanosleep newfstatat poll ppoll prctl
-    pread64 preadv2 read readlink readlinkat rseq rt_sigaction rt_sigprocmask sched_getaffinity
-    sched_yield set_robust_list set_tid_address sigaltstack statx
-""".split()
-
-
-def only_looks(call, pid):
-    """Judges one line of strace's output, in which each descriptor is followed by its path."""
-    name, arguments = call.split("(", 1)
-    if name in ["openat", "openat2"]:
-        # Even reading a process's mem, cmdline or environ can bring its pages in.
-        path = os.path.normpath(arguments.split('"')[1])
-        return ("O_RDONLY" in arguments and not re.search("O_CREAT|O_TRUNC", arguments)
-                and not re.match(rf"/proc/{pid}/(?!(status|smaps|maps|pagemap)$)", path))
-    patterns = {
-        "write": r"[12]<|\d+<anon_inode:\[eventfd\]>",
-        "ioctl": r"\d+</proc/\d+/pagemap>, (PAGEMAP_SCAN|_IOC\(_IOC_READ\|_IOC_WRITE, 0x66, 0x10,)|.*, TCGETS",
-        "fcntl": r".*, F_(GET|SETFD|DUPFD)",
-        "prlimit64": r"0,",
-        "clone": r".*CLONE_THREAD",
-        "clone3": r".*CLONE_THREAD",
-        "execve": re.escape(f'"{os.environ["PROGRAM"]}"'),
-    }
-    return name in HARMLESS or name in patterns and re.match(patterns[name], arguments)
-
-
 def test_every_system_call_only_looks(subject):
     # The limits in package.stet don't cover kernel.c, so this watches the whole program.
     if os.geteuid() != 0 or not shutil.which("strace"):
@@ -748,20 +509,24 @@ def test_every_system_call_only_looks(subject):
             assert call.startswith(('creat("scan_was_refused"', "???")) or only_looks(call, subject.pid), call
 
 
-if platform.machine() != "x86_64":
-    with open(os.environ["SKIP_FILE"], "w") as reason:
-        reason.write("the expected counts are for x86-64")
-    sys.exit(0)
+def main():
+    if platform.machine() != "x86_64":
+        with open(os.environ["SKIP_FILE"], "w") as reason:
+            reason.write("the expected counts are for x86-64")
+        return
 
-here = os.path.dirname(os.path.abspath(__file__))
-for program in ["subject", "restart"]:
-    subprocess.check_call(["cc", "-O1", "-pthread", "-o", program, f"{here}/{program}.c"])
-for library in ["old_kernel", "pause"]:
-    subprocess.check_call(["cc", "-shared", "-fPIC", "-o", f"{library}.so", f"{here}/{library}.c"])
-for name, test in list(globals().items()):
-    if name.startswith("test_"):
-        with Subject() as subject:
-            skipped = test(subject)
-        print(name, f"skipped: {skipped}" if skipped else "passed")
+    here = os.path.dirname(os.path.abspath(__file__))
+    for program in ["subject", "restart"]:
+        subprocess.check_call(["cc", "-O1", "-pthread", "-o", program, f"{here}/{program}.c"])
+    for library in ["old_kernel", "pause"]:
+        subprocess.check_call(["cc", "-shared", "-fPIC", "-o", f"{library}.so", f"{here}/{library}.c"])
+    for name, test in list(globals().items()):
+        if name.startswith("test_"):
+            with subjects(len(inspect.signature(test).parameters)) as started:
+                skipped = test(*started)
+            print(name, f"skipped: {skipped}" if skipped else "passed")
 
-assert os.path.exists("scan_was_refused"), "old_kernel.so had no effect"
+    assert os.path.exists("scan_was_refused"), "old_kernel.so had no effect"
+
+
+main()
