@@ -11,9 +11,10 @@ pub data RegionCost {
 
 pub fn RegionCost.is_touched(self) -> Bool { @required.any(count => count > 0) }
 
-pub data Cost { regions: List<RegionCost>, shared_tables: Int, shared_bytes: Int }
+// Tables that serve neighboring regions are charged to none of them.
+pub data Cost { regions: List<RegionCost>, neighbors_tables: Int, neighbors_bytes: Int }
 
-pub fn Cost.bytes(self) -> Int { @regions.sum(region => region.own_bytes) + @shared_bytes }
+pub fn Cost.bytes(self) -> Int { @regions.sum(region => region.own_bytes) + @neighbors_bytes }
 
 // The size of all the tables that any run needs, each taken once.
 pub spec fn bytes_needed(runs: [Run], levels: [Level]) -> Int {
@@ -54,11 +55,16 @@ pub fn cost_of(runs: [Run], region_count: Size, geometry: Geometry) -> Cost {
       and region.is_touched() == needs_a_table(runs, geometry.levels, at)
   }
 
-  claim result.regions.sum(region => region.own_tables) + result.shared_tables
+  claim result.regions.sum(region => region.own_tables) + result.neighbors_tables
     == count_needed(runs, geometry.levels)
 
   nothing = RegionCost { required: [], own_tables: 0, own_bytes: 0 }
-  var cost = Cost { regions: List.filled(region_count, nothing), shared_tables: 0, shared_bytes: 0 }
+  var cost = Cost {
+    regions: List.filled(region_count, nothing),
+    neighbors_tables: 0,
+    neighbors_bytes: 0,
+  }
+
   for depth, level in geometry.levels {
     invariant every at, region in cost.regions {
       region.own_bytes == bytes_owned(runs, geometry.levels[..depth], at)
@@ -68,13 +74,13 @@ pub fn cost_of(runs: [Run], region_count: Size, geometry: Geometry) -> Cost {
         }
     }
 
-    invariant cost.regions.sum(region => region.own_bytes) + cost.shared_bytes
+    invariant cost.regions.sum(region => region.own_bytes) + cost.neighbors_bytes
       == bytes_needed(runs, geometry.levels[..depth])
     invariant every at, region in cost.regions {
       region.own_tables == count_owned(runs, geometry.levels[..depth], at)
     }
 
-    invariant cost.regions.sum(region => region.own_tables) + cost.shared_tables
+    invariant cost.regions.sum(region => region.own_tables) + cost.neighbors_tables
       == count_needed(runs, geometry.levels[..depth])
 
     cost.add_level(tally.count_tables(runs, region_count, level.span), level.table_bytes)
@@ -123,11 +129,11 @@ fn Cost.add_level(edit self, tables: Tally, table_bytes: Size) {
     == (old @regions).sum(region => region.own_bytes) + tables.own.sum() * table_bytes
   claim @regions.sum(region => region.own_tables)
     == (old @regions).sum(region => region.own_tables) + tables.own.sum()
-  claim @shared_bytes == old @shared_bytes + tables.shared * table_bytes
-  claim @shared_tables == old @shared_tables + tables.shared
+  claim @neighbors_bytes == old @neighbors_bytes + tables.neighbors * table_bytes
+  claim @neighbors_tables == old @neighbors_tables + tables.neighbors
 
-  @shared_tables += tables.shared
-  @shared_bytes += tables.shared * table_bytes
+  @neighbors_tables += tables.neighbors
+  @neighbors_bytes += tables.neighbors * table_bytes
   for at in 0..@regions.size {
     edit region = @regions[at]
     region.required.push(tables.required[at])

@@ -29,8 +29,8 @@ test "neighbors' tables are charged to neither" {
       RegionCost { required: [2, 1, 1], own_tables: 1, own_bytes: 4096 },
       RegionCost { required: [1, 1, 1], own_tables: 0, own_bytes: 0 },
     ],
-    shared_tables: 3,
-    shared_bytes: 3 * 4096,
+    neighbors_tables: 3,
+    neighbors_bytes: 3 * 4096,
   }
 }
 

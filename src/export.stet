@@ -64,7 +64,7 @@ pub fn render(
     entry_bytes: report.geometry.entry_bytes,
     entries: report.geometry.entries,
     machine_table_bytes: machine.table_bytes,
-    totals: totals(report.balance, report.shared_bytes),
+    totals: totals(report.balance, report.neighbors_bytes),
     sources: report.sources_by_cost().map(row => source(row)),
     processes: report.processes.map(row => process(row, report.keeps_regions)),
     unread: report.unread.map(unread => Unread { pid: unread.id, reason: unread.reason.message() }),
@@ -103,7 +103,7 @@ fn process(row: ProcessRow, has_regions: Bool) -> Process {
     name: row.name,
     pss_bytes: row.proportional_bytes,
     has_changed: row.has_changed,
-    totals: totals(row.balance, row.shared_bytes),
+    totals: totals(row.balance, row.neighbors_bytes),
     regions: if has_regions { row.regions.map(each => region(each)) } else { none },
   }
 }

@@ -1,5 +1,7 @@
 // Answers the port in kernel.stet. It only makes the calls, and leaves every decision to Stet.
+#ifndef _GNU_SOURCE
 #define _GNU_SOURCE
+#endif
 #include <errno.h>
 #include <fcntl.h>
 #include <stdio.h>

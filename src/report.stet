@@ -1,4 +1,5 @@
-// Adds up the processes. Each is counted by itself, since none can use another's tables.
+// Adds up the processes. Each is charged for all of its tables, as in the kernel's figure, even in
+// the rare case that it shares some with another.
 import ./cost { Balance, Cost, RegionCost }
 import ./fit { Fit, Planner, Question }
 import ./geometry { Geometry, Level }
@@ -26,8 +27,7 @@ pub data ProcessRow {
   proportional_bytes: Int,
   balance: Balance,
   has_changed: Bool,
-  shared_tables: Int,
-  shared_bytes: Int,
+  neighbors_bytes: Int,
   regions: List<RegionRow>,  // those that need a table, if the report keeps them
 }
 
@@ -41,8 +41,8 @@ pub type Report {
   pub readonly passed_over: Size,  // how many processes a search was denied
   pub readonly processes: List<ProcessRow> = [],
   pub readonly unread: List<Unread> = [],
-  pub readonly shared_tables: Int = 0,
-  pub readonly shared_bytes: Int = 0,
+  pub readonly neighbors_tables: Int = 0,
+  pub readonly neighbors_bytes: Int = 0,
   pub readonly balance: Balance = Balance(0, 0),
   pub readonly projection: Projection,
   pub readonly unsized_regions: Int = 0,  // filled whole, since their files' sizes are unknown
@@ -50,7 +50,7 @@ pub type Report {
   planner: Planner?,  // if it's to say how many more workers fit
 }
   // The rows add up to what was counted, so none of them holds any of what's unexplained.
-  claim @sources.values().sum(row => row.own_bytes) + @shared_bytes == @balance.counted_bytes
+  claim @sources.values().sum(row => row.own_bytes) + @neighbors_bytes == @balance.counted_bytes
   claim every source, row in @sources { row.source == source and row.mapped_bytes >= 0 }
 
   // The totals are those of the processes that were measured.
@@ -71,7 +71,7 @@ pub fn Report.new(
 ) -> Report {
   claim result.processes.is_empty() and result.unread.is_empty() and result.sources.is_empty()
   claim result.balance.counted_bytes == 0 and result.balance.kernel_bytes == 0
-  claim result.shared_tables == 0 and result.unsized_regions == 0
+  claim result.neighbors_tables == 0 and result.unsized_regions == 0
   claim result.passed_over == passed_over
   claim identical(result.planner?.question, question)
 
@@ -113,9 +113,9 @@ pub fn Report.add(edit self, snapshot: Snapshot) {
   }
 
   // The column of tables, with the neighbors' line, has each of them once.
-  claim @sources.values().sum(row => row.own_tables) + @shared_tables
+  claim @sources.values().sum(row => row.own_tables) + @neighbors_tables
     == (old @sources).values().sum(row => row.own_tables)
-      + old @shared_tables
+      + old @neighbors_tables
       + cost.count_needed(memory.found, levels)
 
   // Each region that "all touched" may fill past the end of its file is counted.
@@ -145,8 +145,8 @@ pub fn Report.add(edit self, snapshot: Snapshot) {
   if edit @planner is some(planner) { planner.add(snapshot.id, snapshot.memory, @geometry) }
   @unsized_regions += regions.count(region => region.file_size is :unknown)
   balance = Balance(counted.bytes(), snapshot.kernel_bytes)
-  @shared_tables += counted.shared_tables
-  @shared_bytes += counted.shared_bytes
+  @neighbors_tables += counted.neighbors_tables
+  @neighbors_bytes += counted.neighbors_bytes
   @balance = @balance.plus(balance)
   @processes.push(ProcessRow {
     id: snapshot.id,
@@ -154,8 +154,7 @@ pub fn Report.add(edit self, snapshot: Snapshot) {
     proportional_bytes: regions.sum(region => region.proportional_bytes),
     balance,
     has_changed: snapshot.has_changed,
-    shared_tables: counted.shared_tables,
-    shared_bytes: counted.shared_bytes,
+    neighbors_bytes: counted.neighbors_bytes,
     regions: if @keeps_regions { touched_regions(regions, counted) } else { [] },
   })
 }

@@ -9,7 +9,7 @@ pub data Run { region: Size, start: Address, end: Address, page_bytes: Span } wh
 pub data Tally {
   required: List<Int>,  // for each region, the tables that it needs
   own: List<Int>,       // for each region, the tables that no other region needs
-  shared: Int,          // the tables that two or more regions need
+  neighbors: Int,       // the tables that two or more regions need
 }
 
 pub fn is_in_order(runs: [Run]) -> Bool {
@@ -27,29 +27,29 @@ pub fn count_tables(runs: [Run], region_count: Size, span: Span) -> Tally {
   }
 
   // Every table that's needed is counted once, and no other is.
-  claim result.own.sum() + result.shared == tables_needed(runs, span)
+  claim result.own.sum() + result.neighbors == tables_needed(runs, span)
 
-  var required = List.filled(region_count, 0), own = List.filled(region_count, 0), shared = 0
+  var required = List.filled(region_count, 0), own = List.filled(region_count, 0), neighbors = 0
 
   // The highest table so far, the last region that needed it, and whether another did too.
-  var latest = -1, latest_region = 0, is_latest_shared = false
+  var latest = -1, latest_region = 0, latest_serves_neighbors = false
   for at, run in runs {
     invariant every region in 0..region_count {
       required[region] == tables_required(runs[..at], span, region)
         and own[region] == tables_owned(runs[..at], span, region)
     }
 
-    invariant own.sum() + shared == tables_needed(runs[..at], span)
+    invariant own.sum() + neighbors == tables_needed(runs[..at], span)
 
     // No table above `latest` is needed yet, so it's the only one that this run can meet again.
-    invariant is_latest(runs[..at], span, latest, latest_region, is_latest_shared)
+    invariant is_latest(runs[..at], span, latest, latest_region, latest_serves_neighbors)
     invariant latest == -1
       or (at > 0
         and latest <= (runs[at - 1].end - 1) / span
         and 0 <= latest_region <= runs[at - 1].region)
 
     prove runs[..at + 1] == runs[..at] + [run]
-    proof add_run(runs[..at], run, span, latest, latest_region, is_latest_shared)
+    proof add_run(runs[..at], run, span, latest, latest_region, latest_serves_neighbors)
 
     // A page that's as large as a table's whole span is mapped from the level above.
     if run.page_bytes >= span { continue }
@@ -58,22 +58,22 @@ pub fn count_tables(runs: [Run], region_count: Size, span: Span) -> Tally {
     last = (run.end - 1) / span
     if first == latest and run.region != latest_region {
       required[run.region] += 1
-      if not is_latest_shared {
+      if not latest_serves_neighbors {
         own[latest_region] -= 1
-        shared += 1
-        is_latest_shared = true
+        neighbors += 1
+        latest_serves_neighbors = true
       }
     }
 
     added = last - max(first - 1, latest)
     required[run.region] += added
     own[run.region] += added
-    if added > 0 { is_latest_shared = false }
+    if added > 0 { latest_serves_neighbors = false }
     latest = last
     latest_region = run.region
   }
 
-  Tally { required, own, shared }
+  Tally { required, own, neighbors }
 }
 
 // What the counts mean.
@@ -162,13 +162,19 @@ pub proof fn same_needs_give_same_counts(a: [Run], b: [Run], span: Span) {
 
 // Why the loop gets them right.
 
-spec fn is_latest(runs: [Run], span: Span, latest: Int, region: Int, is_shared: Bool) -> Bool {
+spec fn is_latest(
+  runs: [Run],
+  span: Span,
+  latest: Int,
+  region: Int,
+  serves_neighbors: Bool,
+) -> Bool {
   latest >= -1
     and (every run in runs {
       run.page_bytes >= span or ((run.end - 1) / span <= latest and run.region <= region)
     })
     and (latest == -1 or region_needs(runs, span, region, latest))
-    and is_shared == another_needs(runs, span, region, latest)
+    and serves_neighbors == another_needs(runs, span, region, latest)
 }
 
 // How one more run changes each count.
@@ -178,9 +184,9 @@ proof fn add_run(
   span: Span,
   latest: Int,
   latest_region: Int,
-  is_shared: Bool,
+  serves_neighbors: Bool,
 ) {
-  require is_latest(done, span, latest, latest_region, is_shared)
+  require is_latest(done, span, latest, latest_region, serves_neighbors)
   require latest <= run.start / span, latest == -1 or latest_region <= run.region
 
   spec all = done + [run]
@@ -195,22 +201,22 @@ proof fn add_run(
       == tables_required(done, span, region)
         + if region == run.region { added + Int(joins) } else { 0 }
   } by {
-    required_step(done, run, span, latest, latest_region, is_shared, region)
+    required_step(done, run, span, latest, latest_region, serves_neighbors, region)
   }
 
   claim every region: Int {
     tables_owned(all, span, region)
       == tables_owned(done, span, region)
         + (if region == run.region { added } else { 0 })
-        - Int(joins and not is_shared and region == latest_region)
+        - Int(joins and not serves_neighbors and region == latest_region)
   } by {
-    owned_step(done, run, span, latest, latest_region, is_shared, region)
+    owned_step(done, run, span, latest, latest_region, serves_neighbors, region)
   }
 
   claim if counts {
-    is_latest(all, span, last, run.region, added == 0 and (is_shared or joins))
+    is_latest(all, span, last, run.region, added == 0 and (serves_neighbors or joins))
   } else {
-    is_latest(all, span, latest, latest_region, is_shared)
+    is_latest(all, span, latest, latest_region, serves_neighbors)
   }
 
   count_changes(
@@ -229,10 +235,10 @@ proof fn required_step(
   span: Span,
   latest: Int,
   latest_region: Int,
-  is_shared: Bool,
+  serves_neighbors: Bool,
   region: Int,
 ) {
-  require is_latest(done, span, latest, latest_region, is_shared)
+  require is_latest(done, span, latest, latest_region, serves_neighbors)
   require latest <= run.start / span, latest == -1 or latest_region <= run.region
 
   spec all = done + [run]
@@ -262,10 +268,10 @@ proof fn owned_step(
   span: Span,
   latest: Int,
   latest_region: Int,
-  is_shared: Bool,
+  serves_neighbors: Bool,
   region: Int,
 ) {
-  require is_latest(done, span, latest, latest_region, is_shared)
+  require is_latest(done, span, latest, latest_region, serves_neighbors)
   require latest <= run.start / span, latest == -1 or latest_region <= run.region
 
   spec all = done + [run]
@@ -281,7 +287,7 @@ proof fn owned_step(
     and first == latest
     and region == latest_region
     and region != run.region
-    and not is_shared
+    and not serves_neighbors
   claim tables_owned(all, span, region) == tables_owned(done, span, region) + added - Int(loses)
 
   count_changes(

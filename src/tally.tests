@@ -3,7 +3,7 @@ fn run(region: Size, start: Address, end: Address, page_bytes: Span = 1) -> Run 
 }
 
 test "no pages need no tables" {
-  expect count_tables([], 2, 8) == Tally { required: [0, 0], own: [0, 0], shared: 0 }
+  expect count_tables([], 2, 8) == Tally { required: [0, 0], own: [0, 0], neighbors: 0 }
 }
 
 test "a run that ends at a table's edge doesn't need the next" {
@@ -13,7 +13,7 @@ test "a run that ends at a table's edge doesn't need the next" {
 
 test "a table that serves several regions is counted once" {
   expect count_tables([run(0, 0, 9), run(1, 10, 11), run(2, 15, 17)], 3, 8)
-    == Tally { required: [2, 1, 2], own: [1, 0, 1], shared: 1 }
+    == Tally { required: [2, 1, 2], own: [1, 0, 1], neighbors: 1 }
 }
 
 test "a huge page needs no table at the level that it replaces" {
@@ -41,6 +41,6 @@ test "agrees with a walk of every address" (steps: List<Step>, extra_span: Few) 
   expect count_tables(runs, region + 1, span) == Tally {
     required: List.filled_by(region + 1, r => users.count((_, set) => set.has(r))),
     own: List.filled_by(region + 1, r => users.count((_, set) => set.has(r) and set.size == 1)),
-    shared: users.count((_, set) => set.size > 1),
+    neighbors: users.count((_, set) => set.size > 1),
   }
 }

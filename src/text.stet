@@ -89,7 +89,7 @@ fn by_region(report: Report, top: Size) -> Text {
     )
   }
 
-  rows.push(total_row(report.shared_bytes, report.shared_tables, neighbors_label))
+  rows.push(total_row(report.neighbors_bytes, report.neighbors_tables, neighbors_label))
   rows.push(total_row(report.balance.unexplained_bytes, none, unexplained_label))
   rows.push(total_row(report.balance.kernel_bytes, none, kernel_label))
   unicode.format_table(rows, [:right, :right, :right, :right])
@@ -230,7 +230,7 @@ fn regions_of(process: ProcessRow, geometry: Geometry) -> Text {
   }
 
   for (bytes, label) in [
-    (process.shared_bytes, neighbors_label),
+    (process.neighbors_bytes, neighbors_label),
     (process.balance.unexplained_bytes, unexplained_label),
     (process.balance.kernel_bytes, kernel_label),
   ] {
