@@ -15,7 +15,7 @@ pub fn read_memory(
   pagemap: Pagemap,
   take regions: List<Region>,
   geometry: Geometry,
-  needs_file_pages: fn(Region) -> Bool,
+  needs_file_pages: pure fn(Region) -> Bool,
 ) -> Memory {
   claim if succeeds {
     result.page_bytes == geometry.page_bytes and result.block_bytes == geometry.block_bytes()

@@ -28,7 +28,11 @@ pub data Snapshot {
 }
 
 // For each region that `needs_file_pages`, it also finds which of its file's pages are in memory.
-pub fn snapshot(id: Int, geometry: Geometry, needs_file_pages: fn(Region) -> Bool) -> Snapshot {
+pub fn snapshot(
+  id: Int,
+  geometry: Geometry,
+  needs_file_pages: pure fn(Region) -> Bool,
+) -> Snapshot {
   claim if succeeds {
     result.id == id and result.memory.block_bytes == geometry.block_bytes()
   }

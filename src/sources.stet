@@ -24,7 +24,7 @@ const shared_memory_prefixes: List<Text> = [
 ]
 
 // Takes the fields of a region's heading in smaps.
-pub fn Source.new(is_shared: Bool, name: Str, take device: Text, take inode: Text) -> Source {
+pub fn Source.new(is_shared: Bool, take name: Text, take device: Text, take inode: Text) -> Source {
   Source {
     kind: kind_of(is_shared, name, device),
     name: if name.is_empty() { "[anonymous]" } else { name },
