@@ -1,5 +1,5 @@
-// A slow, plain version of the whole report, written from NOTES.md. It lists every table, and it
-// shares no code with the tool.
+// A slow, plain version of the whole report, written from README.md and NOTES.md. It lists every
+// table, and it shares no code with the tool.
 import json { Json }
 import ./fake_linux { FakeProcess }
 import ./kernel
